@@ -1,0 +1,91 @@
+// Why the search finds all of the knots that are connected, and no others.
+part of strands
+
+// Each knot that was found is a start, or is next to a knot that's nearer to one.
+spec fn leads_back(strands: [Strand], starts: [KnotId], hops: Map<KnotId, Size>) -> Bool {
+  every knot, count in hops {
+    starts.has(knot) or any strand in strands { steps_back(strand, hops, knot, count) }
+  }
+}
+
+spec fn steps_back(strand: Strand, hops: Map<KnotId, Size>, knot: KnotId, count: Size) -> Bool {
+  (strand.to == knot and (hops.get(strand.from) else count) < count)
+    or (strand.from == knot and (hops.get(strand.to) else count) < count)
+}
+
+// No strand leads out of the knots that were found.
+spec fn is_closed(strands: [Strand], hops: Map<KnotId, Size>) -> Bool {
+  every strand in strands { hops.has(strand.from) == hops.has(strand.to) }
+}
+
+pub proof fn start_is_connected(strands: [Strand], starts: [KnotId], knot: KnotId) {
+  require starts.has(knot)
+  claim is_connected(strands, starts, knot)
+
+  prove leads(strands, starts, knot, Walk { knots: [knot] })
+}
+
+proof fn next_is_connected(strands: [Strand], starts: [KnotId], near: KnotId, far: KnotId) {
+  require is_connected(strands, starts, near)
+  require any strand in strands { strand.joins(near, far) }
+  claim is_connected(strands, starts, far)
+
+  prove every walk: Walk {
+    if leads(strands, starts, near, walk) { is_connected(strands, starts, far) }
+  } by {
+    prove leads(strands, starts, far, Walk { knots: walk.knots + [far] })
+  }
+}
+
+proof fn found_is_connected(
+  strands: [Strand],
+  starts: [KnotId],
+  hops: Map<KnotId, Size>,
+  knot: KnotId,
+) {
+  require leads_back(strands, starts, hops) and hops.has(knot)
+  claim is_connected(strands, starts, knot)
+  decreases hops.get(knot) else 0
+
+  count = hops.get(knot) else 0
+  if strands.first_where(strand => steps_back(strand, hops, knot, count)) is some(back) {
+    near = if back.to == knot { back.from } else { back.to }
+    found_is_connected(strands, starts, hops, near)
+    next_is_connected(strands, starts, near, knot)
+  } else {
+    start_is_connected(strands, starts, knot)
+  }
+}
+
+proof fn walk_is_found(
+  strands: [Strand],
+  starts: [KnotId],
+  hops: Map<KnotId, Size>,
+  end: KnotId,
+  walk: Walk,
+  at: Int,
+) {
+  require is_closed(strands, hops) and every start in starts { hops.has(start) }
+  require leads(strands, starts, end, walk) and 0 <= at < walk.knots.size
+  claim hops.has(walk.knots[at])
+
+  if at > 0 { walk_is_found(strands, starts, hops, end, walk, at - 1) }
+}
+
+proof fn finds_just_the_connected(
+  strands: [Strand],
+  starts: [KnotId],
+  hops: Map<KnotId, Size>,
+  knot: KnotId,
+) {
+  require leads_back(strands, starts, hops) and is_closed(strands, hops)
+  require every start in starts { hops.has(start) }
+  claim hops.has(knot) == is_connected(strands, starts, knot)
+
+  if hops.has(knot) { found_is_connected(strands, starts, hops, knot) }
+  prove every walk: Walk {
+    if leads(strands, starts, knot, walk) { hops.has(knot) }
+  } by {
+    walk_is_found(strands, starts, hops, knot, walk, walk.knots.size - 1)
+  }
+}
