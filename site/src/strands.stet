@@ -80,6 +80,9 @@ pub fn held_and_loose(strands: [Strand], anchors: [KnotId]) -> (List<Strand>, Li
   claim result.0 == strands.filter(strand => is_connected(strands, anchors, strand.from))
   claim result.1 == strands.filter(strand => not is_connected(strands, anchors, strand.from))
 
+  claim result.0.size + result.1.size == strands.size
+  claim every strand in result.0 { strands.has(strand) }
+
   // Nothing that's held was relying on a loose strand.
   claim every strand in result.0 { is_connected(result.0, anchors, strand.from) }
 

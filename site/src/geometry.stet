@@ -1,0 +1,28 @@
+// Distances are in the picture's units, with y pointing down.
+import vectors
+
+pub const width = 1100.0
+pub const height = 660.0
+
+// A position, a velocity or a force.
+pub type Point = vectors.Vec2<F64>
+
+pub fn point(x: F64, y: F64) -> Point { vectors.vec2(x, y) }
+
+pub const zero: Point = point(0.0, 0.0)
+
+pub fn distance(a: Point, b: Point) -> F64 { (b - a).length() }
+
+// Angles go counterclockwise from the right, so 90 is straight up.
+pub fn heading(degrees: F64) -> Point {
+  point(degrees.to_radians().cos(), -degrees.to_radians().sin())
+}
+
+pub fn degrees_of(direction: Point) -> F64 { (-direction.y).atan2(direction.x).to_degrees() }
+
+// The point between `from` and `to` that's nearest to `target`.
+pub fn nearest_on(from: Point, to: Point, target: Point) -> Point {
+  along = to - from
+  if along.length_squared() == 0.0 { return from }
+  from + along * ((target - from).dot(along) / along.length_squared()).clamp(0.0, 1.0)
+}

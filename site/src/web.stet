@@ -1,0 +1,181 @@
+// The web, and the rules that it keeps however it's changed.
+import ./geometry { Point, distance, nearest_on }
+import ./springs { Knot, Load, tension }
+import ./strands { KnotId, Strand, held_and_loose, hops_from, is_connected }
+
+pub const perch: KnotId = 0
+
+// Silk reaches this when it has stretched by 12%. It's the weight of 480 strands.
+pub const tension_limit = 72_000.0
+
+pub fn is_overloaded(knots: [Knot], strand: Strand) -> Bool {
+  tension(knots, strand) > tension_limit
+}
+
+pub type Web {
+  // A knot stays in this list after it has fallen, so that the others keep their ids.
+  pub readonly knots: List<Knot>,
+  pub readonly strands: List<Strand>,
+  pub readonly anchors: List<KnotId>,
+  hops_from_perch: Map<KnotId, Size>,
+}
+  // No strand is past the limit.
+  claim every strand in @strands { not is_overloaded(@knots, strand) }
+  // Nothing hangs in the air.
+  claim every strand in @strands { is_connected(@strands, @anchors, strand.from) }
+  claim every knot: KnotId {
+    @hops_from_perch.has(knot) == is_connected(@strands, [perch], knot)
+  }
+
+pub data Damage { snapped: List<Strand> = [], fallen: List<Strand> = [] }
+
+// What a thread's far end has stuck to.
+pub type Hold = twig(Point) | silk(KnotId)
+
+pub fn Web.new(perch_position: Point) -> Web {
+  claim result.strands.is_empty()
+
+  Web {
+    knots: [Knot { position: perch_position, role: :anchor }],
+    strands: [],
+    anchors: [perch],
+    hops_from_perch: hops_from([], [perch]),
+  }
+}
+
+pub fn Web.position(self, knot: KnotId) -> Point { @knots[knot].position }
+
+pub fn Web.is_reachable(self, knot: KnotId) -> Bool {
+  claim result == is_connected(@strands, [perch], knot)
+
+  @hops_from_perch.has(knot)
+}
+
+// The perch, and each end of a thread that's connected to it, in the order that they were spun.
+pub fn Web.casting_points(self) -> List<KnotId> {
+  claim every knot in result { is_connected(@strands, [perch], knot) }
+
+  var found = List<KnotId>()
+  for id, knot in @knots {
+    if knot.role != :bend and @is_reachable(id) { found.push(id) }
+  }
+
+  found
+}
+
+// How near a strand is to snapping, from 0 to 1.
+pub fn Web.strain(self, strand: Strand) -> F64 { tension(@knots, strand) / tension_limit }
+
+// The strand that's nearest to `spot`, if any is within `reach` of it.
+pub fn Web.strand_near(self, spot: Point, reach: F64) -> Strand? {
+  nearest = try @strands.min_by(strand => @gap(strand, spot))
+  if @gap(nearest, spot) <= reach { nearest } else { none }
+}
+
+fn Web.gap(self, strand: Strand, spot: Point) -> F64 {
+  distance(spot, nearest_on(@position(strand.from), @position(strand.to), spot))
+}
+
+pub fn Web.nearer_end(self, strand: Strand, spot: Point) -> KnotId {
+  is_from_nearer = distance(@position(strand.from), spot) <= distance(@position(strand.to), spot)
+  if is_from_nearer { strand.from } else { strand.to }
+}
+
+// Adds a thread that runs from `origin`, through a new knot at each of `bends`, to `hold`.
+pub fn Web.spin(edit self, origin: KnotId, bends: [Point], hold: Hold) -> Damage {
+  proved require @is_reachable(origin)
+  claim @strands.size + result.snapped.size + result.fallen.size
+    == old @strands.size + bends.size + 1
+
+  var last = origin
+  for position in bends {
+    @strands.push(Strand { from: last, to: @knots.size })
+    last = @knots.size
+    @knots.push(Knot { position })
+  }
+
+  end = tie_off(edit @knots, edit @anchors, hold)
+  @strands.push(Strand { from: last, to: end })
+  damage = shed(edit @strands, @knots, @anchors)
+  @hops_from_perch = hops_from(@strands, [perch])
+  damage
+}
+
+fn tie_off(edit knots: List<Knot>, edit anchors: List<KnotId>, hold: Hold) -> KnotId {
+  match hold {
+    :twig(position) => {
+      anchors.push(knots.size)
+      knots.push(Knot { position, role: :anchor })
+      knots.size - 1
+    }
+    :silk(knot) => {
+      if knots[knot].role == :bend { knots[knot].role = :junction }
+      knot
+    }
+  }
+}
+
+// Lets the web move for one of `springs.step_seconds`.
+pub fn Web.sway(edit self, loads: [Load], wind: Point) -> Damage {
+  claim is_fair(old @strands, @knots, @anchors, @strands, result)
+  claim @strands.size <= old @strands.size and @anchors == old @anchors
+
+  springs.step(edit @knots, @strands, loads, wind)
+  if not @strands.any(strand => is_overloaded(@knots, strand)) {
+    proof nothing_to_shed(@strands, @knots, @anchors)
+    return Damage {}
+  }
+
+  damage = shed(edit @strands, @knots, @anchors)
+  @hops_from_perch = hops_from(@strands, [perch])
+  damage
+}
+
+// Just the strands that are past the limit snap, just those that are then left without an anchor
+// fall, and all of the others stay.
+pub spec fn is_fair(
+  before: [Strand],
+  knots: [Knot],
+  anchors: [KnotId],
+  after: [Strand],
+  damage: Damage,
+) -> Bool {
+  sound = before.filter(strand => not is_overloaded(knots, strand))
+  damage.snapped == before.filter(strand => is_overloaded(knots, strand))
+    and damage.fallen == sound.filter(strand => not is_connected(sound, anchors, strand.from))
+    and after == sound.filter(strand => is_connected(sound, anchors, strand.from))
+}
+
+fn shed(edit strands: List<Strand>, knots: [Knot], anchors: [KnotId]) -> Damage {
+  claim is_fair(old strands, knots, anchors, strands, result)
+  claim strands.size + result.snapped.size + result.fallen.size == old strands.size
+  claim every strand in strands { not is_overloaded(knots, strand) }
+  claim every strand in strands { is_connected(strands, anchors, strand.from) }
+
+  (snapped, sound) = snapped_and_sound(strands, knots)
+  (held, fallen) = held_and_loose(sound, anchors)
+  strands = held
+  Damage { snapped, fallen }
+}
+
+fn snapped_and_sound(strands: [Strand], knots: [Knot]) -> (List<Strand>, List<Strand>) {
+  claim result.0 == strands.filter(strand => is_overloaded(knots, strand))
+  claim result.1 == strands.filter(strand => not is_overloaded(knots, strand))
+  claim result.0.size + result.1.size == strands.size
+  claim every strand in result.1 { not is_overloaded(knots, strand) }
+
+  var snapped = List<Strand>(), sound = List<Strand>()
+  for strand in strands {
+    if is_overloaded(knots, strand) { snapped.push(strand) } else { sound.push(strand) }
+  }
+
+  (snapped, sound)
+}
+
+proof fn nothing_to_shed(strands: [Strand], knots: [Knot], anchors: [KnotId]) {
+  require every strand in strands { not is_overloaded(knots, strand) }
+  require every strand in strands { is_connected(strands, anchors, strand.from) }
+  claim is_fair(strands, knots, anchors, strands, Damage {})
+
+  prove strands.filter(strand => not is_overloaded(knots, strand)) == strands
+}

@@ -1,0 +1,78 @@
+import ./geometry { point }
+
+// A level thread from the perch to a twig that's 400 away. Knot n is n strands along it.
+fn bridge(strand_count: Size) -> Web {
+  var web = Web(point(0.0, 0.0))
+  bends = List.filled_by(strand_count - 1, i => point(400.0 * F64(i + 1) / F64(strand_count), 0.0))
+  _ = web.spin(perch, bends, :twig(point(400.0, 0.0)))
+  web
+}
+
+fn hang(edit web: Web, loads: [Load], seconds: Int) -> Damage {
+  var total = Damage {}
+  for _ in 0..seconds * 360 {
+    damage = web.sway(loads, geometry.zero)
+    total.snapped += damage.snapped
+    total.fallen += damage.fallen
+  }
+
+  total
+}
+
+fn tug(knot: KnotId, force: F64) -> Load { Load { knot, mass: 0.0, force: point(0.0, force) } }
+
+test "a slack thread hangs as a chain does, and its anchors stay put" {
+  var web = bridge(22)
+  expect hang(edit web, [], 8) == Damage {}
+
+  // A catenary that's 440 long sags by 80 over a span of 400.
+  expect web.position(11).y.is_near(80.0, 3.0)
+  expect web.position(perch) == point(0.0, 0.0) and web.position(22) == point(400.0, 0.0)
+}
+
+test "a new junction is a place to cast from, and pulls the old thread out of shape" {
+  var web = bridge(24)
+  _ = hang(edit web, [], 6)
+  expect web.casting_points() == [0, 24]
+
+  before = web.position(6)
+  bends = List.filled_by(17, i => point(400.0, 0.0).mix(before, F64(i + 1) / 18.0))
+  _ = web.spin(24, bends, :silk(6))
+  _ = hang(edit web, [], 6)
+  expect web.casting_points() == [0, 6, 24]
+  expect distance(web.position(6), before) > 3.0
+}
+
+// The pull builds up over four seconds, since a sudden jerk snaps far more than a steady one.
+fn bears(strand_count: Size, force: F64) -> Bool {
+  var web = bridge(strand_count)
+  for step in 0..1440 {
+    _ = web.sway([tug(strand_count / 2, force * F64(step) / 1440.0)], geometry.zero)
+  }
+
+  web.strands.size == strand_count
+}
+
+// At the limit, the halves of the taut thread slope at 27°, so it bears 2 × 72,000 × sin 27°, or
+// 65,000. The slack one's slope at 53°, which gives 115,000. Their own weight takes a little.
+test "a thread snaps at the limit, and a slack one bears more before it gets there" {
+  expect bears(20, 60_000.0) and not bears(20, 67_000.0)
+  expect bears(30, 108_000.0) and not bears(30, 118_000.0)
+}
+
+test "a piece that's torn out falls, and the far stub hangs out of reach" {
+  var web = bridge(20)
+  damage = web.sway([tug(9, 3e6), tug(10, 3e6), tug(11, 3e6)], geometry.zero)
+  expect damage.snapped == [Strand { from: 8, to: 9 }, Strand { from: 11, to: 12 }]
+  expect damage.fallen == [Strand { from: 9, to: 10 }, Strand { from: 10, to: 11 }]
+  expect web.strands.size == 16
+  expect web.is_reachable(8) and not web.is_reachable(12)
+  expect web.casting_points() == [perch]
+}
+
+test "a strand is found only within reach" {
+  web = bridge(20)
+  expect web.strand_near(point(45.0, 5.0), 6.0) == Strand { from: 2, to: 3 }
+  expect web.strand_near(point(45.0, 7.0), 6.0) is none
+  expect Web(geometry.zero).strand_near(geometry.zero, 6.0) is none
+}
