@@ -1,0 +1,55 @@
+import ./geometry { zero }
+
+const post = Limb(2.0, [(300.0, -400.0), (300.0, 400.0)], tip_radius: 2.0)
+
+fn land(aim: Aim, limbs: [Limb], silk: Web) -> Hold? {
+  var thread = Thread(zero, aim)
+  while not thread.has_missed() {
+    thread.drift(zero, zero)
+    if thread.hold(zero, limbs, silk) is some(hold) { return hold }
+  }
+
+  none
+}
+
+expect Aim.toward(zero, point(80.0, 0.0)).lengths == 2
+expect Aim.toward(zero, point(81.0, 0.0)).lengths == 3
+expect Aim.toward(zero, zero).lengths == 1
+expect Aim.toward(zero, point(0.0, -5000.0)) == Aim { degrees: 90.0, lengths: 24 }
+
+test "a thread sticks to a twig that it can reach, and misses one that it can't" {
+  expect land(Aim { degrees: 0.0, lengths: 8 }, [post], Web(zero)) is some(:twig(_))
+  expect land(Aim { degrees: 0.0, lengths: 7 }, [post], Web(zero)) is none
+}
+
+test "a thread doesn't stick to the twig that it's cast from" {
+  footing = Limb(8.0, [(-100.0, 0.0), (10.0, 0.0)])
+  expect land(Aim { degrees: 0.0, lengths: 3 }, [footing], Web(zero)) is none
+}
+
+test "however hard it's thrown, a thread sticks to the first strand in its way" {
+  // This loop of silk runs up from the perch, along, and down across the throw at x = 100.
+  var silk = Web(zero)
+  along = List.filled_by(6, i => point(20.0 * F64(i), -40.0))
+  down = List.filled_by(3, i => point(100.0, 20.0 * F64(i - 1)))
+  _ = silk.spin(0, [point(0.0, -20.0)] + along + down, :twig(point(100.0, 40.0)))
+
+  lengths: Lengths = each(3..=24)
+  expect land(Aim { degrees: 0.0, lengths }, [post], silk) == some(:silk(9))
+}
+
+test "the wind carries a thread, and in still air it sinks" {
+  aim = Aim { degrees: 0.0, lengths: 10 }
+  expect forecast(zero, aim, zero)[9].y > 20.0
+  expect forecast(zero, aim, point(0.0, -110.0))[9].y < -20.0
+  expect forecast(zero, aim, zero)[9].length().is_near(400.0, 0.1)
+}
+
+test "a thread is never longer than the silk that was paid for it" (lengths: Lengths, turn: u8) {
+  var thread = Thread(zero, Aim { degrees: F64(turn) * 1.5, lengths })
+  while not thread.has_missed() {
+    thread.drift(zero, point(-60.0, 20.0))
+    line = [zero] + thread.bends(zero, thread.tip) + [thread.tip]
+    for i in 1..line.size { expect distance(line[i - 1], line[i]) <= 20.001 }
+  }
+}
