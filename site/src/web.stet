@@ -119,6 +119,7 @@ fn tie_off(edit knots: List<Knot>, edit anchors: List<KnotId>, hold: Hold) -> Kn
 pub fn Web.sway(edit self, loads: [Load], wind: Point) -> Damage {
   claim is_fair(old @strands, @knots, @anchors, @strands, result)
   claim @strands.size <= old @strands.size and @anchors == old @anchors
+  claim if result.snapped.is_empty() { @strands == old @strands }
 
   springs.step(edit @knots, @strands, loads, wind)
   if not @strands.any(strand => is_overloaded(@knots, strand)) {

@@ -1,0 +1,11 @@
+// What the rules report, for the page to show, say and sound.
+import ./geometry { Point }
+import ./spool { Lengths }
+
+// Where a strand was when the web lost it.
+pub data Scrap { from: Point, to: Point }
+
+pub type Event =
+  | stuck(spot: Point, is_on_twig: Bool)
+  | missed(lengths: Lengths, line: List<Point>)
+  | torn(snapped: List<Scrap>, fallen: List<Scrap>)

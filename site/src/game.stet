@@ -1,0 +1,138 @@
+// One stay in a clearing. The page changes it only by the public methods here.
+import ./clearing { Clearing }
+import ./event { Event, Scrap }
+import ./geometry { Point }
+import ./spider { Spider }
+import ./spool { Spool }
+import ./strands { KnotId, Strand, is_connected }
+import ./thread { Aim, Thread, strands_per_length }
+import ./web { Damage, Hold, Web, perch }
+
+// The game moves in fixed ticks, so that it plays the same on any screen.
+pub const tick_seconds: F64 = thread.step_seconds
+const sways_per_tick = 3
+
+pub type Game {
+  pub readonly clearing: Clearing,
+  pub readonly spool: Spool,
+  pub readonly web: Web,
+  pub readonly spider: Spider,
+  pub readonly thread: Thread? = none,
+  pub readonly seconds: F64 = 0.0,
+}
+  // The point that the spider casts from is always connected to her perch.
+  claim is_connected(@web.strands, [perch], @spider.goal)
+  // There's never more silk in the clearing than she has paid for.
+  claim @web.strands.size + strands_in(@thread) <= @spool.spent * strands_per_length
+
+spec fn strands_in(floating: Thread?) -> Int { (floating?.lengths else 0) * strands_per_length }
+
+pub fn Game.new(clearing: Clearing) -> Game {
+  silk = Web(clearing.perch())
+  Game { clearing, spool: Spool(clearing.silk), spider: Spider(silk), web: silk }
+}
+
+pub fn Game.wind(self) -> Point { @clearing.breeze.at(@seconds) }
+
+pub fn Game.origin(self) -> Point { @web.position(@spider.goal) }
+
+// Whether the spider is free to walk or to cast.
+pub fn Game.is_ready(self) -> Bool { @thread is none }
+
+// The thread that's in the air, from the spider to its tip.
+pub fn Game.floating_line(self) -> List<Point> {
+  floating = @thread else return []
+  [@origin()] + floating.bends(@origin(), floating.tip) + [floating.tip]
+}
+
+pub fn Game.walk_to(edit self, knot: KnotId) -> Bool {
+  claim @spool == old @spool
+
+  if not @is_ready() or not @web.casting_points().has(knot) { return false }
+  @spider.head_for(@web, knot)
+  true
+}
+
+// The silk is paid for here, before anyone knows whether the thread will stick.
+pub fn Game.cast(edit self, aim: Aim) -> Bool {
+  claim result == (old @is_ready() and aim.lengths <= old @spool.left)
+  claim if result {
+    @spool.left == old @spool.left - aim.lengths
+  } else {
+    identical(self, old self)
+  }
+
+  claim if result { @thread?.lengths == aim.lengths }
+
+  launched = Thread(@origin(), aim)
+  if not @is_ready() or not @spool.pay_out(aim.lengths) { return false }
+  @thread = launched
+  true
+}
+
+pub fn Game.tick(edit self) -> List<Event> {
+  // Nothing that happens to a thread gives its silk back, or costs any more.
+  claim @spool == old @spool
+
+  var events = List<Event>()
+  @seconds += tick_seconds
+  for _ in 0..sways_per_tick { @sway(edit events) }
+  @spider.run(@web, tick_seconds)
+  if @spider.has_arrived() { @float_thread(edit events) }
+  events
+}
+
+fn Game.sway(edit self, edit events: List<Event>) {
+  claim @spool == old @spool
+
+  wind = @wind()
+  damage = @web.sway([@spider.load()], wind)
+  if damage.snapped.is_empty() { return }
+
+  // Her way may be broken. If she has to leave her post, she lets go of the thread.
+  post = @spider.goal
+  @spider.head_for(@web, post)
+  if @spider.goal != post { @thread = none }
+  events.push(tear(@web, damage))
+}
+
+fn Game.float_thread(edit self, edit events: List<Event>) {
+  claim @spool == old @spool
+
+  var floating = @thread else return
+  floating.drift(@origin(), @wind())
+  @thread = floating
+
+  if floating.hold(@origin(), @clearing.limbs(), @web) is some(hold) {
+    @make_fast(hold, edit events)
+  } else if floating.has_missed() {
+    events.push(:missed(floating.lengths, @floating_line()))
+    @thread = none
+  }
+}
+
+fn Game.make_fast(edit self, hold: Hold, edit events: List<Event>) {
+  claim @spool == old @spool
+
+  floating = @thread else return
+  end = match hold {
+    :twig(spot) => spot
+    :silk(knot) => @web.position(knot)
+  }
+
+  bends = floating.bends(@origin(), end)
+  post = @spider.goal
+  damage = @web.spin(post, bends, hold)
+  @thread = none
+  @spider.head_for(@web, post)
+  events.push(:stuck(end, hold is :twig(_)))
+  if not damage.snapped.is_empty() { events.push(tear(@web, damage)) }
+}
+
+fn tear(silk: Web, damage: Damage) -> Event {
+  :torn(scraps(silk, damage.snapped), scraps(silk, damage.fallen))
+}
+
+fn scraps(silk: Web, lost: [Strand]) -> List<Scrap> {
+  lost.map(strand => Scrap { from: silk.position(strand.from), to: silk.position(strand.to) })
+}

@@ -1,0 +1,45 @@
+import ./geometry { distance, point }
+
+fn run(edit game: Game, seconds: Int) -> List<Event> {
+  var events = List<Event>()
+  for _ in 0..seconds * 120 { events += game.tick() }
+  events
+}
+
+const across = Aim { degrees: 2.0, lengths: 14 }
+
+test "a cast that misses still costs its silk, and leaves no strand" {
+  var game = Game(:hazel)
+  expect game.cast(Aim { degrees: 10.0, lengths: 2 })
+  expect run(edit game, 4) is [:missed(2, _)]
+  expect game.spool.left == 108 and game.web.strands.is_empty() and game.is_ready()
+}
+
+test "a cast that sticks adds all of its silk to the web, and a place to cast from" {
+  var game = Game(:hazel)
+  expect game.cast(across)
+  expect run(edit game, 4) is [:stuck(_, true)]
+  expect game.spool.left == 96 and game.web.strands.size == 28
+  expect game.web.casting_points() == [0, 28]
+
+  expect not game.walk_to(14)
+  expect game.walk_to(28)
+  _ = run(edit game, 2)
+  expect game.spider.position == game.web.position(28) and game.origin().x > 750.0
+}
+
+test "there's one thread in the air at a time, and the spider stays with it" {
+  var game = Game(:hazel)
+  expect game.cast(across)
+  expect not game.cast(across) and not game.walk_to(perch)
+  expect game.spool.left == 96
+}
+
+test "a cast waits for the spider to get there" {
+  var game = Game(:hazel)
+  expect game.cast(across)
+  _ = run(edit game, 4)
+  expect game.walk_to(28) and game.cast(Aim { degrees: 180.0, lengths: 5 })
+  for _ in 0..30 { _ = game.tick() }
+  expect game.thread?.tip == game.web.position(28)
+}
