@@ -31,3 +31,10 @@ main {
   overflow: hidden;
   user-select: none;
 }
+
+main > header { display: flex; flex-wrap: wrap; align-items: center; gap: 0.5rem 1rem; }
+hgroup { flex: 1; gap: 0; }
+hgroup p { margin: 0; font-size: 0.8rem; color: #9aa9bf; }
+h1 { font-size: clamp(1.15rem, 2.2vw, 1.55rem); font-style: italic; font-weight: 400; letter-spacing: 0; white-space: nowrap; }
+
+.message { margin: 0; min-height: 1lh; text-align: center; font: italic 1.08rem / 1.4 var(--font-heading); color: var(--gold); }

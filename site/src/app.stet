@@ -1,8 +1,25 @@
+// A game in which a spider casts threads across a clearing, to catch her supper at dusk.
+import ./aiming
+import ./board { Board }
+import ./gauges { Gauges }
+import ./play
 import ./scenery { Scenery }
 
 view Page() {
-  <main class="dark">
-    <header><h1>"Silk Across the Clearing"</h1></header>
-    <div class="stage"><Scenery place={:hazel} gloom={0.0}/></div>
+  live place = play.current.clearing
+
+  <main class="dark" on.keydown.escape={aiming.call_off()}>
+    <header>
+      <hgroup>
+        <h1>"Silk Across the Clearing"</h1>
+        <p>"{@place.title} · {@place.weather}"</p>
+      </hgroup>
+      <Gauges/>
+    </header>
+    <div class="stage">
+      <Scenery place={@place} gloom={0.0}/>
+      <Board/>
+    </div>
+    <p class="message" role="status">{play.message}</p>
   </main>
 }

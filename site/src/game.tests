@@ -1,5 +1,3 @@
-import ./geometry { distance, point }
-
 fn run(edit game: Game, seconds: Int) -> List<Event> {
   var events = List<Event>()
   for _ in 0..seconds * 120 { events += game.tick() }

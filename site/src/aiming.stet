@@ -1,0 +1,78 @@
+// How the pointer turns into walks and casts.
+import ./geometry { Point, distance, point }
+import ./play
+import ./strands { KnotId }
+import ./thread { Aim }
+
+// How near to a ring a press has to be. It's in screen pixels, so that a finger can do it on a
+// phone.
+const grab_pixels = 18.0
+
+// A press on a ring is only a walk, until it's dragged away from where it began.
+data Press { pointer_id: Int, start: Point, is_cast: Bool }
+
+var wanted = Aim { degrees: 2.0, lengths: 14 }
+var press: Press? = none
+
+// The ring that a press would walk to, or that would call off the cast that's being dragged.
+pub var hovered: KnotId? = none
+
+// She can't aim further than the silk that she has left.
+pub live aim = Aim { ..@wanted, lengths: @wanted.lengths.clamp(1, max(1, play.current.spool.left)) }
+
+pub fn pointer_down(event: PointerEvent) {
+  if event.button != 0 or @press is not none or not play.current.is_ready() { return }
+  pointer_move(event)
+  @press = Press { pointer_id: event.id, start: spot_of(event), is_cast: @hovered is none }
+  if @hovered is some(knot) { play.walk_to(knot) }
+}
+
+pub fn pointer_move(event: PointerEvent) {
+  if @press is some(held) {
+    if held.pointer_id != event.id or (not held.is_cast and is_over(event, held.start)) { return }
+    @press = Press { ..held, is_cast: true }
+    @hovered = if is_over(event, play.current.origin()) { play.current.spider.goal } else { none }
+  } else {
+    @hovered = ring_under(event)
+  }
+
+  if @hovered is none { @wanted = Aim.toward(play.current.origin(), spot_of(event)) }
+}
+
+// Letting go on the spider's own ring, or outside the picture, spends nothing.
+pub fn pointer_up(event: PointerEvent) {
+  held = @press else return
+  if held.pointer_id != event.id { return }
+  is_inside = 0.0 <= event.x <= event.width and 0.0 <= event.y <= event.height
+  if held.is_cast and @hovered is none and is_inside { play.cast(@aim) }
+  call_off()
+}
+
+pub fn pointer_leave() { @hovered = none }
+
+pub fn call_off() {
+  @press = none
+  @hovered = none
+}
+
+// A button that's let go in another window is never reported.
+task call_off_when_away {
+  loop {
+    await Window.wait_for(["blur"])
+    call_off()
+  }
+}
+
+fn spot_of(event: PointerEvent) -> Point {
+  point(event.x, event.y) * (geometry.width / event.width)
+}
+
+fn is_over(event: PointerEvent, spot: Point) -> Bool {
+  distance(spot_of(event), spot) <= grab_pixels * geometry.width / event.width
+}
+
+fn ring_under(event: PointerEvent) -> KnotId? {
+  silk = play.current.web
+  nearest = try silk.casting_points().min_by(knot => distance(silk.position(knot), spot_of(event)))
+  if is_over(event, silk.position(nearest)) { nearest } else { none }
+}

@@ -1,0 +1,92 @@
+// Everything in the picture that moves.
+import ./aiming
+import ./creatures
+import ./geometry { height, width }
+import ./paths
+import ./play
+import ./thread
+import ./web { Web }
+
+pub view Board() {
+  live game = play.current
+
+  <svg
+    class="board"
+    class.ready={@game.is_ready()}
+    class.picking={aiming.hovered is not none}
+    viewBox="0 0 {width} {height}"
+    role="img"
+    aria-label="The clearing"
+    on.pointerdown={aiming.pointer_down(event)}
+    on.pointermove={aiming.pointer_move(event)}
+    on.pointerup={aiming.pointer_up(event)}
+    on.pointerleave={aiming.pointer_leave()}
+    on.pointercancel={aiming.call_off()}
+  >
+    <Silk silk={@game.web}/>
+    if @game.thread is some(floating) {
+      <path class="floating" d={paths.line(@game.floating_line())}/>
+      <circle class="glue" r="3" transform={paths.moved_to(floating.tip)}/>
+    }
+    <Rings silk={@game.web}/>
+    if @game.is_ready() and aiming.hovered is none { <Forecast/> }
+    <creatures.Weaver her={@game.spider} seconds={@game.seconds}/>
+  </svg>
+}
+
+type Look = cut_off | easy | taut | straining
+
+table look_of(is_reachable: Bool, percent_of_limit: Int) -> Look {
+  _     | 65..=100 => :straining
+  false | _        => :cut_off
+  _     | 35..=64  => :taut
+  _     | _        => :easy
+}
+
+// The strands that look alike share a path, which keeps a large web quick to draw.
+fn paths_by_look(silk: Web) -> List<Text> {
+  var found: List<Text> = List.filled(Look.all.size, "")
+  for strand in silk.strands {
+    percent = (silk.strain(strand) * 100.0).to_int_clamped(0, 100)
+    look = look_of(silk.is_reachable(strand.from), percent)
+    found[Int(look)] += paths.line([silk.position(strand.from), silk.position(strand.to)])
+  }
+
+  found
+}
+
+view Silk(silk: Web) {
+  live outlines = paths_by_look(silk)
+
+  for look in Look.all { <path class="silk {look.name}" d={@outlines[Int(look)]}/> }
+}
+
+view Rings(silk: Web) {
+  for knot in silk.casting_points() {
+    <g
+      class="ring"
+      class.hovered={aiming.hovered == knot}
+      transform={paths.moved_to(silk.position(knot))}
+    >
+      <circle class="halo" r="8"/>
+      <circle class="glue" r="2.6"/>
+    </g>
+  }
+}
+
+// There's a bead for each length that the cast would cost.
+view Forecast() {
+  live origin = play.current.origin()
+  live marks = thread.forecast(@origin, aiming.aim, play.current.wind())
+
+  <g class="forecast">
+    <path class="course" d={paths.line([@origin] + @marks)}/>
+    <path class="beads" d={@marks.map(paths.dot).join("")}/>
+    if @marks.last() is some(end) {
+      <g transform={paths.moved_to(end)}>
+        <circle r="7"/>
+        <text y="-14">"{aiming.aim.lengths}"</text>
+      </g>
+    }
+  </g>
+}

@@ -1,0 +1,36 @@
+// Steps and questions that the page's tests share. Positions are in the picture's units.
+import test_tabs { BrowserTab, css, open_tab, wait }
+import ./geometry { Point, point }
+
+pub fn open_game() -> BrowserTab {
+  tab = open_tab("/")
+  tab.set_frame_rate(10)
+  tab
+}
+
+pub fn point_to(tab: BrowserTab, x: F64, y: F64) { tab.point_at(css(".board"), x, y) }
+
+pub fn click_at(tab: BrowserTab, x: F64, y: F64) {
+  point_to(tab, x, y)
+  tab.pointer_down()
+  tab.pointer_up()
+}
+
+pub fn text_of(tab: BrowserTab, selector: Str) -> Text { tab.texts(css(selector)).join("|") }
+
+// Reads a transform that begins "translate(X Y)".
+pub fn position_of(tab: BrowserTab, selector: Str) -> Point {
+  transform = tab.attribute(css(selector), "transform") else panic("it has no transform")
+  numbers = transform.cut(')').0
+    .replace("translate(", "")
+    .split(' ')
+    .list()
+    .map(word => word.to_float() else panic("its transform has another form"))
+  point(numbers[0], numbers[1])
+}
+
+// How many separate lines or dots a path has.
+pub fn pieces_in(tab: BrowserTab, selector: Str) -> Int {
+  outline = tab.attribute(css(selector), "d") else panic("it isn't a path")
+  outline.bytes.count(byte => byte == 'M')
+}

@@ -1,0 +1,32 @@
+// The game that's being played, and the clock that drives it.
+import ./commentary
+import ./event { Event }
+import ./game { Game, tick_seconds }
+import ./strands { KnotId }
+import ./thread { Aim }
+
+// A hidden tab gets no frames, and the game shouldn't leap ahead when it comes back.
+const longest_frame_seconds = 0.1
+
+pub var current = Game(:hazel)
+pub var message: Text = commentary.opening
+
+pub fn cast(aim: Aim) { _ = @current.cast(aim) }
+
+pub fn walk_to(knot: KnotId) { _ = @current.walk_to(knot) }
+
+task keep_time {
+  var last_frame = await Window.next_frame(), seconds_owed = 0.0
+  loop {
+    now = await Window.next_frame()
+    seconds = min((now - last_frame) / 1000.0, longest_frame_seconds)
+    last_frame = now
+    seconds_owed += seconds
+    while seconds_owed >= tick_seconds {
+      seconds_owed -= tick_seconds
+      for happening in @current.tick() { announce(happening) }
+    }
+  }
+}
+
+fn announce(happening: Event) { @message = commentary.about(happening) }
