@@ -29,4 +29,6 @@ task keep_time {
   }
 }
 
-fn announce(happening: Event) { @message = commentary.about(happening) }
+fn announce(happening: Event) {
+  if commentary.about(happening) is some(words) { @message = words }
+}

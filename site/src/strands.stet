@@ -6,6 +6,8 @@ pub type KnotId = Size
 
 pub data Strand { from: KnotId, to: KnotId }
 
+pub fn Strand.touches(self, knot: KnotId) -> Bool { @from == knot or @to == knot }
+
 pub fn Strand.joins(self, a: KnotId, b: KnotId) -> Bool {
   (@from == a and @to == b) or (@from == b and @to == a)
 }
@@ -111,6 +113,6 @@ pub fn route(strands: [Strand], start: KnotId, end: KnotId) -> List<KnotId>? {
 
 fn neighbors(strands: [Strand], knot: KnotId) -> List<KnotId> {
   strands
-    .filter(strand => strand.from == knot or strand.to == knot)
+    .filter(strand => strand.touches(knot))
     .map(strand => if strand.from == knot { strand.to } else { strand.from })
 }

@@ -1,12 +1,5 @@
 import ./geometry { point }
-
-// A level thread from the perch to a twig that's 400 away. Knot n is n strands along it.
-fn bridge(strand_count: Size) -> Web {
-  var web = Web(point(0.0, 0.0))
-  bends = List.filled_by(strand_count - 1, i => point(400.0 * F64(i + 1) / F64(strand_count), 0.0))
-  _ = web.spin(perch, bends, :twig(point(400.0, 0.0)))
-  web
-}
+import ./web_helpers { bridge, tug }
 
 fn hang(edit web: Web, loads: [Load], seconds: Int) -> Damage {
   var total = Damage {}
@@ -18,8 +11,6 @@ fn hang(edit web: Web, loads: [Load], seconds: Int) -> Damage {
 
   total
 }
-
-fn tug(knot: KnotId, force: F64) -> Load { Load { knot, mass: 0.0, force: point(0.0, force) } }
 
 test "a slack thread hangs as a chain does, and its anchors stay put" {
   var web = bridge(22)

@@ -1,0 +1,94 @@
+// One evening's insects, and what comes of them.
+import ./event { Event }
+import ./geometry { Point, distance }
+import ./insect { Insect, Species }
+import ./springs { Load }
+import ./strands { KnotId }
+import ./web { Damage, Web }
+
+pub data Dusk { insects: List<Insect> = [], snapped: Size = 0, fallen: Size = 0 }
+
+pub fn Dusk.visitors(self, species: Species) -> Size {
+  @insects.count(bug => bug.species == species)
+}
+
+pub fn Dusk.eaten(self, species: Species) -> Size {
+  @insects.count(bug => bug.species == species and bug.fate == :eaten)
+}
+
+pub fn Dusk.supper(self) -> Size { Species.all.sum(species => @eaten(species) * species.supper) }
+
+// When the evening is over, these are the ones on silk that the spider couldn't get to.
+pub fn Dusk.still_stuck(self) -> Size { @insects.count(bug => bug.fate is :stuck(_)) }
+
+pub fn Dusk.loads(self) -> List<Load> { @insects.filter_map(bug => bug.load()) }
+
+pub fn Dusk.advance(edit self, silk: Web, seconds: F64, edit events: List<Event>) {
+  for edit bug in @insects {
+    bug.seconds += seconds
+    if bug.fate != :coming or bug.seconds < 0.0 { continue }
+
+    if silk.strand_near(bug.spot, bug.species.reach) is some(strand) {
+      bug.fate = :stuck(silk.nearer_end(strand, bug.spot))
+      events.push(:caught(bug.species))
+    } else {
+      bug.fate = :flown
+    }
+  }
+}
+
+// `silk` is what's left of the web after `damage`.
+pub fn Dusk.suffer(edit self, silk: Web, damage: Damage, edit events: List<Event>) {
+  @snapped += damage.snapped.size
+  @fallen += damage.fallen.size
+  if damage.snapped.first() is some(strand) { @free_beetle(silk, strand.from, edit events) }
+
+  for edit bug in @insects {
+    knot = bug.knot() else continue
+    if not silk.strands.any(strand => strand.touches(knot)) {
+      bug.meet(if bug.is_struggling() { :flown } else { :dropped }, silk.position(knot))
+    }
+  }
+}
+
+// A snap is the work of the nearest beetle that's still fighting, and it gets away.
+fn Dusk.free_beetle(edit self, silk: Web, snap: KnotId, edit events: List<Event>) {
+  fighters = @insects.filter(bug => bug.species == :beetle and bug.is_struggling())
+  culprit = fighters.min_by(bug => distance(place_of(bug, silk), silk.position(snap))) else return
+  for edit bug in @insects {
+    if bug.id == culprit.id { bug.meet(:flown, place_of(culprit, silk)) }
+  }
+
+  events.push(:broke_free)
+}
+
+pub fn place_of(bug: Insect, silk: Web) -> Point {
+  if bug.fate is :stuck(knot) { silk.position(knot) } else { bug.spot }
+}
+
+// The nearest knot that she can get to, and that has a tired insect on it.
+pub fn Dusk.next_meal(self, silk: Web, from: Point) -> KnotId? {
+  @insects
+    .filter(bug => is_within_reach(bug, silk) and not bug.is_struggling())
+    .min_by(bug => distance(place_of(bug, silk), from))
+    ?.knot()
+}
+
+pub fn Dusk.eat_at(edit self, silk: Web, knot: KnotId, edit events: List<Event>) {
+  for edit bug in @insects {
+    if bug.knot() != knot or bug.is_struggling() { continue }
+    bug.meet(:eaten, silk.position(knot))
+    events.push(:eaten(bug.species, bug.spot))
+  }
+}
+
+// It ends a moment after the last insect that she could have had.
+pub fn Dusk.is_over(self, silk: Web) -> Bool {
+  @insects.all(
+    bug => bug.seconds > 1.5 and not bug.is_struggling() and not is_within_reach(bug, silk)
+  )
+}
+
+fn is_within_reach(bug: Insect, silk: Web) -> Bool {
+  bug.fate is :stuck(knot) and silk.is_reachable(knot)
+}

@@ -1,0 +1,65 @@
+import random
+import ./geometry { point, zero }
+import ./insect { Swarm, hatch }
+import ./web_helpers { bridge, tug }
+
+fn arriving(visitors: [(Species, Point)]) -> Dusk {
+  Dusk {
+    insects: List.filled_by(visitors.size, id => {
+      Insect { id, species: visitors[id].0, spot: visitors[id].1, seconds: 0.0 }
+    }),
+  }
+}
+
+fn Dusk.fates(self) -> List<insect.Fate> { @insects.map(bug => bug.fate) }
+
+test "an insect is caught only if its wings reach the silk" {
+  var events = List<Event>()
+  var evening = arriving([
+    (:moth, point(100.0, 14.0)), (:moth, point(100.0, 18.0)), (:luna, point(200.0, 18.0)),
+  ])
+  evening.advance(bridge(20), 0.01, edit events)
+  expect evening.fates() == [:stuck(5), :flown, :stuck(10)]
+  expect events == [:caught(:moth), :caught(:luna)]
+}
+
+test "an insect is eaten once, and only when it's tired" {
+  silk = bridge(20)
+  var events = List<Event>(), evening = arriving([(:luna, point(200.0, 0.0))])
+  evening.advance(silk, 0.01, edit events)
+  evening.eat_at(silk, 10, edit events)
+  expect evening.supper() == 0 and evening.next_meal(silk, zero) is none
+
+  evening.advance(silk, 3.0, edit events)
+  expect evening.next_meal(silk, zero) == 10 and not evening.is_over(silk)
+  for _ in 0..2 { evening.eat_at(silk, 10, edit events) }
+  expect evening.supper() == 3
+}
+
+test "a catch falls with its piece of web, and one that's cut off from the perch isn't supper" {
+  var silk = bridge(20), events = List<Event>()
+  var evening = arriving([(:moth, point(200.0, 0.0)), (:moth, point(300.0, 0.0))])
+  evening.advance(silk, 2.0, edit events)
+  damage = silk.sway([tug(9, 3e6), tug(10, 3e6), tug(11, 3e6)], zero)
+  evening.suffer(silk, damage, edit events)
+  expect evening.fates() == [:dropped, :stuck(15)]
+
+  evening.advance(silk, 2.0, edit events)
+  expect evening.next_meal(silk, zero) is none and evening.is_over(silk)
+  expect (evening.snapped, evening.fallen, evening.still_stuck(), evening.supper()) == (2, 2, 1, 0)
+}
+
+test "a snap frees the nearest fighting beetle, and no other" {
+  var silk = bridge(20), events = List<Event>()
+  var evening = arriving([(:beetle, point(60.0, 0.0)), (:beetle, point(260.0, 0.0))])
+  evening.advance(silk, 0.01, edit events)
+  damage = silk.sway([tug(10, 3e6)], zero)
+  evening.suffer(silk, damage, edit events)
+  expect evening.fates() == [:stuck(3), :flown]
+}
+
+test "a whole swarm crosses inside the circle that was shown for it" (seed: Int) {
+  var rng = random.new(seed)
+  insects = hatch([Swarm(12, :moth, 500.0, 300.0, 90.0)], edit rng)
+  expect insects.count(bug => distance(bug.spot, point(500.0, 300.0)) <= 90.0) == 12
+}
