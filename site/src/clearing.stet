@@ -1,6 +1,7 @@
 // The places to play in.
 import ./breeze { Breeze }
 import ./geometry { Point }
+import ./insect { Swarm }
 import ./limb { Limb }
 
 pub table Clearing | title: Str   | weather: Str                  | silk: Size | breeze: Breeze {
@@ -63,3 +64,45 @@ pub fn Clearing.limbs(self) -> [Limb] {
 }
 
 pub fn Clearing.perch(self) -> Point { @limbs()[2].tip() }
+
+// The supper that earns each star, over a whole stay.
+pub const star_suppers: List<Size> = [20, 50, 80]
+
+pub fn stars_for(supper: Size) -> Size { star_suppers.count(needed => supper >= needed) }
+
+pub const last_evening = 3
+
+pub type Evening = Int where 1 <= it <= last_evening
+
+// The swarms move from one evening to the next, so that last night's web is never quite enough.
+pub fn Clearing.swarms(self, evening: Evening) -> List<Swarm> {
+  match (self, evening) {
+    (:hazel, 1) => [Swarm(26, :moth, 530.0, 310.0, 120.0), Swarm(2, :beetle, 690.0, 400.0, 50.0)]
+    (:hazel, 2) => [
+      Swarm(26, :moth, 630.0, 380.0, 110.0), Swarm(3, :luna, 480.0, 160.0, 55.0),
+      Swarm(3, :beetle, 450.0, 350.0, 55.0),
+    ]
+    (:hazel, _) => [
+      Swarm(28, :moth, 620.0, 200.0, 105.0), Swarm(4, :luna, 430.0, 440.0, 55.0),
+      Swarm(5, :beetle, 570.0, 390.0, 70.0),
+    ]
+    (:birch, 1) => [Swarm(26, :moth, 640.0, 300.0, 125.0), Swarm(3, :beetle, 400.0, 220.0, 55.0)]
+    (:birch, 2) => [
+      Swarm(26, :moth, 420.0, 350.0, 110.0), Swarm(3, :luna, 780.0, 190.0, 55.0),
+      Swarm(4, :beetle, 660.0, 370.0, 65.0),
+    ]
+    (:birch, _) => [
+      Swarm(28, :moth, 720.0, 400.0, 105.0), Swarm(4, :luna, 360.0, 440.0, 55.0),
+      Swarm(6, :beetle, 530.0, 260.0, 80.0),
+    ]
+    (:pine, 1) => [Swarm(26, :moth, 600.0, 290.0, 120.0), Swarm(3, :beetle, 480.0, 470.0, 55.0)]
+    (:pine, 2) => [
+      Swarm(24, :moth, 420.0, 240.0, 105.0), Swarm(4, :luna, 750.0, 470.0, 55.0),
+      Swarm(5, :beetle, 680.0, 280.0, 75.0),
+    ]
+    (:pine, _) => [
+      Swarm(24, :moth, 700.0, 420.0, 110.0), Swarm(4, :luna, 540.0, 150.0, 55.0),
+      Swarm(8, :beetle, 480.0, 340.0, 95.0),
+    ]
+  }
+}

@@ -15,6 +15,8 @@ pub fn about(happening: Event) -> Text? {
     :caught(:beetle) => "A beetle! Will the silk hold?"
     :broke_free => "The beetle snapped a strand and got away."
     :eaten(:beetle, _) => "The silk held, and the beetle is supper."
+    :dusk_fell => "The light is going, and here they come."
+    :night_fell => "The clearing is quiet again."
     :caught(:moth) | :eaten(_, _) => none
   }
 }

@@ -63,3 +63,27 @@ test "a whole swarm crosses inside the circle that was shown for it" (seed: Int)
   insects = hatch([Swarm(12, :moth, 500.0, 300.0, 90.0)], edit rng)
   expect insects.count(bug => distance(bug.spot, point(500.0, 300.0)) <= 90.0) == 12
 }
+
+// Each id gives a beetle other directions to lunge in.
+fn beetles_held_of_ten(strand_count: Size) -> Size {
+  var held = 0
+  for id in 0..10 {
+    var silk = bridge(strand_count)
+    var beetle = Insect { id, species: :beetle, fate: :stuck(6 + id), spot: zero, seconds: 0.0 }
+    for _ in 0..4 * 360 { _ = silk.sway([], zero) }
+    while beetle.is_struggling() and beetle.load() is some(load) {
+      _ = silk.sway([load], zero)
+      beetle.seconds += 1.0 / 360.0
+    }
+
+    if silk.strands.size == strand_count { held += 1 }
+  }
+
+  held
+}
+
+// The page gives this advice, so it had better be true.
+test "a slack thread usually holds a beetle, and a tight one seldom does" {
+  expect beetles_held_of_ten(28) >= 7
+  expect beetles_held_of_ten(each(20, 21, 22)) <= 3
+}

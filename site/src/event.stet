@@ -13,3 +13,5 @@ pub type Event =
   | caught(Species)
   | broke_free
   | eaten(species: Species, spot: Point)
+  | dusk_fell
+  | night_fell

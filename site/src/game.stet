@@ -1,7 +1,10 @@
 // One stay in a clearing. The page changes it only by the public methods here.
-import ./clearing { Clearing }
+import random
+import ./clearing { Clearing, Evening, last_evening }
+import ./dusk { Dusk }
 import ./event { Event, Scrap }
 import ./geometry { Point }
+import ./insect
 import ./spider { Spider }
 import ./spool { Spool }
 import ./strands { KnotId, Strand, is_connected }
@@ -12,6 +15,13 @@ import ./web { Damage, Hold, Web, perch }
 pub const tick_seconds: F64 = thread.step_seconds
 const sways_per_tick = 3
 
+// Overnight she makes a little silk whatever happens, and more from what she ate.
+pub const silk_per_night = 10
+pub const silk_per_bite = 2
+
+// She spins in the afternoon, the insects come at dusk, and at night the evening is counted up.
+pub type Phase = afternoon | dusk | night
+
 pub type Game {
   pub readonly clearing: Clearing,
   pub readonly spool: Spool,
@@ -19,6 +29,11 @@ pub type Game {
   pub readonly spider: Spider,
   pub readonly thread: Thread? = none,
   pub readonly seconds: F64 = 0.0,
+  pub readonly phase: Phase = :afternoon,
+  pub readonly evening: Evening = 1,
+  pub readonly dusk: Dusk = Dusk {},
+  earlier_supper: Size = 0,
+  rng: random.Rng,
 }
   // The point that the spider casts from is always connected to her perch.
   claim is_connected(@web.strands, [perch], @spider.goal)
@@ -27,9 +42,15 @@ pub type Game {
 
 spec fn strands_in(floating: Thread?) -> Int { (floating?.lengths else 0) * strands_per_length }
 
-pub fn Game.new(clearing: Clearing) -> Game {
+pub fn Game.new(clearing: Clearing, seed: Int) -> Game {
   silk = Web(clearing.perch())
-  Game { clearing, spool: Spool(clearing.silk), spider: Spider(silk), web: silk }
+  Game {
+    clearing,
+    spool: Spool(clearing.silk),
+    spider: Spider(silk),
+    web: silk,
+    rng: random.new(seed),
+  }
 }
 
 pub fn Game.wind(self) -> Point { @clearing.breeze.at(@seconds) }
@@ -37,7 +58,16 @@ pub fn Game.wind(self) -> Point { @clearing.breeze.at(@seconds) }
 pub fn Game.origin(self) -> Point { @web.position(@spider.goal) }
 
 // Whether the spider is free to walk or to cast.
-pub fn Game.is_ready(self) -> Bool { @thread is none }
+pub fn Game.is_ready(self) -> Bool { @phase == :afternoon and @thread is none }
+
+pub fn Game.is_over(self) -> Bool { @phase == :night and @evening == last_evening }
+
+pub fn Game.supper(self) -> Size { @earlier_supper + @dusk.supper() }
+
+// The silk that she'll have gained by the morning.
+pub fn Game.new_silk(self) -> Size {
+  @spool.room_for(silk_per_night + silk_per_bite * @dusk.supper())
+}
 
 // The thread that's in the air, from the spider to its tip.
 pub fn Game.floating_line(self) -> List<Point> {
@@ -70,6 +100,28 @@ pub fn Game.cast(edit self, aim: Aim) -> Bool {
   true
 }
 
+pub fn Game.wait_for_dusk(edit self) -> List<Event> {
+  claim @spool == old @spool
+
+  if not @is_ready() { return [] }
+  @phase = :dusk
+  @dusk = Dusk { insects: insect.hatch(@clearing.swarms(@evening), edit @rng) }
+  [:dusk_fell]
+}
+
+// The web stays as the evening left it.
+pub fn Game.sleep(edit self) {
+  claim if old @phase != :night { identical(self, old self) }
+  claim identical(@web, old @web)
+
+  if @phase != :night or @is_over() { return }
+  @spool.wind_on(@new_silk())
+  @earlier_supper = @supper()
+  @dusk = Dusk {}
+  @evening += 1
+  @phase = :afternoon
+}
+
 pub fn Game.tick(edit self) -> List<Event> {
   // Nothing that happens to a thread gives its silk back, or costs any more.
   claim @spool == old @spool
@@ -79,14 +131,32 @@ pub fn Game.tick(edit self) -> List<Event> {
   for _ in 0..sways_per_tick { @sway(edit events) }
   @spider.run(@web, tick_seconds)
   if @spider.has_arrived() { @float_thread(edit events) }
+  if @spool.left == 0 { events += @wait_for_dusk() }
+  if @phase == :dusk { @hunt(edit events) }
   events
+}
+
+fn Game.hunt(edit self, edit events: List<Event>) {
+  claim @spool == old @spool
+
+  @dusk.advance(@web, tick_seconds, edit events)
+  if @spider.has_arrived() {
+    @dusk.eat_at(@web, @spider.goal, edit events)
+    if @dusk.next_meal(@web, @spider.position) is some(meal) { @spider.head_for(@web, meal) }
+  }
+
+  if @dusk.is_over(@web) {
+    @phase = :night
+    @spider.head_for(@web, perch)
+    events.push(:night_fell)
+  }
 }
 
 fn Game.sway(edit self, edit events: List<Event>) {
   claim @spool == old @spool
 
   wind = @wind()
-  damage = @web.sway([@spider.load()], wind)
+  damage = @web.sway(@dusk.loads() + [@spider.load()], wind)
   if damage.snapped.is_empty() { return }
 
   // Her way may be broken. If she has to leave her post, she lets go of the thread.
@@ -94,6 +164,7 @@ fn Game.sway(edit self, edit events: List<Event>) {
   @spider.head_for(@web, post)
   if @spider.goal != post { @thread = none }
   events.push(tear(@web, damage))
+  if @phase == :dusk { @dusk.suffer(@web, damage, edit events) }
 }
 
 fn Game.float_thread(edit self, edit events: List<Event>) {

@@ -7,14 +7,14 @@ fn run(edit game: Game, seconds: Int) -> List<Event> {
 const across = Aim { degrees: 2.0, lengths: 14 }
 
 test "a cast that misses still costs its silk, and leaves no strand" {
-  var game = Game(:hazel)
+  var game = Game(:hazel, 1)
   expect game.cast(Aim { degrees: 10.0, lengths: 2 })
   expect run(edit game, 4) is [:missed(2, _)]
   expect game.spool.left == 108 and game.web.strands.is_empty() and game.is_ready()
 }
 
 test "a cast that sticks adds all of its silk to the web, and a place to cast from" {
-  var game = Game(:hazel)
+  var game = Game(:hazel, 1)
   expect game.cast(across)
   expect run(edit game, 4) is [:stuck(_, true)]
   expect game.spool.left == 96 and game.web.strands.size == 28
@@ -27,17 +27,43 @@ test "a cast that sticks adds all of its silk to the web, and a place to cast fr
 }
 
 test "there's one thread in the air at a time, and the spider stays with it" {
-  var game = Game(:hazel)
+  var game = Game(:hazel, 1)
   expect game.cast(across)
   expect not game.cast(across) and not game.walk_to(perch)
   expect game.spool.left == 96
 }
 
 test "a cast waits for the spider to get there" {
-  var game = Game(:hazel)
+  var game = Game(:hazel, 1)
   expect game.cast(across)
   _ = run(edit game, 4)
   expect game.walk_to(28) and game.cast(Aim { degrees: 180.0, lengths: 5 })
   for _ in 0..30 { _ = game.tick() }
   expect game.thread?.tip == game.web.position(28)
+}
+
+test "dusk falls when the spool is empty, but not until the last thread is down" {
+  var game = Game(:hazel, 1)
+  for _ in 0..5 {
+    _ = run(edit game, 3)
+    expect game.cast(Aim { degrees: 48.0, lengths: 22 })
+  }
+
+  expect run(edit game, 1).is_empty() and game.phase == :afternoon
+  expect run(edit game, 2) is [:missed(22, _), :dusk_fell]
+}
+
+test "with no web there's no supper, and the stay ends after three evenings" {
+  var game = Game(:hazel, 1)
+  expect game.cast(Aim { degrees: 48.0, lengths: 15 })
+  _ = run(edit game, 3)
+  for silk in [95, 105, 110] {
+    expect game.spool.left == silk and not game.is_over()
+    expect game.wait_for_dusk() == [:dusk_fell]
+    expect game.wait_for_dusk().is_empty() and not game.cast(across)
+    expect run(edit game, 20) == [:night_fell]
+    game.sleep()
+  }
+
+  expect game.is_over() and game.supper() == 0
 }

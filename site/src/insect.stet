@@ -8,7 +8,7 @@ import ./strands { KnotId }
 pub table Species | supper: Size | reach: F64 | mass: F64 | strength: F64 | stamina_seconds: F64 {
   moth            | 1            | 15.0       | 4.0       | 3_000.0       | 1.5
   luna            | 3            | 22.0       | 12.0      | 9_000.0       | 2.5
-  beetle          | 5            | 17.0       | 70.0      | 62_000.0      | 3.5
+  beetle          | 5            | 17.0       | 70.0      | 44_000.0      | 3.5
 }
 
 // How long an insect is in sight before it crosses, and how long a swarm takes to pass.

@@ -8,7 +8,7 @@ import ./thread { Aim }
 // A hidden tab gets no frames, and the game shouldn't leap ahead when it comes back.
 const longest_frame_seconds = 0.1
 
-pub var current = Game(:hazel)
+pub var current = Game(:hazel, Random.below(1_000_000))
 pub var message: Text = commentary.opening
 
 pub fn cast(aim: Aim) { _ = @current.cast(aim) }
