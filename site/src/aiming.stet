@@ -1,8 +1,9 @@
-// How the pointer turns into walks and casts.
+// The cast that's being lined up, and how the pointer turns into walks and casts.
 import ./geometry { Point, distance, point }
 import ./play
 import ./strands { KnotId }
 import ./thread { Aim }
+import ./spool
 
 // How near to a ring a press has to be. It's in screen pixels, so that a finger can do it on a
 // phone.
@@ -19,6 +20,24 @@ pub var hovered: KnotId? = none
 
 // She can't aim further than the silk that she has left.
 pub live aim = Aim { ..@wanted, lengths: @wanted.lengths.clamp(1, max(1, play.current.spool.left)) }
+
+pub live degrees = @wanted.degrees.round().to_int_clamped(-180, 180)
+
+// A turn past either end comes round from the other.
+pub fn set_degrees(angle: Int) {
+  @wanted.degrees = F64(if angle.abs() <= 180 { angle } else { (angle + 180).floor_mod(360) - 180 })
+  call_off()
+}
+
+pub fn set_lengths(lengths: Int) {
+  @wanted.lengths = lengths.clamp(1, spool.longest_cast)
+  @hovered = none
+}
+
+pub fn cast() {
+  play.cast(@aim)
+  call_off()
+}
 
 pub fn pointer_down(event: PointerEvent) {
   if event.button != 0 or @press is not none or not play.current.is_ready() { return }

@@ -34,3 +34,10 @@ pub fn pieces_in(tab: BrowserTab, selector: Str) -> Int {
   outline = tab.attribute(css(selector), "d") else panic("it isn't a path")
   outline.bytes.count(byte => byte == 'M')
 }
+
+pub fn cast(tab: BrowserTab, degrees: Int, lengths: Int) {
+  tab.type("Aim", "{degrees}")
+  tab.type("Pay out", "{lengths}")
+  tab.click("Cast")
+  wait(4s)
+}

@@ -15,6 +15,17 @@ pub fn cast(aim: Aim) { _ = @current.cast(aim) }
 
 pub fn walk_to(knot: KnotId) { _ = @current.walk_to(knot) }
 
+// Walks to the ring that's `places` further on, in the order that they were spun.
+pub fn walk_on(places: Int) {
+  rings = @current.web.casting_points()
+  here = rings.find(@current.spider.goal) else return
+  walk_to(rings[(here + places).floor_mod(rings.size)])
+}
+
+pub fn wait_for_dusk() {
+  for happening in @current.wait_for_dusk() { announce(happening) }
+}
+
 task keep_time {
   var last_frame = await Window.next_frame(), seconds_owed = 0.0
   loop {

@@ -1,0 +1,69 @@
+// The bar under the picture, and the keys. Either can do all that the pointer does.
+import icons { Icon }
+import widgets/shortcuts { Command }
+import ./aiming
+import ./play
+import ./spool { longest_cast }
+
+pub type Order = turn(Int) | pay_out(Int) | walk(Int) | cast | wait_for_dusk
+
+pub const commands: List<Command<Order>> = [
+  Command { id: :turn(2), label: "Turn counterclockwise", keys: "left" },
+  Command { id: :turn(-2), label: "Turn clockwise", keys: "right" },
+  Command { id: :pay_out(1), label: "More silk", keys: "up" },
+  Command { id: :pay_out(-1), label: "Less silk", keys: "down" },
+  Command { id: :walk(1), label: "Walk to the next ring", keys: "n" },
+  Command { id: :walk(-1), label: "Walk to the previous ring", keys: "p" },
+  Command { id: :cast, label: "Cast", keys: "c" },
+  Command { id: :wait_for_dusk, label: "Wait for dusk", keys: "shift+d" },
+]
+
+pub fn obey(order: Order) {
+  match order {
+    :turn(by) => aiming.set_degrees(aiming.degrees + by)
+    :pay_out(more) => aiming.set_lengths(aiming.aim.lengths + more)
+    :walk(places) => play.walk_on(places)
+    :cast => aiming.cast()
+    :wait_for_dusk => play.wait_for_dusk()
+  }
+}
+
+pub view Controls() {
+  live lengths: Int = aiming.aim.lengths
+
+  <fieldset aria-label="Casting" disabled={play.current.phase != :afternoon}>
+    // A slider that has the focus keeps the arrow keys to itself.
+    <div
+      class="sliders"
+      on.keydown={if event.key.starts_with("Arrow") { event.stop_propagation() }}
+    >
+      <label>
+        <span>"Aim " <b class="degrees">"{aiming.degrees}°"</b></span>
+        <input
+          type="range"
+          aria-label="Aim"
+          min="-180"
+          max="180"
+          value={aiming.degrees}
+          on.input={aiming.set_degrees(value)}
+        />
+      </label>
+      <label>
+        <span>"Pay out " <b class="lengths">{@lengths.with_noun("length", "lengths")}</b></span>
+        <input
+          type="range"
+          aria-label="Pay out"
+          min="1"
+          max={min(longest_cast, play.current.spool.left)}
+          value={@lengths}
+          on.input={aiming.set_lengths(value)}
+        />
+      </label>
+    </div>
+    <div class="buttons">
+      <button class="primary" on.click={obey(:cast)}>"Cast"</button>
+      <button on.click={obey(:walk(1))}><Icon name={icons.footprints}/>"Next ring"</button>
+      <button on.click={obey(:wait_for_dusk)}><Icon name={icons.moon}/>"Wait for dusk"</button>
+    </div>
+  </fieldset>
+}

@@ -1,0 +1,51 @@
+import test_tabs { css, wait }
+import ./geometry { point }
+import ./page_helpers { cast, open_game, pieces_in, position_of, text_of }
+
+with test_tabs
+
+test "the keys aim, cast and walk" {
+  tab = open_game()
+  for key in ["left", "left", "right", "up", "up", "down"] { tab.press(key) }
+  expect text_of(tab, ".degrees") == "4°" and text_of(tab, ".lengths") == "15 lengths"
+
+  tab.press("c")
+  tab.press("c")
+  wait(4s)
+  expect text_of(tab, ".silk-left") == "95" and pieces_in(tab, ".silk.easy") == 30
+
+  tab.press("n")
+  wait(2s)
+  expect position_of(tab, ".spider") == position_of(tab, ".ring + .ring")
+  tab.press("p")
+  wait(2s)
+  expect position_of(tab, ".spider") == point(320.0, 235.0)
+}
+
+test "the aim comes round past 180, and a cast is never less than one length" {
+  tab = open_game()
+  tab.type("Aim", "180")
+  tab.type("Pay out", "1")
+  tab.focus("Cast")
+  tab.press("left")
+  tab.press("down")
+  expect text_of(tab, ".degrees") == "-178°" and text_of(tab, ".lengths") == "1 length"
+}
+
+test "an arrow key on one slider leaves the other alone" {
+  tab = open_game()
+  tab.press_in("Pay out", "left")
+  expect text_of(tab, ".degrees") == "2°"
+}
+
+test "she can't pay out more than she has, and the last length brings dusk" {
+  tab = open_game()
+  for _ in 0..4 { cast(tab, 48, 24) }
+  expect text_of(tab, ".silk-left") == "14" and text_of(tab, ".lengths") == "14 lengths"
+  expect tab.value("Pay out") == "14"
+
+  tab.click("Cast")
+  wait(3s)
+  expect text_of(tab, ".silk-left") == "0" and tab.is_disabled("Cast")
+  expect text_of(tab, ".message") == "The light is going, and here they come."
+}
