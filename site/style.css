@@ -24,6 +24,8 @@ main {
   background: none;
 }
 
+.theater { position: relative; }
+
 .stage {
   position: relative;
   aspect-ratio: 1100 / 660;

@@ -5,7 +5,15 @@ import ./board { Board }
 import ./controls { Controls }
 import ./gauges { Gauges }
 import ./play
+import ./report { Report }
 import ./scenery { Scenery }
+
+// The sun sinks as the spool empties.
+live gloom = if play.current.phase == :afternoon {
+  0.5 - 0.5 * F64(play.current.spool.left) / F64(play.current.spool.capacity)
+} else {
+  1.0
+}
 
 view Page() {
   var listener = shortcuts.Listener()
@@ -25,9 +33,12 @@ view Page() {
       </hgroup>
       <Gauges/>
     </header>
-    <div class="stage">
-      <Scenery place={@place} gloom={0.0}/>
-      <Board/>
+    <div class="theater">
+      <div class="stage">
+        <Scenery place={@place} gloom={@gloom}/>
+        <Board/>
+      </div>
+      if play.current.phase == :night { <Report/> }
     </div>
     <p class="message" role="status">{play.message}</p>
     <Controls/>

@@ -31,6 +31,7 @@ text {
 .silk.cut_off { stroke: #9fb0cc; opacity: 0.5; }
 .silk.taut { stroke: #ffc85c; }
 .silk.straining { stroke: #ff5d4d; stroke-width: calc(var(--line) * 1.5); }
+.dragline { stroke: var(--silk); opacity: 0.4; }
 .glue { fill: var(--silk); }
 
 .halo { stroke: var(--silk); stroke-width: calc(var(--line) * 0.8); opacity: 0; transition: opacity 0.2s, scale 0.15s; }

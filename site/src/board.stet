@@ -1,10 +1,12 @@
 // Everything in the picture that moves.
 import ./aiming
 import ./creatures
+import ./dusk { place_of }
 import ./geometry { height, width }
 import ./paths
 import ./play
 import ./thread
+import ./visitors { Haunt, Visitor }
 import ./web { Web }
 
 pub view Board() {
@@ -23,6 +25,9 @@ pub view Board() {
     on.pointerleave={aiming.pointer_leave()}
     on.pointercancel={aiming.call_off()}
   >
+    if @game.phase == :afternoon {
+      for i, swarm in @game.clearing.swarms(@game.evening) key i { <Haunt swarm={swarm}/> }
+    }
     <Silk silk={@game.web}/>
     if @game.thread is some(floating) {
       <path class="floating" d={paths.line(@game.floating_line())}/>
@@ -30,6 +35,10 @@ pub view Board() {
     }
     <Rings silk={@game.web}/>
     if @game.is_ready() and aiming.hovered is none { <Forecast/> }
+    for bug in @game.dusk.insects { <Visitor bug={bug} spot={place_of(bug, @game.web)}/> }
+    if @game.spider.is_retreating {
+      <path class="dragline" d={paths.line([@game.spider.position, @game.origin()])}/>
+    }
     <creatures.Weaver her={@game.spider} seconds={@game.seconds}/>
   </svg>
 }

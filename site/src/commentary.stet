@@ -1,12 +1,24 @@
 // What the line under the picture says.
 import ./event { Event }
+import ./insect { Species }
 
 pub const opening =
   "Point just past a twig on the far tree, and click or tap to cast your first thread."
 
+pub const morning = "A new day, and the swarms have moved. Mend the web, or reach out to them."
+
+pub fn counted(count: Size, species: Species) -> Text {
+  match species {
+    :moth => count.with_noun("moth", "moths")
+    :luna => count.with_noun("luna moth", "luna moths")
+    :beetle => count.with_noun("beetle", "beetles")
+  }
+}
+
 pub fn about(happening: Event) -> Text? {
   match happening {
-    :stuck(_, true) => "Stuck to the tree. Cast again, or pick any ring to walk there."
+    :stuck(_, true) =>
+      "Stuck fast. Pick any ring to cast from, and fill the dotted circles with silk before dusk."
     :stuck(_, false) => "Stuck to the silk. That junction is a place to cast from."
     :missed(lengths, _) => "Missed. The wind took {lengths.with_noun("length", "lengths")} of silk."
     :torn(_, []) => "A strand snapped."

@@ -27,3 +27,4 @@ dd {
 .silk-left { min-width: 3ch; }
 .wind { width: 5rem; }
 .vane { display: flex; color: var(--gold); }
+.supper { color: var(--gold); }

@@ -1,5 +1,6 @@
 // The figures above the picture.
 import icons { Icon }
+import ./clearing { last_evening }
 import ./geometry { degrees_of }
 import ./play
 
@@ -33,5 +34,7 @@ pub view Gauges() {
         {wind_word(@wind.length().to_int_clamped())}
       </dd>
     </div>
+    <div><dt>"Evening"</dt><dd class="evening">"{play.current.evening} of {last_evening}"</dd></div>
+    <div><dt>"Supper"</dt><dd class="supper">"{play.current.supper()}"</dd></div>
   </dl>
 }

@@ -1,5 +1,5 @@
 // Steps and questions that the page's tests share. Positions are in the picture's units.
-import test_tabs { BrowserTab, css, open_tab, wait }
+import test_tabs { BrowserTab, becomes_true, css, open_tab, wait }
 import ./geometry { Point, point }
 
 pub fn open_game() -> BrowserTab {
@@ -40,4 +40,18 @@ pub fn cast(tab: BrowserTab, degrees: Int, lengths: Int) {
   tab.type("Pay out", "{lengths}")
   tab.click("Cast")
   wait(4s)
+}
+
+pub fn numbers_in(tab: BrowserTab, selector: Str) -> List<Int> {
+  tab.texts(css(selector))
+    .join(" ")
+    .replace(".", "")
+    .words()
+    .list()
+    .filter_map(word => word.to_int())
+}
+
+pub fn sit_out_dusk(tab: BrowserTab) {
+  tab.click("Wait for dusk")
+  expect becomes_true(40s, () => tab.count(css(".report")) == 1)
 }

@@ -1,4 +1,5 @@
 // The game that's being played, and the clock that drives it.
+import ./clearing { Clearing }
 import ./commentary
 import ./event { Event }
 import ./game { Game, tick_seconds }
@@ -8,8 +9,15 @@ import ./thread { Aim }
 // A hidden tab gets no frames, and the game shouldn't leap ahead when it comes back.
 const longest_frame_seconds = 0.1
 
-pub var current = Game(:hazel, Random.below(1_000_000))
+pub var current = new_game(:hazel)
 pub var message: Text = commentary.opening
+
+fn new_game(place: Clearing) -> Game { Game(place, Random.below(1_000_000)) }
+
+pub fn start(place: Clearing) {
+  @current = new_game(place)
+  @message = commentary.opening
+}
 
 pub fn cast(aim: Aim) { _ = @current.cast(aim) }
 
@@ -24,6 +32,11 @@ pub fn walk_on(places: Int) {
 
 pub fn wait_for_dusk() {
   for happening in @current.wait_for_dusk() { announce(happening) }
+}
+
+pub fn sleep_until_morning() {
+  @current.sleep()
+  @message = commentary.morning
 }
 
 task keep_time {

@@ -1,0 +1,55 @@
+import test_tabs { becomes_true, css, role, wait }
+import ./geometry { distance, point }
+import ./page_helpers { cast, numbers_in, open_game, pieces_in, position_of, sit_out_dusk, text_of }
+
+with test_tabs
+
+test "a stay with no web ends hungry after three evenings, and can be played again" {
+  set_time_limit(120s)
+  tab = open_game()
+  expect text_of(tab, ".haunt text") == "26 moths|2 beetles"
+  expect position_of(tab, ".haunt.moth") == point(530.0, 310.0)
+  cast(tab, 48, 13)
+
+  sit_out_dusk(tab)
+  expect text_of(tab, ".catch dt") == "Moths, 0 of 26|Beetles, 0 of 2|Supper tonight"
+  expect text_of(tab, ".overnight") == "Overnight she makes 10 lengths of silk."
+  tab.click("Next day")
+  expect text_of(tab, ".evening") == "2 of 3" and text_of(tab, ".silk-left") == "107"
+  expect text_of(tab, ".haunt text") == "26 moths|3 luna moths|3 beetles"
+
+  sit_out_dusk(tab)
+  expect text_of(tab, ".overnight") == "Overnight she makes 3 lengths of silk."
+  tab.click("Next day")
+  sit_out_dusk(tab)
+  expect tab.is_visible("A hungry stay") and tab.is_visible(role(:img, "0 of 3 stars"))
+  expect text_of(tab, ".ending p") == "Supper in all: 0. The next star is at 20."
+
+  tab.click("Spin again")
+  expect text_of(tab, ".evening") == "1 of 3" and tab.count(css(".report")) == 0
+}
+
+test "the count adds up, agrees with the picture, and becomes the next day's silk" {
+  set_time_limit(120s)
+  tab = open_game()
+  for (degrees, lengths) in [(2, 14), (-15, 14), (-25, 14), (-10, 15), (48, 24)] {
+    cast(tab, degrees, lengths)
+  }
+
+  looks = [".silk.easy", ".silk.taut", ".silk.straining", ".silk.cut_off"]
+  strands_before = looks.sum(look => pieces_in(tab, look))
+  sit_out_dusk(tab)
+
+  [moths, 26, beetles, 2] = numbers_in(tab, ".catch dt") else panic("the rows have changed")
+  supper = moths + 5 * beetles
+  expect moths > 0 and numbers_in(tab, ".catch dd") == [moths, 5 * beetles, supper]
+  expect numbers_in(tab, ".supper") == [supper]
+
+  [snapped, fallen, stranded] = numbers_in(tab, ".damage dd") else panic("the rows have changed")
+  expect looks.sum(look => pieces_in(tab, look)) == strands_before - snapped - fallen
+  expect tab.count(css(".visitor.stuck")) == stranded
+
+  tab.click("Next day")
+  expect numbers_in(tab, ".silk-left") == [29 + 10 + 2 * supper]
+  expect numbers_in(tab, ".supper") == [supper] and tab.count(css(".visitor")) == 0
+}
