@@ -24,7 +24,7 @@ test "a click on a ring walks there, and a drag from one walks and casts" {
   tab = open_game()
   click_at(tab, 860.0, 220.0)
   wait(3s)
-  expect pieces_in(tab, ".silk.easy") == 28 and tab.count(css(".ring")) == 2
+  expect pieces_in(tab, ".silk.easy") == 27 and tab.count(css(".ring")) == 2
 
   far = position_of(tab, ".ring + .ring")
   click_at(tab, far.x + 5.0, far.y)

@@ -39,5 +39,6 @@ text {
 .ready .hovered .halo { opacity: 1; scale: 1.7; stroke: var(--gold); fill: #ffd98a33; }
 
 .forecast { stroke: var(--gold); stroke-width: var(--line); }
+.forecast.sticks { --gold: #b2f5c8; }
 .course { stroke-dasharray: 1 6; opacity: 0.6; }
 .beads { stroke-width: calc(var(--line) * 3); }

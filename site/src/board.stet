@@ -30,7 +30,7 @@ pub view Board() {
     }
     <Silk silk={@game.web}/>
     if @game.thread is some(floating) {
-      <path class="floating" d={paths.line(@game.floating_line())}/>
+      <path class="floating" d={paths.line(floating.line(@game.origin()))}/>
       <circle class="glue" r="3" transform={paths.moved_to(floating.tip)}/>
     }
     <Rings silk={@game.web}/>
@@ -83,18 +83,21 @@ view Rings(silk: Web) {
   }
 }
 
-// There's a bead for each length that the cast would cost.
 view Forecast() {
-  live origin = play.current.origin()
-  live marks = thread.forecast(@origin, aiming.aim, play.current.wind())
+  live game = play.current
+  live expected =
+    thread.forecast(@game.origin(), aiming.aim, @game.wind(), @game.clearing.limbs(), @game.web)
+  live spare = if @expected.will_stick { aiming.aim.lengths - @expected.marks.size } else { 0 }
 
-  <g class="forecast">
-    <path class="course" d={paths.line([@origin] + @marks)}/>
-    <path class="beads" d={@marks.map(paths.dot).join("")}/>
-    if @marks.last() is some(end) {
+  <g class="forecast" class.sticks={@expected.will_stick}>
+    <path class="course" d={paths.line([@game.origin()] + @expected.marks)}/>
+    <path class="beads" d={@expected.marks.map(paths.dot).join("")}/>
+    if @expected.marks.last() is some(end) {
       <g transform={paths.moved_to(end)}>
         <circle r="7"/>
-        <text y="-14">"{aiming.aim.lengths}"</text>
+        <text y="-14">
+          "{aiming.aim.lengths}" if @spare > 0 { " ({@spare} spare)" }
+        </text>
       </g>
     }
   </g>

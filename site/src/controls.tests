@@ -12,7 +12,7 @@ test "the keys aim, cast and walk" {
   tab.press("c")
   tab.press("c")
   wait(4s)
-  expect text_of(tab, ".silk-left") == "95" and pieces_in(tab, ".silk.easy") == 30
+  expect text_of(tab, ".silk-left") == "95" and pieces_in(tab, ".silk.easy") == 27
 
   tab.press("n")
   wait(2s)
@@ -48,4 +48,14 @@ test "she can't pay out more than she has, and the last length brings dusk" {
   wait(3s)
   expect text_of(tab, ".silk-left") == "0" and tab.is_disabled("Cast")
   expect text_of(tab, ".message") == "The light is going, and here they come."
+}
+
+test "the forecast says whether a cast will stick, and how much of it is spare" {
+  // The bough above the perch is between three and four lengths away.
+  tab = open_game()
+  tab.type("Aim", "90")
+  tab.type("Pay out", "3")
+  expect text_of(tab, ".forecast text") == "3" and tab.count(css(".forecast.sticks")) == 0
+  tab.type("Pay out", "6")
+  expect text_of(tab, ".forecast.sticks text") == "6 (2 spare)"
 }

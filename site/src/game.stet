@@ -69,12 +69,6 @@ pub fn Game.new_silk(self) -> Size {
   @spool.room_for(silk_per_night + silk_per_bite * @dusk.supper())
 }
 
-// The thread that's in the air, from the spider to its tip.
-pub fn Game.floating_line(self) -> List<Point> {
-  floating = @thread else return []
-  [@origin()] + floating.bends(@origin(), floating.tip) + [floating.tip]
-}
-
 pub fn Game.walk_to(edit self, knot: KnotId) -> Bool {
   claim @spool == old @spool
 
@@ -172,12 +166,13 @@ fn Game.float_thread(edit self, edit events: List<Event>) {
 
   var floating = @thread else return
   floating.drift(@origin(), @wind())
+  found = floating.feel_for_hold(@origin(), @clearing.limbs(), @web)
   @thread = floating
 
-  if floating.hold(@origin(), @clearing.limbs(), @web) is some(hold) {
+  if found is some(hold) {
     @make_fast(hold, edit events)
   } else if floating.has_missed() {
-    events.push(:missed(floating.lengths, @floating_line()))
+    events.push(:missed(floating.lengths, floating.line(@origin())))
     @thread = none
   }
 }

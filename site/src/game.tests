@@ -13,17 +13,17 @@ test "a cast that misses still costs its silk, and leaves no strand" {
   expect game.spool.left == 108 and game.web.strands.is_empty() and game.is_ready()
 }
 
-test "a cast that sticks adds all of its silk to the web, and a place to cast from" {
+test "a cast that sticks costs all of its silk, and adds a thread and a place to cast from" {
   var game = Game(:hazel, 1)
   expect game.cast(across)
   expect run(edit game, 4) is [:stuck(_, true)]
-  expect game.spool.left == 96 and game.web.strands.size == 28
-  expect game.web.casting_points() == [0, 28]
+  expect game.spool.left == 96 and game.web.strands.size == 27
+  expect game.web.casting_points() == [0, 27]
 
   expect not game.walk_to(14)
-  expect game.walk_to(28)
+  expect game.walk_to(27)
   _ = run(edit game, 2)
-  expect game.spider.position == game.web.position(28) and game.origin().x > 750.0
+  expect game.spider.position == game.web.position(27) and game.origin().x > 750.0
 }
 
 test "there's one thread in the air at a time, and the spider stays with it" {
@@ -37,9 +37,9 @@ test "a cast waits for the spider to get there" {
   var game = Game(:hazel, 1)
   expect game.cast(across)
   _ = run(edit game, 4)
-  expect game.walk_to(28) and game.cast(Aim { degrees: 180.0, lengths: 5 })
+  expect game.walk_to(27) and game.cast(Aim { degrees: 180.0, lengths: 5 })
   for _ in 0..30 { _ = game.tick() }
-  expect game.thread?.tip == game.web.position(28)
+  expect game.thread?.tip == game.web.position(27)
 }
 
 test "dusk falls when the spool is empty, but not until the last thread is down" {

@@ -16,6 +16,13 @@ const sticking_reach = 5.0
 // The tip isn't sticky this near to the spider, or it would never get clear of her footing.
 const clearance = 30.0
 
+// Nor does it stick to silk until it has been this far from any, so that a cast can run alongside a
+// thread that leaves the same junction.
+const open_air = 11.0
+
+// A strand that she pulls tight is stretched by up to 2%, which tugs at whatever it has stuck to.
+const tight_strand: F64 = springs.strand_length * 1.02
+
 const floating_seconds = 2.8
 const sinking_speed = 55.0
 
@@ -30,7 +37,13 @@ pub fn Aim.toward(origin: Point, target: Point) -> Aim {
   }
 }
 
-pub data Thread { lengths: Lengths, tip: Point, velocity: Point, age: F64 = 0.0 }
+pub data Thread {
+  lengths: Lengths,
+  tip: Point,
+  velocity: Point,
+  age: F64 = 0.0,
+  is_in_the_open: Bool = false,
+}
 
 pub fn Thread.new(origin: Point, aim: Aim) -> Thread {
   // A longer thread is thrown harder, so that the air doesn't stop it before it's all paid out.
@@ -56,23 +69,40 @@ pub fn Thread.drift(edit self, origin: Point, wind: Point) {
   }
 }
 
-// What the tip is touching, if anything.
-pub fn Thread.hold(self, origin: Point, limbs: [Limb], silk: Web) -> Hold? {
+// What the tip has stuck to, if anything.
+pub fn Thread.feel_for_hold(edit self, origin: Point, limbs: [Limb], silk: Web) -> Hold? {
+  claim @lengths == old @lengths
+
+  @is_in_the_open = @is_in_the_open or silk.strand_near(@tip, open_air) is none
   if distance(origin, @tip) < clearance { return none }
   if limbs.any(wood => wood.is_within(sticking_reach, @tip)) { return :twig(@tip) }
+  if not @is_in_the_open { return none }
 
   // The thread might not stretch to the strand's further end.
   :silk(silk.nearer_end(try silk.strand_near(@tip, sticking_reach), origin))
 }
 
-// Where the thread bends on its way to `end`. Slack silk billows, by little enough that no strand
-// is stretched.
-pub fn Thread.bends(self, origin: Point, end: Point) -> List<Point> {
-  claim result.size + 1 == @lengths * strands_per_length
+// The whole thread as it floats, from the spider to its tip.
+pub fn Thread.line(self, origin: Point) -> List<Point> {
+  [origin] + @billowing(origin, @tip, @lengths * strands_per_length) + [@tip]
+}
 
-  count = @lengths * strands_per_length
-  span = distance(origin, end)
-  slack = max(0.0, @reach() * @reach() - span * span).sqrt()
+// Where the thread bends once it has stuck at `end`. She winds half of the spare silk into the
+// knot, or more if it would hang in a useless loop, and the rest sags.
+pub fn Thread.bends(self, origin: Point, end: Point) -> List<Point> {
+  claim result.size + 1 <= @lengths * strands_per_length
+
+  paid = @lengths * strands_per_length
+  needed = (distance(origin, end) / tight_strand).ceil().to_int_clamped(1, paid)
+  @billowing(origin, end, needed + min(paid - needed, needed) / 2)
+}
+
+// The points between `count` strands. Slack silk billows, by too little to stretch any of them.
+fn Thread.billowing(self, origin: Point, end: Point, count: Int) -> List<Point> {
+  claim result.size + 1 == count
+
+  (span, length) = (distance(origin, end), F64(count) * springs.strand_length)
+  slack = max(0.0, length * length - span * span).sqrt()
   billow = (end - origin).normalize_or_zero().perpendicular() * min(slack / 8.0, span / 14.0)
   List.filled_by(count - 1, i => {
     share = F64(i + 1) / F64(count)
@@ -80,14 +110,21 @@ pub fn Thread.bends(self, origin: Point, end: Point) -> List<Point> {
   })
 }
 
-// Where the tip would be as each length ran out, if the wind stayed as it is and nothing was hit.
-pub fn forecast(origin: Point, aim: Aim, wind: Point) -> List<Point> {
+// `marks` has the tip's position as each length runs out, and last the place where it sticks.
+pub data Forecast { marks: List<Point>, will_stick: Bool }
+
+// How a cast would go until it was all paid out, if the wind and the web stayed as they are.
+pub fn forecast(origin: Point, aim: Aim, wind: Point, limbs: [Limb], silk: Web) -> Forecast {
   var thread = Thread(origin, aim), marks = List<Point>()
   while marks.size < aim.lengths and not thread.has_missed() {
     thread.drift(origin, wind)
+    if thread.feel_for_hold(origin, limbs, silk) is not none {
+      return Forecast { marks: marks + [thread.tip], will_stick: true }
+    }
+
     next_mark = one_length * F64(marks.size + 1)
     if distance(origin, thread.tip) >= next_mark - 0.01 { marks.push(thread.tip) }
   }
 
-  marks
+  Forecast { marks, will_stick: false }
 }

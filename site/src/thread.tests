@@ -1,4 +1,5 @@
 import ./geometry { zero }
+import ./web_helpers { bridge }
 
 const post = Limb(2.0, [(300.0, -400.0), (300.0, 400.0)], tip_radius: 2.0)
 
@@ -6,7 +7,7 @@ fn land(aim: Aim, limbs: [Limb], silk: Web) -> Hold? {
   var thread = Thread(zero, aim)
   while not thread.has_missed() {
     thread.drift(zero, zero)
-    if thread.hold(zero, limbs, silk) is some(hold) { return hold }
+    if thread.feel_for_hold(zero, limbs, silk) is some(hold) { return hold }
   }
 
   none
@@ -40,16 +41,36 @@ test "however hard it's thrown, a thread sticks to the first strand in its way" 
 
 test "the wind carries a thread, and in still air it sinks" {
   aim = Aim { degrees: 0.0, lengths: 10 }
-  expect forecast(zero, aim, zero)[9].y > 20.0
-  expect forecast(zero, aim, point(0.0, -110.0))[9].y < -20.0
-  expect forecast(zero, aim, zero)[9].length().is_near(400.0, 0.1)
+  expect forecast(zero, aim, zero, [], Web(zero)).marks[9].y > 20.0
+  expect forecast(zero, aim, point(0.0, -110.0), [], Web(zero)).marks[9].y < -20.0
+  expect forecast(zero, aim, zero, [], Web(zero)).marks[9].length().is_near(400.0, 0.1)
 }
 
 test "a thread is never longer than the silk that was paid for it" (lengths: Lengths, turn: u8) {
   var thread = Thread(zero, Aim { degrees: F64(turn) * 1.5, lengths })
   while not thread.has_missed() {
     thread.drift(zero, point(-60.0, 20.0))
-    line = [zero] + thread.bends(zero, thread.tip) + [thread.tip]
+    line = thread.line(zero)
     for i in 1..line.size { expect distance(line[i - 1], line[i]) <= 20.001 }
   }
+}
+
+test "a cast doesn't snag on a thread that it sets out beside" {
+  expect land(Aim { degrees: -4.0, lengths: 8 }, [post], bridge(20)) is some(:twig(_))
+}
+
+test "half of the spare silk sags, unless that would make a loop" {
+  // It takes ten strands, or five lengths, to span 200.
+  counts = [5, 6, 8, 24].map(lengths => {
+    Thread(zero, Aim { degrees: 0.0, lengths }).bends(zero, point(200.0, 0.0)).size + 1
+  })
+
+  expect counts == [10, 11, 13, 15]
+}
+
+test "in a steady wind, the forecast ends just where the thread will stick" {
+  aim = Aim { degrees: 10.0, lengths: 12 }
+  expected = forecast(zero, aim, zero, [post], Web(zero))
+  expect expected.will_stick and expected.marks.size == 8
+  expect land(aim, [post], Web(zero)) == some(:twig(expected.marks[7]))
 }

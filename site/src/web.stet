@@ -68,8 +68,21 @@ pub fn Web.strain(self, strand: Strand) -> F64 { tension(@knots, strand) / tensi
 
 // The strand that's nearest to `spot`, if any is within `reach` of it.
 pub fn Web.strand_near(self, spot: Point, reach: F64) -> Strand? {
-  nearest = try @strands.min_by(strand => @gap(strand, spot))
-  if @gap(nearest, spot) <= reach { nearest } else { none }
+  var nearest: Strand? = none, least_gap = reach
+  for strand in @strands {
+    // Strands are short, so most can be ruled out by one end.
+    if (@knots[strand.from].position.x - spot.x).abs() > reach + 2.0 * springs.strand_length {
+      continue
+    }
+
+    gap = @gap(strand, spot)
+    if gap <= least_gap {
+      nearest = strand
+      least_gap = gap
+    }
+  }
+
+  nearest
 }
 
 fn Web.gap(self, strand: Strand, spot: Point) -> F64 {
