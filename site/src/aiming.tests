@@ -17,6 +17,7 @@ test "the forecast shows what a click will cost, and a miss costs it all the sam
   click_at(tab, 500.0, 235.0)
   wait(4s)
   expect text_of(tab, ".message") == "Missed. The wind took 5 lengths of silk."
+  expect tab.count(css(".lost")) == 1
   expect text_of(tab, ".silk-left") == "105" and pieces_in(tab, ".silk.easy") == 0
 }
 

@@ -1,6 +1,7 @@
 // Everything in the picture that moves.
 import ./aiming
 import ./creatures
+import ./drifting { Drifting }
 import ./dusk { place_of }
 import ./geometry { height, width }
 import ./paths
@@ -40,6 +41,7 @@ pub view Board() {
       <path class="dragline" d={paths.line([@game.spider.position, @game.origin()])}/>
     }
     <creatures.Weaver her={@game.spider} seconds={@game.seconds}/>
+    <Drifting sky={play.sky} wind={@game.wind()}/>
   </svg>
 }
 

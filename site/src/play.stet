@@ -1,4 +1,5 @@
 // The game that's being played, and the clock that drives it.
+import ./air { Air }
 import ./clearing { Clearing }
 import ./commentary
 import ./event { Event }
@@ -10,6 +11,7 @@ import ./thread { Aim }
 const longest_frame_seconds = 0.1
 
 pub var current = new_game(:hazel)
+pub var sky = Air()
 pub var message: Text = commentary.opening
 
 fn new_game(place: Clearing) -> Game { Game(place, Random.below(1_000_000)) }
@@ -45,6 +47,7 @@ task keep_time {
     now = await Window.next_frame()
     seconds = min((now - last_frame) / 1000.0, longest_frame_seconds)
     last_frame = now
+    @sky.blow(@current.wind(), seconds)
     seconds_owed += seconds
     while seconds_owed >= tick_seconds {
       seconds_owed -= tick_seconds
@@ -54,5 +57,6 @@ task keep_time {
 }
 
 fn announce(happening: Event) {
+  @sky.show(happening)
   if commentary.about(happening) is some(words) { @message = words }
 }
