@@ -40,3 +40,13 @@ hgroup p { margin: 0; font-size: 0.8rem; color: #9aa9bf; }
 h1 { font-size: clamp(1.15rem, 2.2vw, 1.55rem); font-style: italic; font-weight: 400; letter-spacing: 0; white-space: nowrap; }
 
 .message { margin: 0; min-height: 1lh; text-align: center; font: italic 1.08rem / 1.4 var(--font-heading); color: var(--gold); }
+
+dialog.roomy { width: min(50rem, 100% - 1rem); max-width: none; background: #131c2b; }
+dialog.roomy h2 { font: italic 1.5rem var(--font-heading); letter-spacing: 0; }
+.tools { display: flex; }
+
+@media (max-width: 54rem) {
+  main > header .gauges { order: 1; width: 100%; }
+  main > header { column-gap: 0; }
+  .message { min-height: 3lh; align-content: center; }
+}

@@ -1,7 +1,9 @@
 // A game in which a spider casts threads across a clearing, to catch her supper at dusk.
+import icons { Icon }
 import widgets/shortcuts
 import ./aiming
 import ./board { Board }
+import ./chooser { Chooser }
 import ./controls { Controls }
 import ./gauges { Gauges }
 import ./play
@@ -16,6 +18,7 @@ live gloom = if play.current.phase == :afternoon {
 }
 
 view Page() {
+  var is_choosing = false
   var listener = shortcuts.Listener()
   live place = play.current.clearing
 
@@ -32,15 +35,21 @@ view Page() {
         <p>"{@place.title} · {@place.weather}"</p>
       </hgroup>
       <Gauges/>
+      <div class="tools">
+        <button class="ghost" aria-label="Clearings" on.click={@is_choosing = true}>
+          <Icon name={icons.trees}/><span class="wide-only">"Clearings"</span>
+        </button>
+      </div>
     </header>
     <div class="theater">
       <div class="stage">
         <Scenery place={@place} gloom={@gloom}/>
         <Board/>
       </div>
-      if play.current.phase == :night { <Report/> }
+      if play.current.phase == :night { <Report on.move_on={@is_choosing = true}/> }
     </div>
     <p class="message" role="status">{play.message}</p>
     <Controls/>
+    if @is_choosing { <Chooser on.close={@is_choosing = false}/> }
   </main>
 }

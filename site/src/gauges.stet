@@ -15,7 +15,7 @@ pub view Gauges() {
   live spool = play.current.spool
   live wind = play.current.wind()
 
-  <dl>
+  <dl class="gauges">
     <div>
       <dt>"Silk"</dt>
       <dd>

@@ -4,6 +4,7 @@ import ./clearing { Clearing }
 import ./commentary
 import ./event { Event }
 import ./game { Game, tick_seconds }
+import ./records
 import ./strands { KnotId }
 import ./thread { Aim }
 
@@ -18,6 +19,7 @@ fn new_game(place: Clearing) -> Game { Game(place, Random.below(1_000_000)) }
 
 pub fn start(place: Clearing) {
   @current = new_game(place)
+  @sky = Air()
   @message = commentary.opening
 }
 
@@ -57,6 +59,10 @@ task keep_time {
 }
 
 fn announce(happening: Event) {
+  if happening is :night_fell and @current.is_over() {
+    records.note(@current.clearing, @current.supper())
+  }
+
   @sky.show(happening)
   if commentary.about(happening) is some(words) { @message = words }
 }

@@ -17,7 +17,7 @@ table row_title(species: Species) -> Str {
   :beetle => "Beetles"
 }
 
-pub view Report() {
+pub view Report(on.move_on) {
   live game = play.current
 
   <section class="report" aria-label="The evening's count">
@@ -25,6 +25,8 @@ pub view Report() {
     <Count/>
     if @game.is_over() {
       <Ending supper={@game.supper()}/>
+      <button class="primary" autofocus on.click={play.start(@game.clearing)}>"Spin again"</button>
+      <button on.click={on.move_on()}>"Another clearing"</button>
     } else {
       <p class="overnight">
         "Overnight she makes {@game.new_silk().with_noun("length", "lengths")} of silk."
@@ -65,9 +67,6 @@ view Ending(supper: Size) {
       }
     </p>
   </div>
-  <button class="primary" autofocus on.click={play.start(play.current.clearing)}>
-    "Spin again"
-  </button>
 }
 
 pub view Stars(supper: Size) {
