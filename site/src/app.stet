@@ -1,11 +1,13 @@
 // A game in which a spider casts threads across a clearing, to catch her supper at dusk.
 import icons { Icon }
 import widgets/shortcuts
+import widgets/tooltips
 import ./aiming
 import ./board { Board }
 import ./chooser { Chooser }
 import ./controls { Controls }
 import ./gauges { Gauges }
+import ./help { Help }
 import ./play
 import ./report { Report }
 import ./scenery { Scenery }
@@ -19,6 +21,7 @@ live gloom = if play.current.phase == :afternoon {
 
 view Page() {
   var is_choosing = false
+  var is_reading_help = false
   var listener = shortcuts.Listener()
   live place = play.current.clearing
 
@@ -39,6 +42,14 @@ view Page() {
         <button class="ghost" aria-label="Clearings" on.click={@is_choosing = true}>
           <Icon name={icons.trees}/><span class="wide-only">"Clearings"</span>
         </button>
+        <button
+          class="ghost icon"
+          aria-label="How to play"
+          data-tip="How to play"
+          on.click={@is_reading_help = true}
+        >
+          <Icon name={icons.circle_question_mark}/>
+        </button>
       </div>
     </header>
     <div class="theater">
@@ -51,5 +62,7 @@ view Page() {
     <p class="message" role="status">{play.message}</p>
     <Controls/>
     if @is_choosing { <Chooser on.close={@is_choosing = false}/> }
+    if @is_reading_help { <Help on.close={@is_reading_help = false}/> }
+    <tooltips.Tooltips/>
   </main>
 }
