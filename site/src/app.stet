@@ -11,6 +11,7 @@ import ./help { Help }
 import ./play
 import ./report { Report }
 import ./scenery { Scenery }
+import ./sound
 
 // The sun sinks as the spool empties.
 live gloom = if play.current.phase == :afternoon {
@@ -38,19 +39,7 @@ view Page() {
         <p>"{@place.title} · {@place.weather}"</p>
       </hgroup>
       <Gauges/>
-      <div class="tools">
-        <button class="ghost" aria-label="Clearings" on.click={@is_choosing = true}>
-          <Icon name={icons.trees}/><span class="wide-only">"Clearings"</span>
-        </button>
-        <button
-          class="ghost icon"
-          aria-label="How to play"
-          data-tip="How to play"
-          on.click={@is_reading_help = true}
-        >
-          <Icon name={icons.circle_question_mark}/>
-        </button>
-      </div>
+      <Tools on.choose={@is_choosing = true} on.help={@is_reading_help = true}/>
     </header>
     <div class="theater">
       <div class="stage">
@@ -65,4 +54,24 @@ view Page() {
     if @is_reading_help { <Help on.close={@is_reading_help = false}/> }
     <tooltips.Tooltips/>
   </main>
+}
+
+view Tools(on.choose, on.help) {
+  <div class="tools">
+    <button class="ghost" aria-label="Clearings" on.click={on.choose()}>
+      <Icon name={icons.trees}/><span class="wide-only">"Clearings"</span>
+    </button>
+    <button
+      class="ghost icon"
+      aria-label="Sound"
+      data-tip="Sound"
+      aria-pressed={sound.is_on}
+      on.click={sound.toggle()}
+    >
+      <Icon name={if sound.is_on { icons.volume_2 } else { icons.volume_x }}/>
+    </button>
+    <button class="ghost icon" aria-label="How to play" data-tip="How to play" on.click={on.help()}>
+      <Icon name={icons.circle_question_mark}/>
+    </button>
+  </div>
 }

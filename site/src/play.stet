@@ -5,6 +5,7 @@ import ./commentary
 import ./event { Event }
 import ./game { Game, tick_seconds }
 import ./records
+import ./sound
 import ./strands { KnotId }
 import ./thread { Aim }
 
@@ -64,5 +65,6 @@ fn announce(happening: Event) {
   }
 
   @sky.show(happening)
+  sound.play(happening)
   if commentary.about(happening) is some(words) { @message = words }
 }
