@@ -9,7 +9,7 @@
   --ember: #ff8663;
 }
 
-body { background: #0d141e; }
+:root, body { background: #0d141e; }
 
 /* The picture is as large as it can be while the bars above and below it stay on the screen. */
 main {
@@ -24,7 +24,10 @@ main {
   background: none;
 }
 
-.theater { position: relative; }
+.theater { position: relative; width: min(100%, (100dvh - 11.5rem) * 1100 / 660); margin-inline: auto; }
+
+/* A phone on its side has room for the picture alone. */
+@media (max-height: 36rem) { .theater { width: min(100%, (100dvh - 1rem) * 1100 / 660); } }
 
 .stage {
   position: relative;
@@ -46,6 +49,7 @@ dialog.roomy h2 { font: italic 1.5rem var(--font-heading); letter-spacing: 0; }
 .tools { display: flex; }
 
 @media (max-width: 54rem) {
+  main { align-content: start; }
   main > header .gauges { order: 1; width: 100%; }
   main > header { column-gap: 0; }
   .message { min-height: 3lh; align-content: center; }

@@ -1,4 +1,4 @@
-import test_tabs { browser_only, css, open_tab }
+import test_tabs { css, open_tab }
 
 with test_tabs
 
@@ -15,10 +15,20 @@ test "the help says what each insect is worth, and Escape closes it" {
 }
 
 test "sound is off until it's asked for" {
-  browser_only()
   tab = open_tab("/")
   expect tab.attribute("Sound", "aria-pressed") == "false"
   tab.click("Sound")
   tab.click("Wait for dusk")
   expect tab.attribute("Sound", "aria-pressed") == "true"
+}
+
+test "the whole picture fits on the screen of a phone or a small laptop" {
+  tab = open_tab("/")
+  for (width, height) in [(340, 700), (844, 390), (1280, 640)] {
+    tab.resize(width, height)
+    expect not tab.overflows_horizontally(css("html"))
+    expect tab.bounding_box(css(".board")).height < F64(height)
+  }
+
+  expect tab.bounding_box(css("main")).height <= 640.0
 }

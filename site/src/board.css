@@ -1,6 +1,7 @@
 .board {
-  /* Lines are thicker where the picture is small. */
+  /* Lines and the spider are larger where the picture is small. */
   --line: 1.5px;
+  --spider-size: 1;
   position: absolute;
   inset: 0;
   width: 100%;
@@ -10,7 +11,7 @@
   touch-action: none;
   will-change: transform;
 }
-@media (max-width: 40rem), (max-height: 30rem) { .board { --line: 2.8px; } }
+@media (max-width: 40rem), (max-height: 30rem) { .board { --line: 2.8px; --spider-size: 1.6; } }
 
 .ready { cursor: crosshair; }
 .ready.picking { cursor: pointer; }

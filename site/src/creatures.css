@@ -1,3 +1,4 @@
+.figure { scale: var(--spider-size); }
 .leg { stroke: #f0b070; stroke-width: 1.7; }
 .abdomen { fill: #d9772f; stroke: #4a2414; }
 .head { fill: #8f4a22; stroke: #4a2414; }

@@ -23,17 +23,19 @@ pub view Weaver(her: Spider, seconds: F64) {
     class="spider"
     transform="{paths.moved_to(her.position)} rotate({degrees_of(her.facing).to_fixed(0)})"
   >
-    for side in [1, -1] {
-      for i, leg in legs key i {
-        turn = @swing * F64(side * (i % 2 * 2 - 1))
-        <path class="leg" d={leg} transform="scale(1 {side}) rotate({turn.to_fixed(1)})"/>
+    <g class="figure">
+      for side in [1, -1] {
+        for i, leg in legs key i {
+          turn = @swing * F64(side * (i % 2 * 2 - 1))
+          <path class="leg" d={leg} transform="scale(1 {side}) rotate({turn.to_fixed(1)})"/>
+        }
       }
-    }
-    <ellipse class="abdomen" cx="-8" rx="10" ry="8"/>
-    <path class="cross" d="M-15 0h11M-8 -4v8"/>
-    <circle class="head" cx="5" r="5.2"/>
-    <path class="eyes" d="M7.5 -2.2h0M7.5 2.2h0"/>
-    <path class="pupils" d="M8.2 -2.2h0M8.2 2.2h0"/>
+      <ellipse class="abdomen" cx="-8" rx="10" ry="8"/>
+      <path class="cross" d="M-15 0h11M-8 -4v8"/>
+      <circle class="head" cx="5" r="5.2"/>
+      <path class="eyes" d="M7.5 -2.2h0M7.5 2.2h0"/>
+      <path class="pupils" d="M8.2 -2.2h0M8.2 2.2h0"/>
+    </g>
   </g>
 }
 

@@ -6,8 +6,8 @@ import ./game { silk_per_bite, silk_per_night }
 import ./insect { Species }
 
 table field_note(species: Species) -> Str {
-  :moth => "A moth is light, and easy to hold."
-  :luna => "A luna moth keeps to the edges."
+  :moth   => "A moth is light, and easy to hold."
+  :luna   => "A luna moth keeps to the edges."
   :beetle => "A beetle is heavy, and fights."
 }
 

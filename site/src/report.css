@@ -9,7 +9,7 @@
 }
 
 /* Where there's room, it sits over the far tree, so that the web can still be admired. */
-@media (min-width: 56rem) {
+@media (min-width: 56rem) and (min-height: 30rem) {
   .report { position: absolute; top: 50%; right: 1rem; width: 16.5rem; margin: 0; translate: 0 -50%; }
 }
 
