@@ -32,3 +32,10 @@ test "the whole picture fits on the screen of a phone or a small laptop" {
 
   expect tab.bounding_box(css("main")).height <= 640.0
 }
+
+test "random presses don't break the page" {
+  set_time_limit(120s)
+  tab = open_tab("/")
+  tab.set_frame_rate(10)
+  tab.run_random_steps(60)
+}

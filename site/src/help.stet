@@ -42,8 +42,9 @@ view Steps() {
     </p>
     <p>
       <b>"Walk"</b>
-      "Each thread leaves a ring where it sticks. Pick one to cast from there. She can only get to "
-      "rings and catches that are joined to her perch by silk, so give her a second way home."
+      "Each thread leaves a ring where it sticks. Pick one to cast from there, or drag to one "
+      "to cast at it. She can only get to rings and catches that are joined to her perch by silk, "
+      "so give her a second way home."
     </p>
     <p>
       <b>"Mind the strain"</b>

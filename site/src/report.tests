@@ -4,6 +4,8 @@ import ./page_helpers { cast, numbers_in, open_game, pieces_in, position_of, sit
 
 with test_tabs
 
+const looks = [".silk.easy", ".silk.taut", ".silk.straining", ".silk.cut_off"]
+
 test "a stay with no web ends hungry after three evenings, and can be played again" {
   set_time_limit(120s)
   tab = open_game()
@@ -36,7 +38,6 @@ test "the count adds up, agrees with the picture, and becomes the next day's sil
     cast(tab, degrees, lengths)
   }
 
-  looks = [".silk.easy", ".silk.taut", ".silk.straining", ".silk.cut_off"]
   strands_before = looks.sum(look => pieces_in(tab, look))
   sit_out_dusk(tab)
 
@@ -52,4 +53,19 @@ test "the count adds up, agrees with the picture, and becomes the next day's sil
   tab.click("Next day")
   expect numbers_in(tab, ".silk-left") == [29 + 10 + 2 * supper]
   expect numbers_in(tab, ".supper") == [supper] and tab.count(css(".visitor")) == 0
+}
+
+test "a web that's torn by beetles is counted as it's drawn" {
+  set_time_limit(120s)
+  tab = open_game()
+  tab.click("Clearings")
+  tab.click("Birch Ride")
+  for degrees in [-8, -14, -20] { cast(tab, degrees, 21) }
+
+  strands_before = looks.sum(look => pieces_in(tab, look))
+  sit_out_dusk(tab)
+  [snapped, fallen, stranded] = numbers_in(tab, ".damage dd") else panic("the rows have changed")
+  expect snapped > 0
+  expect looks.sum(look => pieces_in(tab, look)) == strands_before - snapped - fallen
+  expect tab.count(css(".visitor.stuck")) == stranded
 }

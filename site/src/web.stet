@@ -54,6 +54,9 @@ pub fn Web.is_reachable(self, knot: KnotId) -> Bool {
 // The perch, and each end of a thread that's connected to it, in the order that they were spun.
 pub fn Web.casting_points(self) -> List<KnotId> {
   claim every knot in result { is_connected(@strands, [perch], knot) }
+  claim every id, knot in @knots {
+    if knot.role != :bend and @is_reachable(id) { result.has(id) }
+  }
 
   var found = List<KnotId>()
   for id, knot in @knots {
