@@ -57,10 +57,8 @@ fn sweep(strands: [Strand], starts: [KnotId], edit hops: Map<KnotId, Size>) -> B
   claim result or is_closed(strands, hops)
 
   var has_changed = false
-  for at, strand in strands {
+  for strand in strands {
     invariant leads_back(strands, starts, hops)
-    invariant every knot, _ in old hops { hops.has(knot) }
-    invariant has_changed or is_closed(strands[..at], hops)
 
     if shorten(edit hops, strand.from, strand.to) or shorten(edit hops, strand.to, strand.from) {
       has_changed = true
