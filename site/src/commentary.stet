@@ -7,6 +7,8 @@ pub const opening =
 
 pub const morning = "A new day, and the swarms have moved. Mend the web, or reach out to them."
 
+pub const cut_off = "The faint silk is cut off from her perch. Land a thread on it to win it back."
+
 pub fn counted(count: Size, species: Species) -> Text {
   match species {
     :moth => count.with_noun("moth", "moths")

@@ -41,7 +41,7 @@ pub fn wait_for_dusk() {
 
 pub fn sleep_until_morning() {
   @current.sleep()
-  @message = commentary.morning
+  @message = if @current.web.has_cut_off_silk() { commentary.cut_off } else { commentary.morning }
 }
 
 task keep_time {

@@ -69,3 +69,15 @@ test "a web that's torn by beetles is counted as it's drawn" {
   expect looks.sum(look => pieces_in(tab, look)) == strands_before - snapped - fallen
   expect tab.count(css(".visitor.stuck")) == stranded
 }
+
+test "a beetle cuts her only bridge, and the morning says how to win the far end back" {
+  set_time_limit(120s)
+  tab = open_game()
+  tab.click("Clearings")
+  tab.click("Birch Ride")
+  cast(tab, -8, 21)
+  sit_out_dusk(tab)
+  tab.click("Next day")
+  expect pieces_in(tab, ".silk.cut_off") > 0 and tab.count(css(".ring")) == 1
+  expect text_of(tab, ".message").starts_with("The faint silk is cut off")
+}

@@ -51,6 +51,8 @@ pub fn Web.is_reachable(self, knot: KnotId) -> Bool {
   @hops_from_perch.has(knot)
 }
 
+pub fn Web.has_cut_off_silk(self) -> Bool { @strands.any(strand => not @is_reachable(strand.from)) }
+
 // The perch, and each end of a thread that's connected to it, in the order that they were spun.
 pub fn Web.casting_points(self) -> List<KnotId> {
   claim every knot in result { is_connected(@strands, [perch], knot) }
