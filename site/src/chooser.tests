@@ -40,5 +40,5 @@ test "a finished stay is recorded if it's the best so far, and the record outlas
   tab.reload()
   tab.click("Clearings")
   expect text_of(tab, ".best") == "Best: {max(earlier, supper)}|No record yet|Best: 80"
-  expect tab.is_visible(role(:img, "3 of 3 stars"))
+  expect tab.is_visible(role(:img, "3 of 3 stars")) and tab.count(css("#about-pine .earned")) == 3
 }
