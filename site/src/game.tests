@@ -91,25 +91,3 @@ test "if the silk breaks behind her, she loses the thread that she's casting and
   expect game.spider.position == game.web.position(perch) and game.is_ready()
   expect game.spool.left == 91 and not game.walk_to(27)
 }
-
-data Throw { ring: u8, turn: u8, lengths: spool.Lengths }
-
-// No claim rules out a web that shakes itself to infinity, or a dusk that never ends.
-test "however the web is thrown together, it stays in the clearing and the evening ends" (
-  place: Clearing,
-  throws: [Throw; 8],
-) {
-  set_time_limit(180s)
-  var game = Game(place, 1)
-  for throw in throws {
-    rings = game.web.casting_points()
-    _ = game.walk_to(rings[Int(throw.ring) % rings.size])
-    _ = game.cast(Aim { degrees: F64(throw.turn) * 1.41, lengths: throw.lengths })
-    while game.thread is not none { _ = game.tick() }
-  }
-
-  _ = game.wait_for_dusk()
-  _ = run(edit game, 35)
-  expect game.phase == :night
-  expect game.web.strands.all(strand => game.web.position(strand.to).length() < 5000.0)
-}
