@@ -124,6 +124,8 @@ pub fn Game.tick(edit self) -> List<Event> {
   @seconds += tick_seconds
   for _ in 0..sways_per_tick { @sway(edit events) }
   @spider.run(@web, tick_seconds)
+  origin = @origin()
+  if edit @thread is some(floating) { floating.wait_at(origin) }
   if @spider.has_arrived() { @float_thread(edit events) }
   if @spool.left == 0 { events += @wait_for_dusk() }
   if @phase == :dusk { @hunt(edit events) }

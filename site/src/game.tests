@@ -44,6 +44,32 @@ test "a cast waits for the spider to get there" {
   expect game.thread?.tip == game.web.position(27)
 }
 
+// There's a slack bridge, and a second thread from its far end has made a junction on it.
+fn game_with_junction() -> Game {
+  var game = Game(:hazel, 1)
+  expect game.cast(Aim { degrees: 2.0, lengths: 18 })
+  _ = run(edit game, 6)
+  expect game.walk_to(game.web.anchors[1]) and game.cast(Aim { degrees: 190.0, lengths: 12 })
+  while not game.is_ready() { _ = game.tick() }
+  game
+}
+
+test "a thread sets out from her ring, though the ring has moved while she walked there" {
+  var game = game_with_junction()
+  expect game.walk_to(game.web.casting_points()[1]) and game.cast(Aim { degrees: 90.0, lengths: 1 })
+  ring_at_first = game.origin()
+  while game.thread?.age == 0.0 {
+    expect game.thread?.tip == game.origin()
+    _ = game.tick()
+  }
+
+  expect geometry.distance(game.origin(), ring_at_first) > 5.0
+
+  // This thread leaves at 126 a second, so it goes about 1 in its first tick.
+  tip = game.thread?.tip else panic("it's still in the air")
+  expect geometry.distance(tip, game.spider.position) < 1.1
+}
+
 test "dusk falls when the spool is empty, but not until the last thread is down" {
   var game = Game(:hazel, 1)
   for _ in 0..5 {

@@ -55,6 +55,11 @@ fn Thread.reach(self) -> F64 { one_length * F64(@lengths) }
 
 pub fn Thread.has_missed(self) -> Bool { @age >= floating_seconds }
 
+// A thread waits at its ring until the spider gets there, and meanwhile the ring may sway.
+pub fn Thread.wait_at(edit self, origin: Point) {
+  if @age == 0.0 { @tip = origin }
+}
+
 // Moves the tip on by one step. It gradually takes on the speed of the air.
 pub fn Thread.drift(edit self, origin: Point, wind: Point) {
   @age += step_seconds
