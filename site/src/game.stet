@@ -8,7 +8,7 @@ import ./insect
 import ./spider { Spider }
 import ./spool { Spool }
 import ./strands { KnotId, Strand, is_connected }
-import ./thread { Aim, Thread, strands_per_length }
+import ./thread { Aim, Thread, is_on_wood, strands_per_length }
 import ./web { Damage, Hold, Web, perch }
 
 // The game moves in fixed ticks, so that it plays the same on any screen.
@@ -39,6 +39,11 @@ pub type Game {
   claim is_connected(@web.strands, [perch], @spider.goal)
   // There's never more silk in the clearing than she has paid for.
   claim @web.strands.size + strands_in(@thread) <= @spool.spent * strands_per_length
+  // The perch is at the tip of its bough, and each of the other anchors is on wood too.
+  claim identical(@web.position(perch), @clearing.perch())
+  claim every anchor in @web.anchors {
+    anchor == perch or is_on_wood(@clearing.limbs(), @web.position(anchor))
+  }
 
 spec fn strands_in(floating: Thread?) -> Int { (floating?.lengths else 0) * strands_per_length }
 
@@ -180,6 +185,7 @@ fn Game.float_thread(edit self, edit events: List<Event>) {
 }
 
 fn Game.make_fast(edit self, hold: Hold, edit events: List<Event>) {
+  proved require if hold is :twig(spot) { is_on_wood(@clearing.limbs(), spot) }
   claim @spool == old @spool
 
   floating = @thread else return

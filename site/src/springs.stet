@@ -29,6 +29,12 @@ fn tension_at(span: F64) -> F64 { max(0.0, span - strand_length) * stiffness }
 
 // Moves the knots on by one step.
 pub fn step(edit knots: [Knot], strands: [Strand], loads: [Load], wind: Point) {
+  claim knots.size == old knots.size
+  claim every id, was in old knots { knots[id].role == was.role }
+  claim every id, was in old knots {
+    if was.role == :anchor { identical(knots[id], was) }
+  }
+
   var masses = List.filled(knots.size, 0.0), forces = List.filled(knots.size, geometry.zero)
   for strand in strands {
     force = pull(knots[strand.from], knots[strand.to])

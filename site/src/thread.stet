@@ -74,13 +74,18 @@ pub fn Thread.drift(edit self, origin: Point, wind: Point) {
   }
 }
 
+pub fn is_on_wood(limbs: [Limb], spot: Point) -> Bool {
+  limbs.any(wood => wood.is_within(sticking_reach, spot))
+}
+
 // What the tip has stuck to, if anything.
 pub fn Thread.feel_for_hold(edit self, origin: Point, limbs: [Limb], silk: Web) -> Hold? {
   claim @lengths == old @lengths
+  claim if result is some(:twig(spot)) { identical(spot, @tip) and is_on_wood(limbs, spot) }
 
   @is_in_the_open = @is_in_the_open or silk.strand_near(@tip, open_air) is none
   if distance(origin, @tip) < clearance { return none }
-  if limbs.any(wood => wood.is_within(sticking_reach, @tip)) { return :twig(@tip) }
+  if is_on_wood(limbs, @tip) { return :twig(@tip) }
   if not @is_in_the_open { return none }
 
   // The thread might not stretch to the strand's further end.

@@ -23,6 +23,20 @@ test "a thread sticks to a twig that it can reach, and misses one that it can't"
   expect land(Aim { degrees: 0.0, lengths: 7 }, [post], Web(zero)) is none
 }
 
+// The claims about anchors go by this function.
+test "a point is on wood if it's within 5 of the bark, which tapers" {
+  bough = Limb(10.0, [(0.0, 0.0), (100.0, 0.0)], tip_radius: 2.0)
+  for (x, y) in [(0.0, 14.9), (50.0, -10.9), (106.9, 0.0), (293.1, 0.0)] {
+    expect is_on_wood([bough, post], point(x, y))
+  }
+
+  for (x, y) in [(0.0, 15.1), (50.0, -11.1), (107.1, 0.0), (-15.1, 0.0), (292.9, 0.0)] {
+    expect not is_on_wood([bough, post], point(x, y))
+  }
+
+  expect not is_on_wood([], zero)
+}
+
 test "a thread doesn't stick to the twig that it's cast from" {
   footing = Limb(8.0, [(-100.0, 0.0), (10.0, 0.0)])
   expect land(Aim { degrees: 0.0, lengths: 3 }, [footing], Web(zero)) is none

@@ -26,6 +26,17 @@ pub type Web {
   claim every knot: KnotId {
     @hops_from_perch.has(knot) == is_connected(@strands, [perch], knot)
   }
+  // The knots that hold the web up are just those that the springs keep still.
+  claim every id, knot in @knots { (knot.role == :anchor) == @anchors.has(id) }
+  claim @anchors.has(perch) and every anchor in @anchors { anchor < @knots.size }
+  // An anchor never moves, and never comes loose.
+  claim every method { keeps_anchors(old self, self) }
+
+pub spec fn keeps_anchors(before: Web, after: Web) -> Bool {
+  every anchor in before.anchors {
+    after.anchors.has(anchor) and identical(after.knots[anchor], before.knots[anchor])
+  }
+}
 
 pub data Damage { snapped: List<Strand> = [], fallen: List<Strand> = [] }
 
@@ -33,7 +44,8 @@ pub data Damage { snapped: List<Strand> = [], fallen: List<Strand> = [] }
 pub type Hold = twig(Point) | silk(KnotId)
 
 pub fn Web.new(perch_position: Point) -> Web {
-  claim result.strands.is_empty()
+  claim result.strands.is_empty() and result.anchors == [perch]
+  claim identical(result.position(perch), perch_position)
 
   Web {
     knots: [Knot { position: perch_position, role: :anchor }],
@@ -104,6 +116,14 @@ pub fn Web.spin(edit self, origin: KnotId, bends: [Point], hold: Hold) -> Damage
   proved require @is_reachable(origin)
   claim @strands.size + result.snapped.size + result.fallen.size
     == old @strands.size + bends.size + 1
+
+  // The only new anchor is where the thread has stuck to a twig.
+  claim if hold is :twig(spot) {
+    @anchors == old @anchors + [@knots.size - 1]
+      and identical(@knots[@knots.size - 1].position, spot)
+  } else {
+    @anchors == old @anchors
+  }
 
   var last = origin
   for position in bends {
