@@ -45,7 +45,7 @@ pub fn Dusk.suffer(edit self, silk: Web, damage: Damage, edit events: List<Event
 
   for edit bug in @insects {
     knot = bug.knot() else continue
-    if not silk.strands.any(strand => strand.touches(knot)) {
+    if not silk.has_silk_at(knot) {
       bug.meet(if bug.is_struggling() { :flown } else { :dropped }, silk.position(knot))
     }
   }

@@ -186,6 +186,7 @@ fn Game.float_thread(edit self, edit events: List<Event>) {
 
 fn Game.make_fast(edit self, hold: Hold, edit events: List<Event>) {
   proved require if hold is :twig(spot) { is_on_wood(@clearing.limbs(), spot) }
+  proved require if hold is :silk(knot) { @web.has_silk_at(knot) }
   claim @spool == old @spool
 
   floating = @thread else return

@@ -82,6 +82,7 @@ pub fn is_on_wood(limbs: [Limb], spot: Point) -> Bool {
 pub fn Thread.feel_for_hold(edit self, origin: Point, limbs: [Limb], silk: Web) -> Hold? {
   claim @lengths == old @lengths
   claim if result is some(:twig(spot)) { identical(spot, @tip) and is_on_wood(limbs, spot) }
+  claim if result is some(:silk(knot)) { silk.has_silk_at(knot) }
 
   @is_in_the_open = @is_in_the_open or silk.strand_near(@tip, open_air) is none
   if distance(origin, @tip) < clearance { return none }

@@ -26,6 +26,7 @@ pub type Web {
   claim every knot: KnotId {
     @hops_from_perch.has(knot) == is_connected(@strands, [perch], knot)
   }
+  claim every strand in @strands { strand.from < @knots.size and strand.to < @knots.size }
   // The knots that hold the web up are just those that the springs keep still.
   claim every id, knot in @knots { (knot.role == :anchor) == @anchors.has(id) }
   claim @anchors.has(perch) and every anchor in @anchors { anchor < @knots.size }
@@ -63,6 +64,8 @@ pub fn Web.is_reachable(self, knot: KnotId) -> Bool {
   @hops_from_perch.has(knot)
 }
 
+pub fn Web.has_silk_at(self, knot: KnotId) -> Bool { @strands.any(strand => strand.touches(knot)) }
+
 pub fn Web.has_cut_off_silk(self) -> Bool { @strands.any(strand => not @is_reachable(strand.from)) }
 
 // The perch, and each end of a thread that's connected to it, in the order that they were spun.
@@ -85,6 +88,8 @@ pub fn Web.strain(self, strand: Strand) -> F64 { tension(@knots, strand) / tensi
 
 // The strand that's nearest to `spot`, if any is within `reach` of it.
 pub fn Web.strand_near(self, spot: Point, reach: F64) -> Strand? {
+  claim if result is some(strand) { @strands.has(strand) }
+
   var nearest: Strand? = none, least_gap = reach
   for strand in @strands {
     // Strands are short, so most can be ruled out by one end.
@@ -114,8 +119,29 @@ pub fn Web.nearer_end(self, strand: Strand, spot: Point) -> KnotId {
 // Adds a thread that runs from `origin`, through a new knot at each of `bends`, to `hold`.
 pub fn Web.spin(edit self, origin: KnotId, bends: [Point], hold: Hold) -> Damage {
   proved require @is_reachable(origin)
+  proved require if hold is :silk(knot) { @has_silk_at(knot) }
   claim @strands.size + result.snapped.size + result.fallen.size
     == old @strands.size + bends.size + 1
+
+  // The new strands join the old ones, and then snap, fall or stay by the same rule as in `sway`.
+  spec first = old @knots.size
+  spec far_end = if hold is :silk(knot) { knot } else { first + bends.size }
+  claim is_fair(
+    old @strands + chain(origin, first, bends.size, far_end),
+    @knots,
+    @anchors,
+    @strands,
+    result,
+  )
+
+  // No old knot moves, and the only one to change is a bend that becomes a junction.
+  claim every id, was in old @knots {
+    is_new_junction = hold == :silk(id) and was.role == :bend
+    identical(@knots[id], if is_new_junction { Knot { ..was, role: :junction } } else { was })
+  }
+
+  claim every i, position in bends { identical(@knots[first + i], Knot { position, role: :bend }) }
+  claim @knots.size == first + bends.size + if hold is :twig(_) { 1 } else { 0 }
 
   // The only new anchor is where the thread has stuck to a twig.
   claim if hold is :twig(spot) {
@@ -126,7 +152,17 @@ pub fn Web.spin(edit self, origin: KnotId, bends: [Point], hold: Hold) -> Damage
   }
 
   var last = origin
-  for position in bends {
+  for done, position in bends {
+    invariant @knots.size == first + done
+    invariant every id, was in old @knots { identical(@knots[id], was) }
+    invariant every i in 0..done { identical(@knots[first + i], Knot { position: bends[i] }) }
+    invariant last == if done == 0 { origin } else { first + done - 1 }
+    invariant if done == 0 {
+      @strands == old @strands
+    } else {
+      @strands == old @strands + chain(origin, first, done - 1, last)
+    }
+
     @strands.push(Strand { from: last, to: @knots.size })
     last = @knots.size
     @knots.push(Knot { position })
@@ -137,6 +173,15 @@ pub fn Web.spin(edit self, origin: KnotId, bends: [Point], hold: Hold) -> Damage
   damage = shed(edit @strands, @knots, @anchors)
   @hops_from_perch = hops_from(@strands, [perch])
   damage
+}
+
+// The strands of a thread from `origin` to `end`, whose bends are numbered on from `first`.
+spec fn chain(origin: KnotId, first: KnotId, bend_count: Size, end: KnotId) -> [Strand] {
+  require first + bend_count <= Size.largest()
+
+  if bend_count == 0 { return [Strand { from: origin, to: end }] }
+  last_bend = first + bend_count - 1
+  chain(origin, first, bend_count - 1, last_bend) + [Strand { from: last_bend, to: end }]
 }
 
 fn tie_off(edit knots: List<Knot>, edit anchors: List<KnotId>, hold: Hold) -> KnotId {

@@ -61,6 +61,24 @@ test "a piece that's torn out falls, and the far stub hangs out of reach" {
   expect web.casting_points() == [perch]
 }
 
+test "a thread that's spun too tight snaps at once, and what's between the snaps falls" {
+  var web = bridge(20)
+  damage = web.spin(5, [point(100.0, 30.0), point(120.0, 30.0), point(120.0, 20.0)], :silk(8))
+  expect damage.snapped == [Strand { from: 5, to: 21 }, Strand { from: 23, to: 8 }]
+  expect damage.fallen == [Strand { from: 21, to: 22 }, Strand { from: 22, to: 23 }]
+  expect web.strands == bridge(20).strands
+}
+
+test "a thread that lands on a cut-off piece wins back its rings" {
+  var web = bridge(20)
+  _ = web.sway([tug(10, 3e6)], geometry.zero)
+  expect web.has_cut_off_silk() and web.casting_points() == [perch]
+
+  bends = List.filled_by(11, i => point(20.0 * F64(i + 1), 0.0))
+  expect web.spin(perch, bends, :silk(12)) == Damage {}
+  expect not web.has_cut_off_silk() and web.casting_points() == [perch, 12, 20]
+}
+
 test "a strand is found only within reach" {
   web = bridge(20)
   expect web.strand_near(point(45.0, 5.0), 6.0) == Strand { from: 2, to: 3 }
