@@ -37,6 +37,7 @@ pub type Game {
 }
   // The point that the spider casts from is always connected to her perch.
   claim is_connected(@web.strands, [perch], @spider.goal)
+  claim @spider.keeps_to(@web)
   // There's never more silk in the clearing than she has paid for.
   claim @web.strands.size + strands_in(@thread) <= @spool.spent * strands_per_length
   // The perch is at the tip of its bough, and each of the other anchors is on wood too.
@@ -75,7 +76,9 @@ pub fn Game.new_silk(self) -> Size {
 }
 
 pub fn Game.walk_to(edit self, knot: KnotId) -> Bool {
-  claim @spool == old @spool
+  claim result == (old @is_ready() and old @web.is_ring(knot))
+  claim if result { @spider.goal == knot } else { identical(@spider, old @spider) }
+  claim identical(self, Game { ..old self, spider: @spider })
 
   if not @is_ready() or not @web.casting_points().has(knot) { return false }
   @spider.head_for(@web, knot)

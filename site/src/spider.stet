@@ -1,6 +1,6 @@
 import ./geometry { Point, distance, point }
 import ./springs { Load }
-import ./strands { KnotId, route, start_is_connected }
+import ./strands { KnotId, Walk, route, start_is_connected, walk_is_one_piece, way_within_piece }
 import ./web { Web, perch }
 
 const speed = 620.0
@@ -13,13 +13,25 @@ pub type Spider {
   pub readonly facing: Point = point(1.0, 0.0),
   // Whether she has been cut off, and is climbing her dragline back to the perch.
   pub readonly is_retreating: Bool = false,
-  footing: KnotId = perch,
+  // The knot that bears her weight.
+  pub readonly footing: KnotId = perch,
   // The knots that are still ahead of her, with the next one last.
   ahead: List<KnotId> = [],
 }
+  // Her way ends at her goal.
+  claim (@ahead.first() else @footing) == @goal
+
+// Her footing and the way ahead are connected to the perch, and that way keeps to the strands.
+pub spec fn Spider.keeps_to(self, silk: Web) -> Bool {
+  silk.is_reachable(@footing)
+    and (every knot in @ahead { silk.is_reachable(knot) })
+    and every i in 1..@ahead.size {
+      any strand in silk.strands { strand.joins(@ahead[i - 1], @ahead[i]) }
+    }
+}
 
 pub fn Spider.new(silk: Web) -> Spider {
-  claim silk.is_reachable(result.goal)
+  claim silk.is_reachable(result.goal) and result.keeps_to(silk)
 
   proof start_is_connected(silk.strands, [perch], perch)
   Spider { position: silk.position(perch) }
@@ -31,9 +43,22 @@ pub fn Spider.load(self) -> Load { Load { knot: @footing, mass } }
 
 // If the silk doesn't lead there, she goes back to the perch instead.
 pub fn Spider.head_for(edit self, silk: Web, goal: KnotId) {
-  claim silk.is_reachable(@goal)
+  claim silk.is_reachable(@goal) and @keeps_to(silk)
+  claim if silk.is_reachable(goal) and silk.is_reachable(old @footing) {
+    @goal == goal and @footing == old @footing and @is_retreating == old @is_retreating
+  } else {
+    @goal == perch and @footing == perch and @is_retreating
+  }
 
+  // She sets out from where she is.
+  claim @ahead.last() == @footing and identical(@position, old @position)
+
+  proof if silk.is_reachable(goal) { way_within_piece(silk.strands, perch, @footing, goal) }
   if silk.is_reachable(goal) and route(silk.strands, goal, @footing) is some(ahead) {
+    prove every at, knot in ahead { silk.is_reachable(knot) } by {
+      walk_is_one_piece(silk.strands, [perch], goal, @footing, Walk { knots: ahead }, at)
+    }
+
     @goal = goal
     @ahead = ahead
   } else {
@@ -44,6 +69,8 @@ pub fn Spider.head_for(edit self, silk: Web, goal: KnotId) {
 
 pub fn Spider.run(edit self, silk: Web, seconds: F64) {
   claim @goal == old @goal
+  claim if old @keeps_to(silk) { @keeps_to(silk) }
+  claim if @has_arrived() { identical(@position, silk.position(@goal)) }
 
   var stride = speed * seconds
   while @ahead.last() is some(next) {

@@ -98,6 +98,9 @@ pub fn held_and_loose(strands: [Strand], anchors: [KnotId]) -> (List<Strand>, Li
 
 // The knots on a shortest way from `start` to `end`, with both of those.
 pub fn route(strands: [Strand], start: KnotId, end: KnotId) -> List<KnotId>? {
+  claim (result is not none) == is_connected(strands, [end], start)
+  claim if result is some(knots) { leads(strands, [start], end, Walk { knots }) }
+
   hops = hops_from(strands, [end])
   var here = start, knots: List<KnotId> = [start]
   for left in reverse 0..(try hops.get(start)) {
@@ -110,6 +113,10 @@ pub fn route(strands: [Strand], start: KnotId, end: KnotId) -> List<KnotId>? {
 }
 
 fn neighbors(strands: [Strand], knot: KnotId) -> List<KnotId> {
+  claim every other in result {
+    any strand in strands { strand.joins(knot, other) }
+  }
+
   strands
     .filter(strand => strand.touches(knot))
     .map(strand => if strand.from == knot { strand.to } else { strand.from })

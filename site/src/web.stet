@@ -68,9 +68,14 @@ pub fn Web.has_silk_at(self, knot: KnotId) -> Bool { @strands.any(strand => stra
 
 pub fn Web.has_cut_off_silk(self) -> Bool { @strands.any(strand => not @is_reachable(strand.from)) }
 
-// The perch, and each end of a thread that's connected to it, in the order that they were spun.
+// The rings are the perch, and each end of a thread that's connected to it.
+pub spec fn Web.is_ring(self, knot: KnotId) -> Bool {
+  knot < @knots.size and @knots[knot].role != :bend and is_connected(@strands, [perch], knot)
+}
+
+// The rings, in the order that they were spun.
 pub fn Web.casting_points(self) -> List<KnotId> {
-  claim every knot in result { is_connected(@strands, [perch], knot) }
+  claim every knot in result { @is_ring(knot) }
   claim every id, knot in @knots {
     if knot.role != :bend and @is_reachable(id) { result.has(id) }
   }

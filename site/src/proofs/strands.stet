@@ -89,3 +89,49 @@ proof fn finds_just_the_connected(
     walk_is_found(strands, starts, hops, knot, walk, walk.knots.size - 1)
   }
 }
+
+// Whatever is connected to one knot of a walk is connected to all of them.
+pub proof fn walk_is_one_piece(
+  strands: [Strand],
+  starts: [KnotId],
+  from: KnotId,
+  to: KnotId,
+  walk: Walk,
+  at: Int,
+) {
+  require leads(strands, [from], to, walk) and 0 <= at < walk.knots.size
+  claim is_connected(strands, starts, walk.knots[at]) == is_connected(strands, starts, from)
+
+  if at > 0 {
+    (near, far) = (walk.knots[at - 1], walk.knots[at])
+    walk_is_one_piece(strands, starts, from, to, walk, at - 1)
+    if is_connected(strands, starts, near) { next_is_connected(strands, starts, near, far) }
+    if is_connected(strands, starts, far) { next_is_connected(strands, starts, far, near) }
+  }
+}
+
+proof fn is_one_piece(strands: [Strand], starts: [KnotId], from: KnotId, to: KnotId) {
+  require is_connected(strands, [from], to)
+  claim is_connected(strands, starts, to) == is_connected(strands, starts, from)
+
+  prove every walk: Walk {
+    if leads(strands, [from], to, walk) {
+      is_connected(strands, starts, to) == is_connected(strands, starts, from)
+    }
+  } by {
+    walk_is_one_piece(strands, starts, from, to, walk, walk.knots.size - 1)
+  }
+}
+
+// There's a way to a knot of `home`'s piece from just the knots of that piece.
+pub proof fn way_within_piece(strands: [Strand], home: KnotId, from: KnotId, to: KnotId) {
+  require is_connected(strands, [home], to)
+  claim is_connected(strands, [from], to) == is_connected(strands, [home], from)
+
+  if is_connected(strands, [from], to) { is_one_piece(strands, [home], from, to) }
+  if is_connected(strands, [home], from) {
+    start_is_connected(strands, [from], from)
+    is_one_piece(strands, [from], home, from)
+    is_one_piece(strands, [from], home, to)
+  }
+}
