@@ -6,12 +6,19 @@ import ./aiming
 import ./board { Board }
 import ./chooser { Chooser }
 import ./controls { Controls }
+import ./game { Game }
 import ./gauges { Gauges }
 import ./help { Help }
 import ./play
 import ./report { Report }
 import ./scenery { Scenery }
 import ./sound
+import ./thread { Thread }
+import ./web { Web }
+
+// Nothing goes round the methods whose claims say where a thread starts.
+claim never uses Thread.drift except [Game.float_thread, thread.forecast]
+claim never uses Web.spin except [Game.make_fast]
 
 // The sun sinks as the spool empties.
 live gloom = if play.current.phase == :afternoon {

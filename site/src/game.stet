@@ -45,6 +45,13 @@ pub type Game {
   claim every anchor in @web.anchors {
     anchor == perch or is_on_wood(@clearing.limbs(), @web.position(anchor))
   }
+  claim @thread is none or @phase == :afternoon
+  // Only a cast puts a thread in the air, and she keeps to that ring until the thread is down.
+  claim every method except [cast] {
+    if @thread is some(floating) {
+      old @thread?.lengths == floating.lengths and @spider.goal == old @spider.goal
+    }
+  }
 
 spec fn strands_in(floating: Thread?) -> Int { (floating?.lengths else 0) * strands_per_length }
 
@@ -95,6 +102,13 @@ pub fn Game.cast(edit self, aim: Aim) -> Bool {
   }
 
   claim if result { @thread?.lengths == aim.lengths }
+  claim if result {
+    @thread is some(floating)
+      and floating.age == 0.0
+      and identical(floating.tip, @web.position(@spider.goal))
+  }
+
+  claim identical(self, Game { ..old self, spool: @spool, thread: @thread })
 
   launched = Thread(@origin(), aim)
   if not @is_ready() or not @spool.pay_out(aim.lengths) { return false }
@@ -141,6 +155,7 @@ pub fn Game.tick(edit self) -> List<Event> {
 }
 
 fn Game.hunt(edit self, edit events: List<Event>) {
+  proved require @phase == :dusk
   claim @spool == old @spool
 
   @dusk.advance(@web, tick_seconds, edit events)
@@ -172,6 +187,16 @@ fn Game.sway(edit self, edit events: List<Event>) {
 }
 
 fn Game.float_thread(edit self, edit events: List<Event>) {
+  // A thread only floats while she stands on her ring. It's tied to her, and it sets out from her.
+  proved require @spider.has_arrived() and identical(@spider.position, @web.position(@spider.goal))
+  proved require if @thread is some(waiting) and waiting.age == 0.0 {
+    identical(waiting.tip, @spider.position)
+  }
+
+  claim before Thread.drift(drifting, origin, _) {
+    identical(some(drifting), old @thread) and identical(origin, old @spider.position)
+  }
+
   claim @spool == old @spool
 
   var floating = @thread else return
@@ -190,6 +215,11 @@ fn Game.float_thread(edit self, edit events: List<Event>) {
 fn Game.make_fast(edit self, hold: Hold, edit events: List<Event>) {
   proved require if hold is :twig(spot) { is_on_wood(@clearing.limbs(), spot) }
   proved require if hold is :silk(knot) { @web.has_silk_at(knot) }
+
+  // The thread is spun into the web from her ring, to where it has stuck.
+  claim before Web.spin(_, from, _, to) { from == old @spider.goal and identical(to, hold) }
+  claim Web.spin.calls.size == if old @thread is none { 0 } else { 1 }
+  claim @thread is none
   claim @spool == old @spool
 
   floating = @thread else return
