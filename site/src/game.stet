@@ -40,12 +40,20 @@ pub type Game {
   claim @spider.keeps_to(@web)
   // There's never more silk in the clearing than she has paid for.
   claim @web.strands.size + strands_in(@thread) <= @spool.spent * strands_per_length
+  // She has one spool, and it has been topped up at most once for each night that has passed.
+  claim @spool.capacity == @clearing.silk
+  claim @spool.regained <= 10 * (@evening - 1) + 2 * @earlier_supper
   // The perch is at the tip of its bough, and each of the other anchors is on wood too.
   claim identical(@web.position(perch), @clearing.perch())
   claim every anchor in @web.anchors {
     anchor == perch or is_on_wood(@clearing.limbs(), @web.position(anchor))
   }
   claim @thread is none or @phase == :afternoon
+  // Nothing that happens to a thread gives its silk back, or costs any more.
+  claim every method except [cast, sleep] { @spool == old @spool }
+  // Only sleep brings a new day.
+  claim every method except [sleep] { @evening == old @evening and Int(@phase) >= Int(old @phase) }
+  claim every method { @clearing == old @clearing }
   // Only a cast puts a thread in the air, and she keeps to that ring until the thread is down.
   claim every method except [cast] {
     if @thread is some(floating) {
@@ -56,6 +64,9 @@ pub type Game {
 spec fn strands_in(floating: Thread?) -> Int { (floating?.lengths else 0) * strands_per_length }
 
 pub fn Game.new(clearing: Clearing, seed: Int) -> Game {
+  claim result.clearing == clearing and result.spool.left == clearing.silk
+  claim result.evening == 1 and result.is_ready() and result.web.strands.is_empty()
+
   silk = Web(clearing.perch())
   Game {
     clearing,
@@ -96,7 +107,7 @@ pub fn Game.walk_to(edit self, knot: KnotId) -> Bool {
 pub fn Game.cast(edit self, aim: Aim) -> Bool {
   claim result == (old @is_ready() and aim.lengths <= old @spool.left)
   claim if result {
-    @spool.left == old @spool.left - aim.lengths
+    @spool.left == old @spool.left - aim.lengths and @spool.spent == old @spool.spent + aim.lengths
   } else {
     identical(self, old self)
   }
@@ -117,8 +128,6 @@ pub fn Game.cast(edit self, aim: Aim) -> Bool {
 }
 
 pub fn Game.wait_for_dusk(edit self) -> List<Event> {
-  claim @spool == old @spool
-
   if not @is_ready() { return [] }
   @phase = :dusk
   @dusk = Dusk { insects: insect.hatch(@clearing.swarms(@evening), edit @rng) }
@@ -127,21 +136,25 @@ pub fn Game.wait_for_dusk(edit self) -> List<Event> {
 
 // The web stays as the evening left it.
 pub fn Game.sleep(edit self) {
-  claim if old @phase != :night { identical(self, old self) }
-  claim identical(@web, old @web)
+  claim if old @phase == :night and old @evening < 3 {
+    @spool.left == min(old @spool.left + 10 + 2 * old @dusk.supper(), @clearing.silk)
+      and @evening == old @evening + 1
+      and @phase == :afternoon
+  } else {
+    identical(self, old self)
+  }
+
+  claim identical(@web, old @web) and @spool.spent == old @spool.spent
 
   if @phase != :night or @is_over() { return }
   @spool.wind_on(@new_silk())
-  @earlier_supper = @supper()
+  @earlier_supper += @dusk.supper()
   @dusk = Dusk {}
   @evening += 1
   @phase = :afternoon
 }
 
 pub fn Game.tick(edit self) -> List<Event> {
-  // Nothing that happens to a thread gives its silk back, or costs any more.
-  claim @spool == old @spool
-
   var events = List<Event>()
   @seconds += tick_seconds
   for _ in 0..sways_per_tick { @sway(edit events) }
@@ -156,7 +169,6 @@ pub fn Game.tick(edit self) -> List<Event> {
 
 fn Game.hunt(edit self, edit events: List<Event>) {
   proved require @phase == :dusk
-  claim @spool == old @spool
 
   @dusk.advance(@web, tick_seconds, edit events)
   if @spider.has_arrived() {
@@ -172,8 +184,6 @@ fn Game.hunt(edit self, edit events: List<Event>) {
 }
 
 fn Game.sway(edit self, edit events: List<Event>) {
-  claim @spool == old @spool
-
   wind = @wind()
   damage = @web.sway(@dusk.loads() + [@spider.load()], wind)
   if damage.snapped.is_empty() { return }
@@ -197,8 +207,6 @@ fn Game.float_thread(edit self, edit events: List<Event>) {
     identical(some(drifting), old @thread) and identical(origin, old @spider.position)
   }
 
-  claim @spool == old @spool
-
   var floating = @thread else return
   floating.drift(@origin(), @wind())
   found = floating.feel_for_hold(@origin(), @clearing.limbs(), @web)
@@ -220,7 +228,6 @@ fn Game.make_fast(edit self, hold: Hold, edit events: List<Event>) {
   claim before Web.spin(_, from, _, to) { from == old @spider.goal and identical(to, hold) }
   claim Web.spin.calls.size == if old @thread is none { 0 } else { 1 }
   claim @thread is none
-  claim @spool == old @spool
 
   floating = @thread else return
   end = match hold {

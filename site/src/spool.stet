@@ -14,6 +14,7 @@ pub type Spool {
   claim @left <= @capacity
   // Every length that was ever on the spool is either still there or was spent.
   claim @left + @spent == @capacity + @regained
+  claim every method { @capacity == old @capacity }
 
 pub fn Spool.new(capacity: Size) -> Spool {
   claim result.left == capacity and result.capacity == capacity and result.spent == 0
