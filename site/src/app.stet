@@ -6,6 +6,7 @@ import ./aiming
 import ./board { Board }
 import ./chooser { Chooser }
 import ./controls { Controls }
+import ./dusk { Dusk }
 import ./game { Game }
 import ./gauges { Gauges }
 import ./help { Help }
@@ -16,9 +17,10 @@ import ./sound
 import ./thread { Thread }
 import ./web { Web }
 
-// Nothing goes round the methods whose claims say where a thread starts.
+// Nothing goes round the methods whose claims say where a thread starts, and what she may eat.
 claim never uses Thread.drift except [Game.float_thread, thread.forecast]
 claim never uses Web.spin except [Game.make_fast]
+claim never uses Dusk.eat_at except [Game.hunt]
 
 // The sun sinks as the spool empties.
 live gloom = if play.current.phase == :afternoon {

@@ -6,7 +6,43 @@ import ./springs { Load }
 import ./strands { KnotId }
 import ./web { Damage, Web }
 
-pub data Dusk { insects: List<Insect> = [], snapped: Size = 0, fallen: Size = 0 }
+pub type Dusk {
+  pub readonly insects: List<Insect>,
+  pub readonly snapped: Size = 0,
+  pub readonly fallen: Size = 0,
+}
+  claim every method { follows(old @insects, @insects) }
+  claim every method except [eat_at] { has_same_meals(old @insects, @insects) }
+
+// No insect is added, lost or swapped, and one that has flown, dropped or been eaten stays that
+// way.
+pub spec fn follows(before: [Insect], after: [Insect]) -> Bool {
+  after.size == before.size and every i, was in before {
+    after[i].species == was.species
+      and (after[i].fate == was.fate or was.fate is :coming | :stuck(_))
+  }
+}
+
+pub spec fn has_same_meals(before: [Insect], after: [Insect]) -> Bool {
+  after.size == before.size
+    and every i, was in before { (after[i].fate == :eaten) == (was.fate == :eaten) }
+}
+
+// Each insect that has been eaten counts once, and the others don't count.
+pub spec fn worth(insects: [Insect]) -> Int {
+  insects.sum(bug => match (bug.fate, bug.species) {
+    (:eaten, :moth) => 1
+    (:eaten, :luna) => 3
+    (:eaten, :beetle) => 5
+    else => 0
+  })
+}
+
+pub fn Dusk.new(take insects: List<Insect>) -> Dusk {
+  proved require every bug in insects { bug.fate != :eaten }
+
+  Dusk { insects }
+}
 
 pub fn Dusk.visitors(self, species: Species) -> Size {
   @insects.count(bug => bug.species == species)
@@ -16,7 +52,11 @@ pub fn Dusk.eaten(self, species: Species) -> Size {
   @insects.count(bug => bug.species == species and bug.fate == :eaten)
 }
 
-pub fn Dusk.supper(self) -> Size { Species.all.sum(species => @eaten(species) * species.supper) }
+pub fn Dusk.supper(self) -> Size {
+  claim result == worth(@insects)
+
+  Species.all.sum(species => @eaten(species) * species.supper)
+}
 
 // When the evening is over, these are the ones on silk that the spider couldn't get to.
 pub fn Dusk.still_stuck(self) -> Size { @insects.count(bug => bug.fate is :stuck(_)) }
@@ -53,12 +93,15 @@ pub fn Dusk.suffer(edit self, silk: Web, damage: Damage, edit events: List<Event
 
 // A snap is the work of the nearest beetle that's still fighting, and it gets away.
 fn Dusk.free_beetle(edit self, silk: Web, snap: KnotId, edit events: List<Event>) {
-  fighters = @insects.filter(bug => bug.species == :beetle and bug.is_struggling())
-  culprit = fighters.min_by(bug => distance(place_of(bug, silk), silk.position(snap))) else return
-  for edit bug in @insects {
-    if bug.id == culprit.id { bug.meet(:flown, place_of(culprit, silk)) }
+  var fighters = List<Size>()
+  for i, bug in @insects {
+    if bug.species == :beetle and bug.is_struggling() { fighters.push(i) }
   }
 
+  nearest =
+    fighters.min_by(i => distance(place_of(@insects[i], silk), silk.position(snap))) else return
+  edit culprit = @insects[nearest]
+  culprit.meet(:flown, place_of(culprit, silk))
   events.push(:broke_free)
 }
 
@@ -75,6 +118,14 @@ pub fn Dusk.next_meal(self, silk: Web, from: Point) -> KnotId? {
 }
 
 pub fn Dusk.eat_at(edit self, silk: Web, knot: KnotId, edit events: List<Event>) {
+  proved require silk.is_reachable(knot)
+
+  // She eats just the tired insects that are stuck on this knot.
+  claim every i, was in old @insects {
+    is_meal = was.fate == :stuck(knot) and not was.is_struggling()
+    @insects[i].fate == if is_meal { :eaten } else { was.fate }
+  }
+
   for edit bug in @insects {
     if bug.knot() != knot or bug.is_struggling() { continue }
     bug.meet(:eaten, silk.position(knot))

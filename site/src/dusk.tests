@@ -4,11 +4,9 @@ import ./insect { Swarm, hatch }
 import ./web_helpers { bridge, tug }
 
 fn arriving(visitors: [(Species, Point)]) -> Dusk {
-  Dusk {
-    insects: List.filled_by(visitors.size, id => {
-      Insect { id, species: visitors[id].0, spot: visitors[id].1, seconds: 0.0 }
-    }),
-  }
+  Dusk(List.filled_by(visitors.size, id => {
+    Insect { id, species: visitors[id].0, spot: visitors[id].1, seconds: 0.0 }
+  }))
 }
 
 fn Dusk.fates(self) -> List<insect.Fate> { @insects.map(bug => bug.fate) }
@@ -47,6 +45,14 @@ test "a catch falls with its piece of web, and one that's cut off from the perch
   evening.advance(silk, 2.0, edit events)
   expect evening.next_meal(silk, zero) is none and evening.is_over(silk)
   expect (evening.snapped, evening.fallen, evening.still_stuck(), evening.supper()) == (2, 2, 1, 0)
+}
+
+test "an insect that's still fighting flies off when its piece falls" {
+  var silk = bridge(20), events = List<Event>(), evening = arriving([(:luna, point(200.0, 0.0))])
+  evening.advance(silk, 0.01, edit events)
+  damage = silk.sway([tug(9, 3e6), tug(10, 3e6), tug(11, 3e6)], zero)
+  evening.suffer(silk, damage, edit events)
+  expect evening.fates() == [:flown]
 }
 
 test "a snap frees the nearest fighting beetle, and no other" {

@@ -1,7 +1,7 @@
 // One stay in a clearing. The page changes it only by the public methods here.
 import random
 import ./clearing { Clearing, Evening, last_evening }
-import ./dusk { Dusk }
+import ./dusk { Dusk, follows, worth }
 import ./event { Event, Scrap }
 import ./geometry { Point }
 import ./insect
@@ -31,7 +31,7 @@ pub type Game {
   pub readonly seconds: F64 = 0.0,
   pub readonly phase: Phase = :afternoon,
   pub readonly evening: Evening = 1,
-  pub readonly dusk: Dusk = Dusk {},
+  pub readonly dusk: Dusk = Dusk([]),
   earlier_supper: Size = 0,
   rng: random.Rng,
 }
@@ -48,12 +48,20 @@ pub type Game {
   claim every anchor in @web.anchors {
     anchor == perch or is_on_wood(@clearing.limbs(), @web.position(anchor))
   }
+  claim if @phase == :afternoon { worth(@dusk.insects) == 0 }
   claim @thread is none or @phase == :afternoon
   // Nothing that happens to a thread gives its silk back, or costs any more.
   claim every method except [cast, sleep] { @spool == old @spool }
   // Only sleep brings a new day.
   claim every method except [sleep] { @evening == old @evening and Int(@phase) >= Int(old @phase) }
   claim every method { @clearing == old @clearing }
+  // Supper only grows as she hunts, and an evening keeps its insects until she sleeps.
+  claim every method except [tick, hunt] { supper_of(self) == supper_of(old self) }
+  claim every method { supper_of(self) >= supper_of(old self) }
+  claim every method except [sleep] {
+    @earlier_supper == old @earlier_supper
+      and if old @phase != :afternoon { follows(old @dusk.insects, @dusk.insects) }
+  }
   // Only a cast puts a thread in the air, and she keeps to that ring until the thread is down.
   claim every method except [cast] {
     if @thread is some(floating) {
@@ -61,11 +69,14 @@ pub type Game {
     }
   }
 
+spec fn supper_of(stay: Game) -> Int { stay.earlier_supper + worth(stay.dusk.insects) }
+
 spec fn strands_in(floating: Thread?) -> Int { (floating?.lengths else 0) * strands_per_length }
 
 pub fn Game.new(clearing: Clearing, seed: Int) -> Game {
   claim result.clearing == clearing and result.spool.left == clearing.silk
   claim result.evening == 1 and result.is_ready() and result.web.strands.is_empty()
+  claim result.supper() == 0
 
   silk = Web(clearing.perch())
   Game {
@@ -86,7 +97,11 @@ pub fn Game.is_ready(self) -> Bool { @phase == :afternoon and @thread is none }
 
 pub fn Game.is_over(self) -> Bool { @phase == :night and @evening == last_evening }
 
-pub fn Game.supper(self) -> Size { @earlier_supper + @dusk.supper() }
+pub fn Game.supper(self) -> Size {
+  claim result == supper_of(self)
+
+  @earlier_supper + @dusk.supper()
+}
 
 // The silk that she'll have gained by the morning.
 pub fn Game.new_silk(self) -> Size {
@@ -130,14 +145,14 @@ pub fn Game.cast(edit self, aim: Aim) -> Bool {
 pub fn Game.wait_for_dusk(edit self) -> List<Event> {
   if not @is_ready() { return [] }
   @phase = :dusk
-  @dusk = Dusk { insects: insect.hatch(@clearing.swarms(@evening), edit @rng) }
+  @dusk = Dusk(insect.hatch(@clearing.swarms(@evening), edit @rng))
   [:dusk_fell]
 }
 
 // The web stays as the evening left it.
 pub fn Game.sleep(edit self) {
   claim if old @phase == :night and old @evening < 3 {
-    @spool.left == min(old @spool.left + 10 + 2 * old @dusk.supper(), @clearing.silk)
+    @spool.left == min(old @spool.left + 10 + 2 * worth(old @dusk.insects), @clearing.silk)
       and @evening == old @evening + 1
       and @phase == :afternoon
   } else {
@@ -149,7 +164,7 @@ pub fn Game.sleep(edit self) {
   if @phase != :night or @is_over() { return }
   @spool.wind_on(@new_silk())
   @earlier_supper += @dusk.supper()
-  @dusk = Dusk {}
+  @dusk = Dusk([])
   @evening += 1
   @phase = :afternoon
 }
@@ -169,6 +184,18 @@ pub fn Game.tick(edit self) -> List<Event> {
 
 fn Game.hunt(edit self, edit events: List<Event>) {
   proved require @phase == :dusk
+
+  // She only eats where she's standing.
+  claim before Dusk.eat_at(_, silk, knot, _) {
+    identical(silk, old @web) and old @spider.has_arrived() and knot == old @spider.goal
+  }
+
+  // Night doesn't fall on a catch that she could get to.
+  claim if @phase == :night {
+    every bug in @dusk.insects {
+      if bug.fate is :stuck(knot) { not @web.is_reachable(knot) }
+    }
+  }
 
   @dusk.advance(@web, tick_seconds, edit events)
   if @spider.has_arrived() {

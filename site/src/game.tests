@@ -104,13 +104,13 @@ test "if the silk breaks behind her, she loses the thread that she's casting and
   _ = run(edit game, 2)
 
   // Six beetles on one knot are more than any thread can bear.
-  game.dusk.insects = List.filled(6, Insect {
+  game.dusk = Dusk(List.filled(6, Insect {
     id: 0,
     species: :beetle,
     fate: :stuck(13),
     spot: geometry.zero,
     seconds: 0.2,
-  })
+  }))
 
   expect game.cast(Aim { degrees: 165.0, lengths: 5 })
   expect run(edit game, 4).all(happening => happening is :torn(_, _))

@@ -35,6 +35,8 @@ pub data Insect {
 
 // Each insect crosses somewhere in its swarm's circle, and they come at an even pace.
 pub fn hatch(swarms: [Swarm], edit rng: random.Rng) -> List<Insect> {
+  claim every bug in result { bug.fate == :coming }
+
   var insects = List<Insect>()
   for swarm in swarms {
     for i in 0..swarm.count {
