@@ -28,6 +28,12 @@ pub spec fn has_same_meals(before: [Insect], after: [Insect]) -> Bool {
     and every i, was in before { (after[i].fate == :eaten) == (was.fate == :eaten) }
 }
 
+pub spec fn are_on_silk(insects: [Insect], silk: Web) -> Bool {
+  every bug in insects {
+    if bug.fate is :stuck(knot) { silk.has_silk_at(knot) }
+  }
+}
+
 // Each insect that has been eaten counts once, and the others don't count.
 pub spec fn worth(insects: [Insect]) -> Int {
   insects.sum(bug => match (bug.fate, bug.species) {
@@ -64,6 +70,8 @@ pub fn Dusk.still_stuck(self) -> Size { @insects.count(bug => bug.fate is :stuck
 pub fn Dusk.loads(self) -> List<Load> { @insects.filter_map(bug => bug.load()) }
 
 pub fn Dusk.advance(edit self, silk: Web, seconds: F64, edit events: List<Event>) {
+  claim if are_on_silk(old @insects, silk) { are_on_silk(@insects, silk) }
+
   for edit bug in @insects {
     bug.seconds += seconds
     if bug.fate != :coming or bug.seconds < 0.0 { continue }
@@ -79,6 +87,8 @@ pub fn Dusk.advance(edit self, silk: Web, seconds: F64, edit events: List<Event>
 
 // `silk` is what's left of the web after `damage`.
 pub fn Dusk.suffer(edit self, silk: Web, damage: Damage, edit events: List<Event>) {
+  claim are_on_silk(@insects, silk)
+
   @snapped += damage.snapped.size
   @fallen += damage.fallen.size
   if damage.snapped.first() is some(strand) { @free_beetle(silk, strand.from, edit events) }

@@ -1,7 +1,7 @@
 // One stay in a clearing. The page changes it only by the public methods here.
 import random
 import ./clearing { Clearing, Evening, last_evening }
-import ./dusk { Dusk, follows, worth }
+import ./dusk { Dusk, are_on_silk, follows, worth }
 import ./event { Event, Scrap }
 import ./geometry { Point }
 import ./insect
@@ -49,6 +49,8 @@ pub type Game {
     anchor == perch or is_on_wood(@clearing.limbs(), @web.position(anchor))
   }
   claim if @phase == :afternoon { worth(@dusk.insects) == 0 }
+  // No catch is left hanging in the air.
+  claim @phase == :afternoon or are_on_silk(@dusk.insects, @web)
   claim @thread is none or @phase == :afternoon
   // Nothing that happens to a thread gives its silk back, or costs any more.
   claim every method except [cast, sleep] { @spool == old @spool }
@@ -220,7 +222,7 @@ fn Game.sway(edit self, edit events: List<Event>) {
   @spider.head_for(@web, post)
   if @spider.goal != post { @thread = none }
   events.push(tear(@web, damage))
-  if @phase == :dusk { @dusk.suffer(@web, damage, edit events) }
+  if @phase != :afternoon { @dusk.suffer(@web, damage, edit events) }
 }
 
 fn Game.float_thread(edit self, edit events: List<Event>) {

@@ -117,3 +117,16 @@ test "if the silk breaks behind her, she loses the thread that she's casting and
   expect game.spider.position == game.web.position(perch) and game.is_ready()
   expect game.spool.left == 91 and not game.walk_to(27)
 }
+
+test "if the web tears after nightfall, that's counted, and a catch falls with its silk" {
+  var game = Game(:hazel, 1)
+  expect game.cast(across)
+  _ = run(edit game, 4)
+
+  tired = Insect { id: 0, species: :beetle, fate: :stuck(13), spot: geometry.zero, seconds: 9.0 }
+  game.phase = :night
+  game.dusk = Dusk(List.filled(20, tired))
+  _ = run(edit game, 6)
+  expect not game.web.has_silk_at(13) and game.dusk.insects.all(bug => bug.fate == :dropped)
+  expect game.dusk.snapped + game.dusk.fallen == 27 - game.web.strands.size
+}
