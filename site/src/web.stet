@@ -12,6 +12,15 @@ pub fn is_overloaded(knots: [Knot], strand: Strand) -> Bool {
   tension(knots, strand) > tension_limit
 }
 
+// The claims about snapping go by `is_overloaded`, so this pins it down. A strand is 20 at rest.
+pub proof fn snaps_at_twelve_percent(knots: [Knot], strand: Strand) {
+  require strand.from < knots.size and strand.to < knots.size
+
+  spec span = distance(knots[strand.from].position, knots[strand.to].position)
+  claim if span >= 22.401 { is_overloaded(knots, strand) }
+  claim if span <= 22.399 { not is_overloaded(knots, strand) }
+}
+
 pub type Web {
   // A knot stays in this list after it has fallen, so that the others keep their ids.
   pub readonly knots: List<Knot>,

@@ -85,3 +85,11 @@ test "a strand is found only within reach" {
   expect web.strand_near(point(45.0, 7.0), 6.0) is none
   expect Web(geometry.zero).strand_near(geometry.zero, 6.0) is none
 }
+
+test "a strand snaps at the same stretch, whichever way it lies" (turn: u8) {
+  for (span, strands_left) in [(0.0, 1), (22.39, 1), (22.41, 0), (5000.0, 0)] {
+    var web = Web(point(300.0, 200.0))
+    _ = web.spin(perch, [], :twig(point(300.0, 200.0) + geometry.heading(F64(turn) * 1.41) * span))
+    expect web.strands.size == strands_left
+  }
+}
