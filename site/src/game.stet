@@ -9,7 +9,7 @@ import ./spider { Spider }
 import ./spool { Spool }
 import ./strands { KnotId, Strand, is_connected }
 import ./thread { Aim, Thread, is_on_wood, strands_per_length }
-import ./web { Damage, Hold, Web, perch }
+import ./web { Damage, Hold, Web, keeps_anchors, perch }
 
 // The game moves in fixed ticks, so that it plays the same on any screen.
 pub const tick_seconds: F64 = thread.step_seconds
@@ -56,7 +56,7 @@ pub type Game {
   claim every method except [cast, sleep] { @spool == old @spool }
   // Only sleep brings a new day.
   claim every method except [sleep] { @evening == old @evening and Int(@phase) >= Int(old @phase) }
-  claim every method { @clearing == old @clearing }
+  claim every method { @clearing == old @clearing and keeps_anchors(old @web, @web) }
   // Supper only grows as she hunts, and an evening keeps its insects until she sleeps.
   claim every method except [tick, hunt] { supper_of(self) == supper_of(old self) }
   claim every method { supper_of(self) >= supper_of(old self) }
@@ -145,6 +145,8 @@ pub fn Game.cast(edit self, aim: Aim) -> Bool {
 }
 
 pub fn Game.wait_for_dusk(edit self) -> List<Event> {
+  claim if old @is_ready() { @phase == :dusk } else { identical(self, old self) }
+
   if not @is_ready() { return [] }
   @phase = :dusk
   @dusk = Dusk(insect.hatch(@clearing.swarms(@evening), edit @rng))
@@ -213,6 +215,13 @@ fn Game.hunt(edit self, edit events: List<Event>) {
 }
 
 fn Game.sway(edit self, edit events: List<Event>) {
+  // She gives up her ring, or her thread, only if she has been cut off.
+  claim if @web.is_reachable(old @spider.goal) and @web.is_reachable(old @spider.footing) {
+    @spider.goal == old @spider.goal and identical(@thread, old @thread)
+  } else {
+    @spider.goal == perch
+  }
+
   wind = @wind()
   damage = @web.sway(@dusk.loads() + [@spider.load()], wind)
   if damage.snapped.is_empty() { return }
