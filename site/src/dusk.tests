@@ -64,6 +64,16 @@ test "a snap frees the nearest fighting beetle, and no other" {
   expect evening.fates() == [:stuck(3), :flown]
 }
 
+test "a snap doesn't free a tired beetle, or a moth that's still fighting" {
+  var silk = bridge(20), events = List<Event>()
+  (species, seconds) = each((Species.beetle, 4.0), (Species.luna, 0.01))
+  var evening = arriving([(species, point(160.0, 0.0))])
+  evening.advance(silk, seconds, edit events)
+  damage = silk.sway([tug(10, 3e6)], zero)
+  evening.suffer(silk, damage, edit events)
+  expect evening.fates() == [:stuck(8)] and events == [:caught(species)]
+}
+
 test "a whole swarm crosses inside the circle that was shown for it" (seed: Int) {
   var rng = random.new(seed)
   insects = hatch([Swarm(12, :moth, 500.0, 300.0, 90.0)], edit rng)

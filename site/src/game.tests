@@ -130,3 +130,35 @@ test "if the web tears after nightfall, that's counted, and a catch falls with i
   expect not game.web.has_silk_at(13) and game.dusk.insects.all(bug => bug.fate == :dropped)
   expect game.dusk.snapped + game.dusk.fallen == 27 - game.web.strands.size
 }
+
+test "a thread that snaps as it sticks is reported, and its silk stays spent" {
+  var game = Game(:hazel, 1), events = List<Event>()
+  expect game.cast(Aim { degrees: 160.0, lengths: 1 })
+
+  // This spot on the perch's bough is 47 away, which is too far for two strands.
+  game.make_fast(:twig(geometry.point(277.0, 254.0)), edit events)
+  expect events is [:stuck(_, true), :torn([_, _], [])]
+  expect game.web.strands.is_empty() and game.spool.left == 109 and game.is_ready()
+}
+
+test "her weight pulls a junction down" {
+  var visited = game_with_junction(), left_alone = game_with_junction()
+  junction = visited.web.casting_points()[1]
+  expect visited.walk_to(junction)
+  _ = run(edit visited, 6)
+  _ = run(edit left_alone, 6)
+  expect visited.web.position(junction).y > left_alone.web.position(junction).y + 1.0
+}
+
+test "Birch Ride's headwind blows back a thread that's dropped, and an end that hangs loose" {
+  var game = Game(:birch, 1)
+  expect game.cast(Aim { degrees: -90.0, lengths: 3 })
+  _ = run(edit game, 2)
+  expect (game.thread?.tip else panic("it's still in the air")).x < game.origin().x - 10.0
+
+  // The last strand snaps at once, which leaves one hanging from the perch.
+  _ = run(edit game, 1)
+  _ = game.web.spin(perch, [geometry.point(260.0, 170.0)], :twig(geometry.point(230.0, 335.0)))
+  _ = run(edit game, 5)
+  expect game.web.position(1).x < game.origin().x - 5.0
+}

@@ -88,3 +88,9 @@ test "in a steady wind, the forecast ends just where the thread will stick" {
   expect expected.will_stick and expected.marks.size == 8
   expect land(aim, [post], Web(zero)) == some(:twig(expected.marks[7]))
 }
+
+test "a thread is tied to the end of a strand that's nearer to her, so that it reaches" {
+  var thread = Thread { lengths: 6, tip: point(118.0, 2.0), velocity: zero, is_in_the_open: true }
+  expect thread.feel_for_hold(point(0.0, 100.0), [], bridge(20)) == some(:silk(5))
+  expect thread.feel_for_hold(point(300.0, 100.0), [], bridge(20)) == some(:silk(6))
+}
