@@ -42,3 +42,18 @@ test "a finished stay is recorded if it's the best so far, and the record outlas
   expect text_of(tab, ".best") == "Best: {max(earlier, supper)}|No record yet|Best: 80"
   expect tab.is_visible(role(:img, "3 of 3 stars")) and tab.count(css("#about-pine .earned")) == 3
 }
+
+test "a stay is only recorded once it's over, and only for its own clearing" {
+  set_time_limit(180s)
+  tab = open_game()
+  tab.click("Clearings")
+  tab.click("Birch Ride")
+  for evening in 1..=3 {
+    sit_out_dusk(tab)
+    tab.click("Clearings")
+    birch = if evening < 3 { "No record yet" } else { "Best: 0" }
+    expect text_of(tab, ".best") == "No record yet|{birch}|No record yet"
+    tab.click("Stay here")
+    if evening < 3 { tab.click("Next day") }
+  }
+}

@@ -22,6 +22,19 @@ test "the keys aim, cast and walk" {
   expect position_of(tab, ".spider") == point(320.0, 235.0)
 }
 
+test "with three rings, next and previous go opposite ways round" {
+  tab = open_game()
+  cast(tab, 2, 14)
+  cast(tab, 90, 6)
+  tab.focus("Cast")
+  tab.press("p")
+  wait(2s)
+  expect position_of(tab, ".spider") == position_of(tab, ".ring + .ring + .ring")
+  tab.press("n")
+  wait(2s)
+  expect position_of(tab, ".spider") == point(320.0, 235.0)
+}
+
 test "the aim comes round past 180, and a cast is never less than one length" {
   tab = open_game()
   tab.type("Aim", "180")
