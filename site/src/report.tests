@@ -70,6 +70,23 @@ test "a web that's torn by beetles is counted as it's drawn" {
   expect tab.count(css(".visitor.stuck")) == stranded
 }
 
+test "a piece that falls is counted apart from the strands that snapped" {
+  set_time_limit(120s)
+  tab = open_game()
+  tab.click("Clearings")
+  tab.click("Birch Ride")
+  cast(tab, -17, 21)
+  sit_out_dusk(tab)
+  tab.click("Next day")
+
+  // The second evening's beetles cross this thread.
+  strands_before = looks.sum(look => pieces_in(tab, look))
+  sit_out_dusk(tab)
+  [snapped, fallen, _] = numbers_in(tab, ".damage dd") else panic("the rows have changed")
+  expect snapped >= 2 and fallen > 0
+  expect looks.sum(look => pieces_in(tab, look)) == strands_before - snapped - fallen
+}
+
 test "a beetle cuts her only bridge, and the morning says how to win the far end back" {
   set_time_limit(120s)
   tab = open_game()
