@@ -35,40 +35,40 @@ pub type Game {
   earlier_supper: Size = 0,
   rng: random.Rng,
 }
-  // The point that the spider casts from is always connected to her perch.
-  claim is_connected(@web.strands, [perch], @spider.goal)
-  claim @spider.keeps_to(@web)
-  // There's never more silk in the clearing than she has paid for.
+  // Silk: there's never more in the clearing than she has paid for.
   claim @web.strands.size + strands_in(@thread) <= @spool.spent * strands_per_length
-  // She has one spool, and it has been topped up at most once for each night that has passed.
+  // She has one spool, and it has gained no more than the nights so far have earned.
   claim @spool.capacity == @clearing.silk
   claim @spool.regained <= 10 * (@evening - 1) + 2 * @earlier_supper
-  // The perch is at the tip of its bough, and each of the other anchors is on wood too.
-  claim identical(@web.position(perch), @clearing.perch())
-  claim every anchor in @web.anchors {
-    anchor == perch or is_on_wood(@clearing.limbs(), @web.position(anchor))
-  }
-  claim if @phase == :afternoon { worth(@dusk.insects) == 0 }
-  // No catch is left hanging in the air.
-  claim @phase == :afternoon or are_on_silk(@dusk.insects, @web)
-  claim @thread is none or @phase == :afternoon
   // Nothing that happens to a thread gives its silk back, or costs any more.
   claim every method except [cast, sleep] { @spool == old @spool }
   // Only sleep brings a new day.
   claim every method except [sleep] { @evening == old @evening and Int(@phase) >= Int(old @phase) }
+  // Casting: the point that she casts from is connected to her perch, and so is her way there.
+  claim is_connected(@web.strands, [perch], @spider.goal)
+  claim @spider.keeps_to(@web)
+  // Only a cast puts a thread in the air, and she keeps to that ring until the thread is down.
+  claim @thread is none or @phase == :afternoon
+  claim every method except [cast] {
+    if @thread is some(floating) {
+      old @thread?.lengths == floating.lengths and @spider.goal == old @spider.goal
+    }
+  }
+  // Anchors: the perch is at the tip of its bough, the others are on wood too, and all stay put.
+  claim identical(@web.position(perch), @clearing.perch())
+  claim every anchor in @web.anchors {
+    anchor == perch or is_on_wood(@clearing.limbs(), @web.position(anchor))
+  }
   claim every method { @clearing == old @clearing and keeps_anchors(old @web, @web) }
-  // Supper only grows as she hunts, and an evening keeps its insects until she sleeps.
+  // No catch is left hanging in the air.
+  claim @phase == :afternoon or are_on_silk(@dusk.insects, @web)
+  // Supper: it only grows as she hunts, and an evening keeps its insects until she sleeps.
+  claim if @phase == :afternoon { worth(@dusk.insects) == 0 }
   claim every method except [tick, hunt] { supper_of(self) == supper_of(old self) }
   claim every method { supper_of(self) >= supper_of(old self) }
   claim every method except [sleep] {
     @earlier_supper == old @earlier_supper
       and if old @phase != :afternoon { follows(old @dusk.insects, @dusk.insects) }
-  }
-  // Only a cast puts a thread in the air, and she keeps to that ring until the thread is down.
-  claim every method except [cast] {
-    if @thread is some(floating) {
-      old @thread?.lengths == floating.lengths and @spider.goal == old @spider.goal
-    }
   }
 
 spec fn supper_of(stay: Game) -> Int { stay.earlier_supper + worth(stay.dusk.insects) }
@@ -78,7 +78,7 @@ spec fn strands_in(floating: Thread?) -> Int { (floating?.lengths else 0) * stra
 pub fn Game.new(clearing: Clearing, seed: Int) -> Game {
   claim result.clearing == clearing and result.spool.left == clearing.silk
   claim result.evening == 1 and result.is_ready() and result.web.strands.is_empty()
-  claim result.supper() == 0
+  claim supper_of(result) == 0
 
   silk = Web(clearing.perch())
   Game {

@@ -23,8 +23,10 @@ pub type Spider {
 
 // Her footing and the way ahead are connected to the perch, and that way keeps to the strands.
 pub spec fn Spider.keeps_to(self, silk: Web) -> Bool {
+  next = @ahead.last() else @footing
   silk.is_reachable(@footing)
     and (every knot in @ahead { silk.is_reachable(knot) })
+    and (next == @footing or any strand in silk.strands { strand.joins(next, @footing) })
     and every i in 1..@ahead.size {
       any strand in silk.strands { strand.joins(@ahead[i - 1], @ahead[i]) }
     }

@@ -216,6 +216,8 @@ fn tie_off(edit knots: List<Knot>, edit anchors: List<KnotId>, hold: Hold) -> Kn
 pub fn Web.sway(edit self, loads: [Load], wind: Point) -> Damage {
   claim is_fair(old @strands, @knots, @anchors, @strands, result)
   claim @strands.size <= old @strands.size and @anchors == old @anchors
+  claim @knots.size == old @knots.size
+  claim every id, was in old @knots { @knots[id].role == was.role }
   claim if result.snapped.is_empty() { @strands == old @strands }
 
   springs.step(edit @knots, @strands, loads, wind)
