@@ -106,6 +106,8 @@ pub proof fn walk_is_one_piece(
     (near, far) = (walk.knots[at - 1], walk.knots[at])
     walk_is_one_piece(strands, starts, from, to, walk, at - 1)
     if is_connected(strands, starts, near) { next_is_connected(strands, starts, near, far) }
+
+    // A strand can be walked either way.
     if is_connected(strands, starts, far) { next_is_connected(strands, starts, far, near) }
   }
 }
@@ -131,7 +133,11 @@ pub proof fn way_within_piece(strands: [Strand], home: KnotId, from: KnotId, to:
   if is_connected(strands, [from], to) { is_one_piece(strands, [home], from, to) }
   if is_connected(strands, [home], from) {
     start_is_connected(strands, [from], from)
+
+    // So there's a way back to `home`,
     is_one_piece(strands, [from], home, from)
+
+    // and on from there to `to`.
     is_one_piece(strands, [from], home, to)
   }
 }
