@@ -102,6 +102,7 @@ fn make_throw(edit stay: Game, throw: Throw, is_torn: Bool, edit mending: Mendin
 fn play_stay(place: Clearing, seed: Int, afternoons: [List<Throw>], edit mending: Mending) {
   var stay = Game(place, seed), is_torn = false
   for throws in afternoons {
+    expect stay.spider.goal == 0
     for throw in throws { make_throw(edit stay, throw, is_torn, edit mending) }
 
     var events = stay.wait_for_dusk()
