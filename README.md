@@ -34,11 +34,11 @@ The sliders and buttons do the same, and so do the keys that "How to play" lists
 |-|-|-|
 | Silk is spent in whole lengths, even on a miss (spool, game) | A cast is accepted just when it's afternoon, no thread is in the air and she has enough. It takes exactly its lengths at once, and only casting and sleeping change the spool. The web and the thread in the air never have more strands than were paid for. | How much of a stuck thread's spare silk is kept is only tested. |
 | Silk comes back once a night (spool, game) | Sleeping after the first or second evening gives 10 lengths and 2 for each point of that evening's supper, up to a full spool, and starts the next day. At any other time it does nothing. | The figure that the count promises beforehand is only tested. |
-| She casts only from a point connected to her perch (strands, spider, game) | The knot that she casts from is always connected to the perch by silk. A thread only floats while she stands there. It sets out from her, and is spun into the web from that knot. | Its direction and drift are only tested, and so is her return to the perch after hunting. |
+| She casts only from a point connected to her perch (strands, spider, game) | The knot that she casts from is always connected to the perch by silk. A thread only floats while she stands there. It sets out from her, and is spun into the web from that knot. | Its direction, its drift and where it sticks are only tested, and so is her return to the perch after hunting. |
 | She walks to rings (web, spider, game) | The rings are just the anchors and junctions that are connected to the perch, and a junction is made just where a thread sticks to silk. When she's free, a walk is accepted just if it's to a ring, and she heads there along the strands. A tear sends her home just when it cuts off her or her goal. | Her pace, and that she gets there, are only tested. |
 | A strand snaps when its tension passes the limit (web) | No web has a strand that's past the limit, which is a stretch of 12%, to within 0.005%. As the web moves or gains a thread, just those that pass it snap. A new thread is one chain of strands from its origin to its hold. | How the knots move is only tested. That includes their staying finite, which matters, since a length that isn't a number wouldn't count as past the limit. |
 | A piece without an anchor falls (strands, springs, web, dusk, game) | Every strand is connected to an anchor. As the web moves or gains a thread, just the strands that a snap leaves without one fall, and the others stay. No catch is left where there's no silk. The anchors are the perch and the spots where threads have stuck to wood, and none ever moves or comes loose. | Working out whether a spot is on wood is only tested. |
-| Only a connected catch is supper, and it counts once (dusk, game) | An insect is only eaten when it's tired, and stuck on the knot where she stands, which is connected to the perch. One that has flown, dropped or been eaten stays so. Supper is 1, 3 or 5 for each that was eaten, and sleeping leaves the total as it was. Night doesn't fall on a catch that she could reach. | Which insects are caught or break free is only tested, and so is that she gets round to each and the evening ends. |
+| Only a connected catch is supper, and it counts once (dusk, game) | An insect is only eaten when it's tired, and stuck on the knot where she stands, which is connected to the perch. One that has flown, dropped or been eaten stays so. Supper is 1, 3 or 5 for each that was eaten, and sleeping leaves the total as it was. Night doesn't fall on a catch that she could reach. | Which insects are caught, tire or break free is only tested, and so is that she gets round to each and the evening ends. |
 
 The proofs are about calls that return, so they don't rule out a panic or an endless loop. Some also assume that looking up a knot's position or a strand's tension returns. No proof says what the page draws, or what a press asks the game to do.
 

@@ -95,7 +95,11 @@ pub fn Game.wind(self) -> Point { @clearing.breeze.at(@seconds) }
 pub fn Game.origin(self) -> Point { @web.position(@spider.goal) }
 
 // Whether the spider is free to walk or to cast.
-pub fn Game.is_ready(self) -> Bool { @phase == :afternoon and @thread is none }
+pub fn Game.is_ready(self) -> Bool {
+  claim result == (@phase == :afternoon and @thread is none)
+
+  @phase == :afternoon and @thread is none
+}
 
 pub fn Game.is_over(self) -> Bool { @phase == :night and @evening == last_evening }
 
@@ -266,6 +270,11 @@ fn Game.make_fast(edit self, hold: Hold, edit events: List<Event>) {
   claim before Web.spin(_, from, _, to) { from == old @spider.goal and identical(to, hold) }
   claim Web.spin.calls.size == if old @thread is none { 0 } else { 1 }
   claim @thread is none
+  claim if @web.is_reachable(old @spider.goal) and @web.is_reachable(old @spider.footing) {
+    @spider.goal == old @spider.goal
+  } else {
+    @spider.goal == perch
+  }
 
   floating = @thread else return
   end = match hold {

@@ -73,7 +73,11 @@ pub fn Web.is_reachable(self, knot: KnotId) -> Bool {
   @hops_from_perch.has(knot)
 }
 
-pub fn Web.has_silk_at(self, knot: KnotId) -> Bool { @strands.any(strand => strand.touches(knot)) }
+pub fn Web.has_silk_at(self, knot: KnotId) -> Bool {
+  claim result == any strand in @strands { strand.from == knot or strand.to == knot }
+
+  @strands.any(strand => strand.touches(knot))
+}
 
 pub fn Web.has_cut_off_silk(self) -> Bool { @strands.any(strand => not @is_reachable(strand.from)) }
 
