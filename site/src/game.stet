@@ -71,6 +71,9 @@ pub type Game {
       and if old @phase != :afternoon { follows(old @dusk.insects, @dusk.insects) }
   }
 
+// The claims use this and not `is_ready`, so that a slip there would break them.
+spec fn is_free(stay: Game) -> Bool { stay.phase == :afternoon and stay.thread is none }
+
 spec fn supper_of(stay: Game) -> Int { stay.earlier_supper + worth(stay.dusk.insects) }
 
 spec fn strands_in(floating: Thread?) -> Int { (floating?.lengths else 0) * strands_per_length }
@@ -95,11 +98,7 @@ pub fn Game.wind(self) -> Point { @clearing.breeze.at(@seconds) }
 pub fn Game.origin(self) -> Point { @web.position(@spider.goal) }
 
 // Whether the spider is free to walk or to cast.
-pub fn Game.is_ready(self) -> Bool {
-  claim result == (@phase == :afternoon and @thread is none)
-
-  @phase == :afternoon and @thread is none
-}
+pub fn Game.is_ready(self) -> Bool { @phase == :afternoon and @thread is none }
 
 pub fn Game.is_over(self) -> Bool { @phase == :night and @evening == last_evening }
 
@@ -115,7 +114,7 @@ pub fn Game.new_silk(self) -> Size {
 }
 
 pub fn Game.walk_to(edit self, knot: KnotId) -> Bool {
-  claim result == (old @is_ready() and old @web.is_ring(knot))
+  claim result == (is_free(old self) and old @web.is_ring(knot))
   claim if result { @spider.goal == knot } else { identical(@spider, old @spider) }
   claim identical(self, Game { ..old self, spider: @spider })
 
@@ -126,7 +125,7 @@ pub fn Game.walk_to(edit self, knot: KnotId) -> Bool {
 
 // The silk is paid for here, before anyone knows whether the thread will stick.
 pub fn Game.cast(edit self, aim: Aim) -> Bool {
-  claim result == (old @is_ready() and aim.lengths <= old @spool.left)
+  claim result == (is_free(old self) and aim.lengths <= old @spool.left)
   claim if result {
     @spool.left == old @spool.left - aim.lengths and @spool.spent == old @spool.spent + aim.lengths
   } else {
@@ -149,7 +148,7 @@ pub fn Game.cast(edit self, aim: Aim) -> Bool {
 }
 
 pub fn Game.wait_for_dusk(edit self) -> List<Event> {
-  claim if old @is_ready() { @phase == :dusk } else { identical(self, old self) }
+  claim if is_free(old self) { @phase == :dusk } else { identical(self, old self) }
 
   if not @is_ready() { return [] }
   @phase = :dusk
