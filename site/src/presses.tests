@@ -1,5 +1,5 @@
-import test_tabs { css }
-import ./page_helpers { open_game, sit_out_dusk, text_of }
+import test_tabs { BrowserTab, css, role, wait }
+import ./page_helpers { cast, click_at, open_game, point_to, sit_out_dusk, text_of }
 
 with test_tabs
 
@@ -10,4 +10,64 @@ test "a double click on Next day leaves the morning's silk on the spool" {
   expect tab.bounding_box("Next day").overlaps(tab.bounding_box(css(".board")))
   tab.double_click("Next day")
   expect text_of(tab, ".evening") == "2 of 3" and text_of(tab, ".silk-left") == "110"
+}
+
+// Both presses are at one place on the screen, whatever the first of them puts there.
+fn press_twice(tab: BrowserTab, target: Str, is_touch: Bool) {
+  if not is_touch {
+    tab.double_click(target)
+    wait(700ms)
+    return
+  }
+
+  tab.hover(target)
+  box = tab.bounding_box(target)
+  for pause in [150ms, 700ms] {
+    surface = css(if tab.count(css("dialog")) == 0 { "html" } else { "dialog" })
+    corner = tab.bounding_box(surface)
+    (x, y) = (box.x + box.width / 2.0, box.y + box.height / 2.0)
+    tab.finger_down(surface, x - corner.x, y - corner.y)
+    tab.finger_up()
+    wait(pause)
+  }
+}
+
+// What lies under a button depends on the size of the window.
+test "no double click or double tap on a dialog's buttons costs silk, or the web" {
+  set_time_limit(300s)
+  ((width, height), is_touch) = (each((1280, 800), (340, 600), (844, 390)), each(false, true))
+  tab = open_game()
+  tab.resize(width, height)
+  tab.click("Clearings")
+  press_twice(tab, "Birch Ride", is_touch)
+  expect text_of(tab, ".silk-left") == "120"
+
+  cast(tab, 90, 5)
+  for (opener, closer) in [("How to play", "Back to the web"), ("Clearings", "Stay here")] {
+    press_twice(tab, role(:button, opener), is_touch)
+    expect text_of(tab, ".silk-left") == "115"
+
+    // A second press that lands outside the dialog closes it again.
+    if tab.count(css("dialog")) == 0 { tab.click(role(:button, opener)) }
+    press_twice(tab, closer, is_touch)
+    expect text_of(tab, ".silk-left") == "115"
+  }
+}
+
+test "a double click on the picture casts once, even if the thread sticks between the clicks" {
+  tab = open_game()
+  for (pause, silk_left) in [(200ms, "102"), (700ms, "102"), (200ms, "94")] {
+    click_at(tab, 20.0, 290.0)
+    wait(pause)
+    expect text_of(tab, ".silk-left") == silk_left and tab.count(css(".floating")) == 0
+  }
+}
+
+test "a drag from a ring still casts, just after a click on it" {
+  tab = open_game()
+  click_at(tab, 320.0, 235.0)
+  tab.pointer_down()
+  point_to(tab, 500.0, 235.0)
+  tab.pointer_up()
+  expect text_of(tab, ".silk-left") == "105"
 }
