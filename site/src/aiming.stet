@@ -1,6 +1,7 @@
 // The cast that's being lined up, and how the pointer turns into walks and casts.
 import ./geometry { Point, distance, point }
 import ./play
+import ./presses
 import ./strands { KnotId }
 import ./thread { Aim }
 import ./spool
@@ -9,7 +10,8 @@ import ./spool
 // phone.
 const grab_pixels = 18.0
 
-// A press on a ring is only a walk, until it's dragged away from where it began.
+// A press on a ring, or the second of a double click, isn't a cast until it's dragged away from
+// where it began.
 data Press { pointer_id: Int, start: Point, is_cast: Bool }
 
 var wanted = Aim { degrees: 2.0, lengths: 14 }
@@ -42,7 +44,8 @@ pub fn cast() {
 pub fn pointer_down(event: PointerEvent) {
   if event.button != 0 or @press is not none or not play.current.is_ready() { return }
   pointer_move(event)
-  @press = Press { pointer_id: event.id, start: spot_of(event), is_cast: @hovered is none }
+  is_cast = @hovered is none and not presses.is_second(event)
+  @press = Press { pointer_id: event.id, start: spot_of(event), is_cast }
   if @hovered is some(knot) { play.walk_to(knot) }
 }
 

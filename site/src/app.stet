@@ -11,6 +11,7 @@ import ./game { Game }
 import ./gauges { Gauges }
 import ./help { Help }
 import ./play
+import ./presses
 import ./report { Report }
 import ./scenery { Scenery }
 import ./sound
@@ -37,6 +38,7 @@ view Page() {
 
   <main
     class="dark"
+    on.pointerup={presses.note_release(event)}
     on.keydown={
       if event.key == "Escape" { aiming.call_off() }
       if @listener.press(event, controls.commands) is some(order) { controls.obey(order) }
