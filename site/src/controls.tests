@@ -72,3 +72,11 @@ test "the forecast says whether a cast will stick, and how much of it is spare" 
   tab.type("Pay out", "6")
   expect text_of(tab, ".forecast.sticks text") == "6 (2 spare)"
 }
+
+test "holding C casts one thread" {
+  tab = open_game()
+  tab.key_down("c")
+  wait(3s)
+  tab.key_repeat("c")
+  expect text_of(tab, ".silk-left") == "96"
+}
