@@ -80,3 +80,17 @@ test "holding C casts one thread" {
   tab.key_repeat("c")
   expect text_of(tab, ".silk-left") == "96"
 }
+
+test "whichever key is held, its repeats may move the aim but spend no silk" {
+  command = each(commands)
+  key = command.keys.replace("shift+", "")
+  tab = open_game()
+  if key != command.keys { tab.key_down("shift") }
+  tab.key_down(key)
+  wait(3s)
+
+  (silk_left, aim) = (text_of(tab, ".silk-left"), text_of(tab, ".sliders b"))
+  tab.key_repeat(key)
+  expect text_of(tab, ".silk-left") == silk_left
+  expect (text_of(tab, ".sliders b") != aim) == (command.id is :turn(_) | :pay_out(_))
+}
