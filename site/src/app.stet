@@ -41,7 +41,10 @@ view Page() {
     on.pointerup={presses.note_release(event)}
     on.keydown={
       if event.key == "Escape" { aiming.call_off() }
-      if @listener.press(event, controls.commands) is some(order) { controls.obey(order) }
+      order = @listener.press(event, controls.commands) else return
+
+      // A held key would cast again as soon as each thread had stuck.
+      if not (event.repeat and order == :cast) { controls.obey(order) }
     }
   >
     <header>
