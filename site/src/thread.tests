@@ -1,5 +1,5 @@
 import ./geometry { zero }
-import ./web_helpers { bridge }
+import ./web_helpers { bridge, one_thread }
 
 const post = Limb(2.0, [(300.0, -400.0), (300.0, 400.0)], tip_radius: 2.0)
 
@@ -93,4 +93,20 @@ test "a thread is tied to the end of a strand that's nearer to her, so that it r
   var thread = Thread { lengths: 6, tip: point(118.0, 2.0), velocity: zero, is_in_the_open: true }
   expect thread.feel_for_hold(point(0.0, 100.0), [], bridge(20)) == some(:silk(5))
   expect thread.feel_for_hold(point(300.0, 100.0), [], bridge(20)) == some(:silk(6))
+}
+
+// Whether a thread could be spun out to its hold in one piece. It's none if the thread misses.
+fn stays_whole(aim: Aim, limbs: [Limb], silk: Web) -> Bool? {
+  end = match try land(aim, limbs, silk) {
+    :twig(spot) => spot
+    :silk(knot) => silk.position(knot)
+  }
+
+  var trial = Web(zero)
+  trial.spin(0, Thread(zero, aim).bends(zero, end), :twig(end)).snapped.is_empty()
+}
+
+test "a thread that only just brushes a strand isn't tied to a knot that it can't reach" {
+  silk = one_thread(point(-50.0, 44.5), point(50.0, 44.5))
+  expect stays_whole(Aim { degrees: -90.0, lengths: 1 }, [], silk) != false
 }

@@ -1,4 +1,4 @@
-import ./geometry { point }
+import ./geometry { Point, distance, point }
 import ./springs { Load }
 import ./strands { KnotId }
 import ./web { Web, perch }
@@ -8,6 +8,21 @@ pub fn bridge(strand_count: Size) -> Web {
   var web = Web(point(0.0, 0.0))
   bends = List.filled_by(strand_count - 1, i => point(400.0 * F64(i + 1) / F64(strand_count), 0.0))
   _ = web.spin(perch, bends, :twig(point(400.0, 0.0)))
+  web
+}
+
+// Adds a straight thread from a knot to a twig at `end`.
+pub fn lay(edit web: Web, origin: KnotId, end: Point) {
+  start = web.position(origin)
+  count = (distance(start, end) / 20.0).ceil().to_int_clamped(1, 100)
+  bends = List.filled_by(count - 1, i => start.mix(end, F64(i + 1) / F64(count)))
+  _ = web.spin(origin, bends, :twig(end))
+}
+
+// A web of one straight thread, with its perch at `start`.
+pub fn one_thread(start: Point, end: Point) -> Web {
+  var web = Web(start)
+  lay(edit web, perch, end)
   web
 }
 
