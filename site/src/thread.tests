@@ -110,3 +110,15 @@ test "a thread that only just brushes a strand isn't tied to a knot that it can'
   silk = one_thread(point(-50.0, 44.5), point(50.0, 44.5))
   expect stays_whole(Aim { degrees: -90.0, lengths: 1 }, [], silk) != false
 }
+
+test "wherever silk lies at the end of its reach, a thread that sticks to it stays whole" {
+  lengths: Lengths = each(1, 2, 3, 24)
+  for beyond in 0..=10 {
+    for shift in 0..20 by 2 {
+      middle = point(F64(shift), 40.0 * F64(lengths) + 0.49 * F64(beyond))
+      silk = one_thread(middle - point(60.0, 0.0), middle + point(60.0, 0.0))
+      outcome = stays_whole(Aim { degrees: -90.0, lengths }, [], silk)
+      expect outcome == true or (outcome is none and beyond > 0)
+    }
+  }
+}
