@@ -23,6 +23,9 @@ const open_air = 11.0
 // A strand that she pulls tight is stretched by up to 2%, which tugs at whatever it has stuck to.
 const tight_strand: F64 = springs.strand_length * 1.02
 
+// To be tied to a knot that's just beyond its tip, a thread may stretch, but not until it snaps.
+const most_stretch = 1.1
+
 const floating_seconds = 2.8
 const sinking_speed = 55.0
 
@@ -52,6 +55,10 @@ pub fn Thread.new(origin: Point, aim: Aim) -> Thread {
 }
 
 fn Thread.reach(self) -> F64 { one_length * F64(@lengths) }
+
+fn Thread.can_span(self, origin: Point, end: Point) -> Bool {
+  distance(origin, end) <= @reach() * most_stretch
+}
 
 pub fn Thread.has_missed(self) -> Bool { @age >= floating_seconds }
 
@@ -90,7 +97,8 @@ pub fn Thread.feel_for_hold(edit self, origin: Point, limbs: [Limb], silk: Web) 
   if not @is_in_the_open { return none }
 
   // The thread might not stretch to the strand's further end.
-  :silk(silk.nearer_end(try silk.strand_near(@tip, sticking_reach), origin))
+  knot = silk.nearer_end(try silk.strand_near(@tip, sticking_reach), origin)
+  if @can_span(origin, silk.position(knot)) { :silk(knot) } else { none }
 }
 
 // The whole thread as it floats, from the spider to its tip.
