@@ -1,5 +1,5 @@
 import ./geometry { zero }
-import ./web_helpers { bridge, one_thread }
+import ./web_helpers { bridge, lay, one_thread }
 
 const post = Limb(2.0, [(300.0, -400.0), (300.0, 400.0)], tip_radius: 2.0)
 
@@ -71,6 +71,12 @@ test "a thread is never longer than the silk that was paid for it" (lengths: Len
 
 test "a cast doesn't snag on a thread that it sets out beside" {
   expect land(Aim { degrees: -4.0, lengths: 8 }, [post], bridge(20)) is some(:twig(_))
+}
+
+test "a cast that sets out beside one thread still sticks to another that's across its way" {
+  var silk = bridge(20)
+  lay(edit silk, 5, point(100.0, 100.0))
+  expect land(Aim { degrees: -4.0, lengths: 8 }, [post], silk) == some(:silk(5))
 }
 
 test "half of the spare silk sags, unless that would make a loop" {
