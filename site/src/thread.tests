@@ -1,3 +1,4 @@
+import random
 import ./geometry { zero }
 import ./web_helpers { bridge, lay, one_thread }
 
@@ -77,6 +78,41 @@ test "a cast that sets out beside one thread still sticks to another that's acro
   var silk = bridge(20)
   lay(edit silk, 5, point(100.0, 100.0))
   expect land(Aim { degrees: -4.0, lengths: 8 }, [post], silk) == some(:silk(5))
+}
+
+fn are_on_opposite_sides(a: Point, b: Point, line: (Point, Point)) -> Bool {
+  sideways = (line.1 - line.0).perpendicular()
+  sideways.dot(a - line.0) * sideways.dot(b - line.0) < 0.0
+}
+
+// Whether a step from `from` to `to` goes through a strand, at over 31° to it.
+fn cuts_silk(silk: Web, from: Point, to: Point) -> Bool {
+  silk.strands.any(strand => {
+    (a, b) = (silk.position(strand.from), silk.position(strand.to))
+    are_on_opposite_sides(from, to, (a, b))
+      and are_on_opposite_sides(a, b, (from, to))
+      and 31.0
+        < (geometry.degrees_of(to - from) - geometry.degrees_of(b - a)).floor_mod(180.0)
+        < 149.0
+  })
+}
+
+test "however close the web, a tip that's clear of her never cuts through a strand" (seed: Int) {
+  var rng = random.new(seed), silk = Web(zero)
+  for count in 0..10 {
+    start = if count < 4 { 0 } else { rng.below(silk.knots.size) }
+    lay(edit silk, start, heading(360.0 * rng.float()) * 150.0)
+  }
+
+  for degrees in 0..360 by 10 {
+    var thread = Thread(zero, Aim { degrees: F64(degrees), lengths: 2 + rng.below(23) })
+    while not thread.has_missed() and thread.tip.length() < 160.0 {
+      was = thread.tip
+      thread.drift(zero, zero)
+      if thread.feel_for_hold(zero, [], silk) is not none { break }
+      expect was.length() < 30.0 or not cuts_silk(silk, was, thread.tip)
+    }
+  }
 }
 
 test "half of the spare silk sags, unless that would make a loop" {
