@@ -16,9 +16,10 @@ const sticking_reach = 5.0
 // The tip isn't sticky this near to the spider, or it would never get clear of her footing.
 const clearance = 30.0
 
-// Nor does it stick to silk until it has been this far from any, so that a cast can run alongside a
-// thread that leaves the same junction.
+// A cast may run alongside a thread that leaves the same junction. So until the tip has been this
+// far from any silk, it only sticks to a strand that it meets at more than a glancing angle.
 const open_air = 11.0
+const glancing_degrees = 30.0
 
 // A strand that she pulls tight is stretched by up to 2%, which tugs at whatever it has stuck to.
 const tight_strand: F64 = springs.strand_length * 1.02
@@ -94,11 +95,18 @@ pub fn Thread.feel_for_hold(edit self, origin: Point, limbs: [Limb], silk: Web) 
   @is_in_the_open = @is_in_the_open or silk.strand_near(@tip, open_air) is none
   if distance(origin, @tip) < clearance { return none }
   if is_on_wood(limbs, @tip) { return :twig(@tip) }
-  if not @is_in_the_open { return none }
+  touched = try silk.strand_near_where(@tip, sticking_reach, strand => {
+    @is_in_the_open or @is_crossing(silk.position(strand.from), silk.position(strand.to))
+  })
 
   // The thread might not stretch to the strand's further end.
-  knot = silk.nearer_end(try silk.strand_near(@tip, sticking_reach), origin)
+  knot = silk.nearer_end(touched, origin)
   if @can_span(origin, silk.position(knot)) { :silk(knot) } else { none }
+}
+
+fn Thread.is_crossing(self, from: Point, to: Point) -> Bool {
+  cosine = (to - from).normalize_or_zero().dot(@velocity.normalize_or_zero())
+  cosine.abs() < glancing_degrees.to_radians().cos()
 }
 
 // The whole thread as it floats, from the spider to its tip.

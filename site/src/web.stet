@@ -106,6 +106,15 @@ pub fn Web.strain(self, strand: Strand) -> F64 { tension(@knots, strand) / tensi
 
 // The strand that's nearest to `spot`, if any is within `reach` of it.
 pub fn Web.strand_near(self, spot: Point, reach: F64) -> Strand? {
+  @strand_near_where(spot, reach, _ => true)
+}
+
+pub fn Web.strand_near_where(
+  self,
+  spot: Point,
+  reach: F64,
+  is_wanted: pure fn(Strand) -> Bool,
+) -> Strand? {
   claim if result is some(strand) { @strands.has(strand) }
 
   var nearest: Strand? = none, least_gap = reach
@@ -116,7 +125,7 @@ pub fn Web.strand_near(self, spot: Point, reach: F64) -> Strand? {
     }
 
     gap = @gap(strand, spot)
-    if gap <= least_gap {
+    if gap <= least_gap and is_wanted(strand) {
       nearest = strand
       least_gap = gap
     }
