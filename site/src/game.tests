@@ -70,6 +70,20 @@ test "a thread sets out from her ring, though the ring has moved while she walke
   expect geometry.distance(tip, game.spider.position) < 1.1
 }
 
+test "a thread that lands on the perch's ring is a second way home" {
+  var game = Game(:hazel, 1)
+
+  // These go down to the bough below, across to the far tree, and back.
+  for ring, (degrees, lengths) in [(-80.0, 7), (28.0, 14), (172.0, 13)] {
+    expect game.walk_to(game.web.anchors[ring]) and game.cast(Aim { degrees, lengths })
+    _ = run(edit game, 4)
+  }
+
+  at_home = game.web.casting_points()
+    .filter(ring => geometry.distance(game.web.position(ring), game.web.position(perch)) < 16.0)
+  expect at_home == [perch] and game.web.strands.count(strand => strand.touches(perch)) == 2
+}
+
 test "dusk falls when the spool is empty, but not until the last thread is down" {
   var game = Game(:hazel, 1)
   for _ in 0..5 {
