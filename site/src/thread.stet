@@ -92,6 +92,16 @@ pub fn Thread.feel_for_hold(edit self, origin: Point, limbs: [Limb], silk: Web) 
   claim if result is some(:twig(spot)) { identical(spot, @tip) and is_on_wood(limbs, spot) }
   claim if result is some(:silk(knot)) { silk.has_silk_at(knot) }
 
+  // Threads that look joined on wood are joined. A ring is drawn 16 across, and a new one never
+  // overlaps one that the thread was long enough to be tied to.
+  claim if result is some(:twig(spot)) {
+    not any anchor in silk.anchors {
+      silk.has_silk_at(anchor)
+        and distance(spot, silk.position(anchor)) < 16.0
+        and distance(origin, silk.position(anchor)) <= 40.0 * F64(@lengths)
+    }
+  }
+
   @is_in_the_open = @is_in_the_open or silk.strand_near(@tip, open_air) is none
   if distance(origin, @tip) < clearance { return none }
   if is_on_wood(limbs, @tip) { return :twig(@tip) }
