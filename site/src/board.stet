@@ -79,7 +79,7 @@ view Rings(silk: Web) {
       class.hovered={aiming.hovered == knot}
       transform={paths.moved_to(silk.position(knot))}
     >
-      <circle class="halo" r="8"/>
+      <circle class="halo" r={thread.ring_radius}/>
       <circle class="glue" r="2.6"/>
     </g>
   }

@@ -3,6 +3,7 @@ import math { pi }
 import ./geometry { Point, distance, heading, point }
 import ./limb { Limb }
 import ./spool { Lengths }
+import ./strands { KnotId }
 import ./web { Hold, Web }
 import ./springs
 
@@ -20,6 +21,9 @@ const clearance = 30.0
 // far from any silk, it only sticks to a strand that it meets at more than a glancing angle.
 const open_air = 11.0
 const glancing_degrees = 30.0
+
+// Two rings that overlapped on wood would look joined, so the second thread shares the first's.
+pub const ring_radius = 8.0
 
 // A strand that she pulls tight is stretched by up to 2%, which tugs at whatever it has stuck to.
 const tight_strand: F64 = springs.strand_length * 1.02
@@ -104,7 +108,10 @@ pub fn Thread.feel_for_hold(edit self, origin: Point, limbs: [Limb], silk: Web) 
 
   @is_in_the_open = @is_in_the_open or silk.strand_near(@tip, open_air) is none
   if distance(origin, @tip) < clearance { return none }
-  if is_on_wood(limbs, @tip) { return :twig(@tip) }
+  if is_on_wood(limbs, @tip) {
+    return if @anchor_at_tip(origin, silk) is some(anchor) { :silk(anchor) } else { :twig(@tip) }
+  }
+
   touched = try silk.strand_near_where(@tip, sticking_reach, strand => {
     @is_in_the_open or @is_crossing(silk.position(strand.from), silk.position(strand.to))
   })
@@ -112,6 +119,17 @@ pub fn Thread.feel_for_hold(edit self, origin: Point, limbs: [Limb], silk: Web) 
   // The thread might not stretch to the strand's further end.
   knot = silk.nearer_end(touched, origin)
   if @can_span(origin, silk.position(knot)) { :silk(knot) } else { none }
+}
+
+fn Thread.anchor_at_tip(self, origin: Point, silk: Web) -> KnotId? {
+  silk.anchors
+    .filter(anchor => {
+      spot = silk.position(anchor)
+      distance(@tip, spot) < 2.0 * ring_radius
+        and silk.has_silk_at(anchor)
+        and @can_span(origin, spot)
+    })
+    .min_by(anchor => distance(@tip, silk.position(anchor)))
 }
 
 fn Thread.is_crossing(self, from: Point, to: Point) -> Bool {

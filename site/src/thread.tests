@@ -164,3 +164,15 @@ test "wherever silk lies at the end of its reach, a thread that sticks to it sta
     }
   }
 }
+
+test "a thread shares a ring on wood only if theirs would overlap, and it can stretch that far" {
+  // The tip meets this bough at (0, 39).
+  bough = Limb(2.0, [(-100.0, 46.0), (100.0, 46.0)], tip_radius: 2.0)
+  for (lengths, x, is_shared) in [
+    (2, 15.0, true), (2, 17.0, false), (1, 5.0, true), (1, 15.0, false),
+  ] {
+    silk = one_thread(point(x, 42.0), point(x, 142.0))
+    hold = land(Aim { degrees: -90.0, lengths }, [bough], silk)
+    expect if is_shared { hold == some(:silk(0)) } else { hold is some(:twig(_)) }
+  }
+}
