@@ -131,6 +131,13 @@ test "in a steady wind, the forecast ends just where the thread will stick" {
   expect land(aim, [post], Web(zero)) == some(:twig(expected.marks[7]))
 }
 
+test "the forecast sees a thread stick as it swings, once it's all paid out" {
+  bough = Limb(2.0, [(0.0, 70.0), (200.0, 70.0)], tip_radius: 2.0)
+  aim = Aim { degrees: 0.0, lengths: 3 }
+  expect land(aim, [bough], Web(zero)) is some(:twig(_))
+  expect forecast(zero, aim, zero, [bough], Web(zero)).will_stick
+}
+
 test "a thread is tied to the end of a strand that's nearer to her, so that it reaches" {
   var thread = Thread { lengths: 6, tip: point(118.0, 2.0), velocity: zero, is_in_the_open: true }
   expect thread.feel_for_hold(point(0.0, 100.0), [], bridge(20)) == some(:silk(5))
