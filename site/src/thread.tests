@@ -4,10 +4,10 @@ import ./web_helpers { bridge, lay, one_thread }
 
 const post = Limb(2.0, [(300.0, -400.0), (300.0, 400.0)], tip_radius: 2.0)
 
-fn land(aim: Aim, limbs: [Limb], silk: Web) -> Hold? {
+fn land(aim: Aim, limbs: [Limb], silk: Web, wind: Point = zero) -> Hold? {
   var thread = Thread(zero, aim)
   while not thread.has_missed() {
-    thread.drift(zero, zero)
+    thread.drift(zero, wind)
     if thread.feel_for_hold(zero, limbs, silk) is some(hold) { return hold }
   }
 
@@ -136,6 +136,18 @@ test "the forecast sees a thread stick as it swings, once it's all paid out" {
   aim = Aim { degrees: 0.0, lengths: 3 }
   expect land(aim, [bough], Web(zero)) is some(:twig(_))
   expect forecast(zero, aim, zero, [bough], Web(zero)).will_stick
+}
+
+test "in any steady wind, the forecast is green for just the casts that stick" (
+  turn: u8,
+  lengths: Lengths,
+  gust: (i8, i8),
+) {
+  (aim, wind) = (Aim { degrees: F64(turn) * 1.41, lengths }, point(F64(gust.0), F64(gust.1)))
+  silk = one_thread(point(-200.0, 90.0), point(200.0, 90.0))
+  (expected, hold) = (forecast(zero, aim, wind, [post], silk), land(aim, [post], silk, wind: wind))
+  expect expected.will_stick == (hold is not none)
+  if hold is some(:twig(spot)) { expect expected.marks.last() == spot }
 }
 
 test "a thread is tied to the end of a strand that's nearer to her, so that it reaches" {
