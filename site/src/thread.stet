@@ -168,10 +168,10 @@ fn Thread.billowing(self, origin: Point, end: Point, count: Int) -> List<Point> 
 // `marks` has the tip's position as each length runs out, and last the place where it sticks.
 pub data Forecast { marks: List<Point>, will_stick: Bool }
 
-// How a cast would go until it was all paid out, if the wind and the web stayed as they are.
+// How a cast would go, if the wind and the web stayed as they are.
 pub fn forecast(origin: Point, aim: Aim, wind: Point, limbs: [Limb], silk: Web) -> Forecast {
   var thread = Thread(origin, aim), marks = List<Point>()
-  while marks.size < aim.lengths and not thread.has_missed() {
+  while not thread.has_missed() {
     thread.drift(origin, wind)
     if thread.feel_for_hold(origin, limbs, silk) is not none {
       return Forecast { marks: marks + [thread.tip], will_stick: true }
