@@ -1,7 +1,7 @@
 import random
 import ./geometry { point, zero }
 import ./insect { Swarm, hatch }
-import ./web_helpers { bridge, tug }
+import ./web_helpers { bridge, lay, tug }
 
 fn arriving(visitors: [(Species, Point)]) -> Dusk {
   Dusk(List.filled_by(visitors.size, id => {
@@ -62,6 +62,15 @@ test "a snap frees the nearest fighting beetle, and no other" {
   damage = silk.sway([tug(10, 3e6)], zero)
   evening.suffer(silk, damage, edit events)
   expect evening.fates() == [:stuck(3), :flown]
+}
+
+test "a snap in one thread from the perch doesn't free a beetle on another" {
+  var silk = bridge(20), events = List<Event>(), evening = arriving([(:beetle, point(0.0, 200.0))])
+  lay(edit silk, 0, point(0.0, 400.0))
+  evening.advance(silk, 0.01, edit events)
+  damage = silk.sway([tug(10, 3e6)], zero)
+  evening.suffer(silk, damage, edit events)
+  expect evening.snapped == 2 and evening.fates() == [:stuck(30)]
 }
 
 test "a snap doesn't free a tired beetle, or a moth that's still fighting" {
