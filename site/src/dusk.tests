@@ -73,6 +73,21 @@ test "a snap in one thread from the perch doesn't free a beetle on another" {
   expect evening.snapped == 2 and evening.fates() == [:stuck(30)]
 }
 
+// A second thread hangs from the bridge. A junction passes a pull on, and an anchor doesn't.
+test "a snap frees a beetle just if its pull could reach that strand" {
+  (start, snap, depth) = (each(0, 7, 20), each(1, 4, 10, 19), each(40.0, 360.0))
+  var silk = bridge(20), events = List<Event>()
+  top = silk.position(start)
+  lay(edit silk, start, top + point(0.0, 400.0))
+
+  var evening = arriving([(:beetle, top + point(0.0, depth))])
+  evening.advance(silk, 0.01, edit events)
+  damage = silk.sway([tug(snap, 3e6)], zero)
+  evening.suffer(silk, damage, edit events)
+  expect evening.snapped == 2 and (evening.fates() == [:flown]) == (start == 7)
+  expect events.has(:broke_free) == (start == 7)
+}
+
 test "a snap doesn't free a tired beetle, or a moth that's still fighting" {
   var silk = bridge(20), events = List<Event>()
   (species, seconds) = each((Species.beetle, 4.0), (Species.luna, 0.01))
