@@ -3,7 +3,7 @@ import ./event { Event }
 import ./geometry { Point, distance }
 import ./insect { Insect, Species }
 import ./springs { Load }
-import ./strands { KnotId }
+import ./strands { KnotId, hops_from }
 import ./web { Damage, Web }
 
 pub type Dusk {
@@ -91,7 +91,7 @@ pub fn Dusk.suffer(edit self, silk: Web, damage: Damage, edit events: List<Event
 
   @snapped += damage.snapped.size
   @fallen += damage.fallen.size
-  if damage.snapped.first() is some(strand) { @free_beetle(silk, strand.from, edit events) }
+  @free_beetle(silk, damage, edit events)
 
   for edit bug in @insects {
     knot = bug.knot() else continue
@@ -101,15 +101,21 @@ pub fn Dusk.suffer(edit self, silk: Web, damage: Damage, edit events: List<Event
   }
 }
 
-// A snap is the work of the nearest beetle that's still fighting, and it gets away.
-fn Dusk.free_beetle(edit self, silk: Web, snap: KnotId, edit events: List<Event>) {
-  var fighters = List<Size>()
+// A snap is the work of the fighting beetle that's nearest along the silk, and it gets away. A pull
+// doesn't carry past an anchor, so there may be none to blame.
+fn Dusk.free_beetle(edit self, silk: Web, damage: Damage, edit events: List<Event>) {
+  swaying = (silk.strands + damage.fallen).filter(
+    strand => not silk.anchors.any(anchor => strand.touches(anchor))
+  )
+  hops = hops_from(swaying, damage.snapped.flat_map(strand => [strand.from, strand.to]))
+
+  var fighters = List<(Size, Size)>()
   for i, bug in @insects {
-    if bug.species == :beetle and bug.is_struggling() { fighters.push(i) }
+    if bug.species != :beetle or not bug.is_struggling() { continue }
+    if bug.knot() is some(knot) and hops.get(knot) is some(away) { fighters.push((i, away)) }
   }
 
-  nearest =
-    fighters.min_by(i => distance(place_of(@insects[i], silk), silk.position(snap))) else return
+  (nearest, _) = fighters.min_by(((_, away)) => away) else return
   edit culprit = @insects[nearest]
   culprit.meet(:flown, place_of(culprit, silk))
   events.push(:broke_free)
