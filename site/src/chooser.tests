@@ -57,3 +57,17 @@ test "a stay is only recorded once it's over, and only for its own clearing" {
     if evening < 3 { tab.click("Next day") }
   }
 }
+
+test "the browser asks before a stay is lost, from its first cast until it's over" {
+  set_time_limit(180s)
+  (casts, evenings, questions) = each((0, 0, 0), (1, 0, 1), (1, 1, 1), (1, 3, 0))
+  tab = open_game()
+  for _ in 0..casts { cast(tab, 2, 14) }
+  for evening in 0..evenings {
+    if evening > 0 { tab.click("Next day") }
+    sit_out_dusk(tab)
+  }
+
+  tab.reload()
+  expect tab.browser_messages().count(message => message == "Leave site?") == questions
+}
