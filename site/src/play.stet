@@ -1,4 +1,5 @@
 // The game that's being played, and the clock that drives it.
+import router
 import ./air { Air }
 import ./clearing { Clearing }
 import ./commentary
@@ -42,6 +43,12 @@ pub fn wait_for_dusk() {
 pub fn sleep_until_morning() {
   @current.sleep()
   @message = if @current.web.has_cut_off_silk() { commentary.cut_off } else { commentary.morning }
+}
+
+task guard_stay {
+  run while @current.spool.spent > 0 and not @current.is_over()
+
+  await router.ask_before_leaving("Leave the clearing? This web won't be kept.")
 }
 
 task keep_time {
