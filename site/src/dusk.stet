@@ -72,6 +72,9 @@ pub fn Dusk.loads(self) -> List<Load> { @insects.filter_map(bug => bug.load()) }
 pub fn Dusk.advance(edit self, silk: Web, seconds: F64, edit events: List<Event>) {
   claim if are_on_silk(old @insects, silk) { are_on_silk(@insects, silk) }
 
+  // Time alone frees no catch.
+  claim every i, was in old @insects { was.fate == :coming or @insects[i].fate == was.fate }
+
   for edit bug in @insects {
     bug.seconds += seconds
     if bug.fate != :coming or bug.seconds < 0.0 { continue }
@@ -88,6 +91,13 @@ pub fn Dusk.advance(edit self, silk: Web, seconds: F64, edit events: List<Event>
 // `silk` is what's left of the web after `damage`.
 pub fn Dusk.suffer(edit self, silk: Web, damage: Damage, edit events: List<Event>) {
   claim are_on_silk(@insects, silk)
+
+  // A catch stays for as long as its silk does, unless it's a fighting beetle and a strand snaps.
+  claim every i, was in old @insects {
+    if was.fate is :stuck(knot) and silk.has_silk_at(knot) and @insects[i].fate != was.fate {
+      was.species == :beetle and was.is_struggling() and not damage.snapped.is_empty()
+    }
+  }
 
   @snapped += damage.snapped.size
   @fallen += damage.fallen.size

@@ -110,6 +110,8 @@ pub fn Game.supper(self) -> Size {
 
 // The silk that she'll have gained by the morning.
 pub fn Game.new_silk(self) -> Size {
+  claim @spool.left + result == min(@spool.left + 10 + 2 * worth(@dusk.insects), @clearing.silk)
+
   @spool.room_for(silk_per_night + silk_per_bite * @dusk.supper())
 }
 
@@ -177,6 +179,11 @@ pub fn Game.sleep(edit self) {
 }
 
 pub fn Game.tick(edit self) -> List<Event> {
+  // The afternoon ends unasked just when her last length is down.
+  claim if old @phase == :afternoon {
+    (@phase != :afternoon) == (@spool.left == 0 and @thread is none)
+  }
+
   var events = List<Event>()
   @seconds += tick_seconds
   for _ in 0..sways_per_tick { @sway(edit events) }
@@ -246,6 +253,16 @@ fn Game.float_thread(edit self, edit events: List<Event>) {
 
   claim before Thread.drift(drifting, origin, _) {
     identical(some(drifting), old @thread) and identical(origin, old @spider.position)
+  }
+
+  // It's tied to the first hold that it finds, and is only lost once it has floated for 2.8
+  // seconds.
+  claim after Thread.feel_for_hold(_, _, _, _) returned some(hold) {
+    Game.make_fast(hold: hold) called
+  }
+
+  claim if old @thread is some(was) and Game.make_fast never called {
+    (@thread is none) == (was.age + 1.0 / 120.0 >= 2.8)
   }
 
   var floating = @thread else return
