@@ -9,9 +9,17 @@ It's a page of HTML and SVG, written in Stet. Stet's pages are experimental, and
     stet test           # runs the tests, some of them in Chromium
     stet release        # writes the site to site/dist
 
+## Questions for the owner
+
+- **Should a stay outlast a reload?** It doesn't, though the browser asks first. A phone that closes a tab in the background won't ask.
+- **Is the spool meant to be topped up?** The brief has one spool and one dusk. This has three evenings, with new silk between them.
+- **Should all of a thread's spare silk sag?** At least half is paid for and lost in the knot. Keeping it makes long loops.
+- **Should silk stay inside the picture?** About one ring in 200 ends up outside it in random play, where only "Next ring" and its keys reach it. The alternative is a floor, or a cast that misses at the edge.
+- **Should "Wait for dusk" wait for a thread that's in the air?** It's ignored then, as casts and walks are, and has to be pressed again.
+
 ## How to play
 
-- **Cast** by pointing and clicking, or by dragging and letting go. The further you point, the more silk goes out. The dotted line turns green when the cast would stick in the present wind.
+- **Cast** by pointing and clicking, or by dragging and letting go. The further you point, the more silk goes out. The dotted line turns green when the cast would stick in the present wind. The second half of a double click doesn't cast, and nor does a held key's repeat.
 - **Walk** by picking a ring, and cast from there.
 - **Cover the dotted circles,** where the insects will fly through. Dusk comes when you ask for it, or when the spool is empty.
 - A moth is worth 1, a luna moth 3 and a beetle 5. A stay earns stars at 20, 50 and 80.
@@ -22,29 +30,31 @@ The sliders and buttons do the same, and so do the keys that "How to play" lists
 
 - There's one spool, but it's topped up between evenings: 10 lengths, and 2 for each point of supper. That's what makes damage worth mending.
 - "Connected to the perch" means by silk. The spider doesn't walk on bark, and can't eat a catch that's cut off. If she's cut off herself, she goes back to the perch.
-- She casts from the perch or from the end of a thread, and not from its middle. A cast that's made while she's walking is paid for at once, and sets out when she gets there.
-- Only a thread's tip is sticky, and it ignores silk until it has reached open air.
+- She casts from the perch or from where a thread has stuck, even if that thread has since gone. A cast that's made while she's walking is paid for at once, and sets out when she gets there. It's lost if a tear sends her home from that ring.
+- Only a thread's tip is sticky, and not within three quarters of a length of her. Until it has reached open air, it slips past silk that's within 30° of its course.
+- A thread that lands on wood shares any ring that its own would overlap, if it can stretch that far.
 - When a thread sticks with silk to spare, up to half of that sags and the rest is lost in the knot.
 - A thread is a chain of strands, two to a length, and each snaps by itself.
+- A snap frees the fighting beetle that's nearest along the silk, unless there's an anchor between them.
 - The web goes on moving while the evening's count is shown, and a tear then is added to it.
 
 ## The rules, and what's proved
 
 | Rule | What's proved | Where the proof stops |
 |-|-|-|
-| Silk is spent in whole lengths, even on a miss (spool, game) | A cast is accepted just when it's afternoon, no thread is in the air and she has enough. It takes exactly its lengths at once, and only casting and sleeping change the spool. The web and the thread in the air never have more strands than were paid for. | How much of a stuck thread's spare silk is kept is only tested. |
-| Silk comes back once a night (spool, game) | Sleeping after the first or second evening gives 10 lengths and 2 for each point of that evening's supper, up to a full spool, and starts the next day. At any other time it does nothing. | The figure that the count promises beforehand is only tested. |
-| She casts only from a point connected to her perch (strands, spider, game) | The knot that she casts from is always connected to the perch by silk. A thread only floats while she stands there. It sets out from her, and is spun into the web from that knot. | Its direction, its drift and where it sticks are only tested, and so is her return to the perch after hunting. |
-| She walks to rings (web, spider, game) | The rings are just the anchors and junctions that are connected to the perch, and a junction is made just where a thread sticks to silk. When she's free, a walk is accepted just if it's to a ring, and she heads there along the strands. A tear sends her home just when it cuts off her or her goal. | Her pace, and that she gets there, are only tested. |
+| Silk is spent in whole lengths, even on a miss (spool, game) | A cast is accepted just when it's afternoon, no thread is in the air and she has enough. It takes exactly its lengths at once, and only casting and sleeping change the spool. The web and the thread in the air never have more strands than were paid for. Dusk comes unasked just when the spool is empty and the last thread is down. | How much of a stuck thread's spare silk is kept is only tested. |
+| Silk comes back once a night (spool, game) | Sleeping after the first or second evening gives 10 lengths and 2 for each point of that evening's supper, up to a full spool, and starts the next day. At any other time it does nothing. The figure that's promised beforehand is the same. | That the count shows that figure is only tested. |
+| She casts only from a point connected to her perch (strands, spider, game) | The knot that she casts from is always connected to the perch by silk. A thread only floats while she stands there. It sets out from her, and is spun into the web from that knot to the first hold that it finds. It only misses after floating for 2.8 seconds. | Its direction, its drift and finding a hold are only tested, and so is her return to the perch after hunting. |
+| She walks to rings (web, spider, game) | The rings are just the anchors and junctions that are connected to the perch, and a junction is made just where a thread sticks to silk that has no ring. When she's free, a walk is accepted just if it's to a ring, and she heads there along the strands. A tear sends her home just when it cuts off her or her goal. | Her pace, and that she gets there, are only tested. |
 | A strand snaps when its tension passes the limit (web) | No web has a strand that's past the limit, which is a stretch of 12%, to within 0.005%. As the web moves or gains a thread, just those that pass it snap. A new thread is one chain of strands from its origin to its hold. | How the knots move is only tested. That includes their staying finite, which matters, since a length that isn't a number wouldn't count as past the limit. |
-| A piece without an anchor falls (strands, springs, web, dusk, game) | Every strand is connected to an anchor. As the web moves or gains a thread, just the strands that a snap leaves without one fall, and the others stay. No catch is left where there's no silk. The anchors are the perch and the spots where threads have stuck to wood, and none ever moves or comes loose. | Working out whether a spot is on wood is only tested. |
-| Only a connected catch is supper, and it counts once (dusk, game) | An insect is only eaten when it's tired, and stuck on the knot where she stands, which is connected to the perch. One that has flown, dropped or been eaten stays so. Supper is 1, 3 or 5 for each that was eaten, and sleeping leaves the total as it was. Night doesn't fall on a catch that she could reach. | Which insects are caught, tire or break free is only tested, and so is that she gets round to each and the evening ends. |
+| A piece without an anchor falls (strands, springs, web, dusk, game) | Every strand is connected to an anchor. As the web moves or gains a thread, just the strands that a snap leaves without one fall, and the others stay. No catch is left where there's no silk. The anchors are the perch and the spots where threads have stuck to wood, and none ever moves or comes loose. A new one's ring never overlaps that of an anchor with silk that the thread was long enough to reach. | Working out whether a spot is on wood is only tested. |
+| Only a connected catch is supper, and it counts once (dusk, game) | An insect is only eaten when it's tired, and stuck on the knot where she stands, which is connected to the perch. One that has flown, dropped or been eaten stays so. Supper is 1, 3 or 5 for each that was eaten, and sleeping leaves the total as it was. Until she sleeps, a catch that isn't eaten stays as long as its silk does, unless it's a fighting beetle and a strand snaps. Night doesn't fall on a catch that she could reach. | Which insects are caught, when they tire and which beetle breaks free are only tested, and so is that she gets round to each and the evening ends. |
 
 The proofs are about calls that return, so they don't rule out a panic or an endless loop. Some also assume that looking up a knot's position or a strand's tension returns. No proof says what the page draws, or what a press asks the game to do.
 
 **Checked at run time:** an index or a sum that the compiler can't show to be safe, and that a route can always take its next step. Each panics if it fails.
 
-**Only tested:** the last column above, the stars and records, the controls, and the figures and strands that the page shows. A slack thread is compared with a catenary, and its breaking load with one worked out by hand. Random throws are played through all three evenings, from and onto torn webs, under a referee that works out the rules for itself (random_play.tests). A robot plays each clearing as a rough check of its difficulty.
+**Only tested:** the last column above, the forecast, the stars and records, the controls, and the figures and strands that the page shows. A slack thread is compared with a catenary, and its breaking load with one worked out by hand. Random throws are played through all three evenings, from and onto torn webs, under a referee that works out the rules for itself (random_play.tests). A robot plays each clearing as a rough check of its difficulty.
 
 **Neither:** the scenery was only looked at, and nobody has listened to the sound.
 
@@ -55,7 +65,7 @@ It's all in site/src.
 | Part | Files |
 |-|-|
 | Rules, with no vars or views | `game` ties together `spool`, `web` (on `strands` and `springs`), `thread`, `spider`, `dusk`, `insect` and `clearing` |
-| State | `play` has the game and its clock, and `aiming` the pointer. `records` and `sound` are beside them |
+| State | `play` has the game and its clock, and `aiming` the pointer. `presses`, `records` and `sound` are beside them |
 | Views | `app` lays out `scenery`, `board`, `gauges`, `controls`, `report`, `chooser` and `help` |
 
 The page uses Stet's look, icons, dialog, shortcuts and tooltips. It leaves out toasts, since news comes every few seconds and suits one line under the picture; extra/data_table, since the evening's count is a few labeled figures with nothing to sort; and extra/zoomable, since dragging and the arrow keys already aim.
