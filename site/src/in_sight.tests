@@ -1,0 +1,57 @@
+// The web at the edges of the picture, which is 1100 by 660, as the page shows it.
+import test_tabs { BrowserTab, css, wait }
+import ./geometry { Point }
+import ./page_helpers { cast, click_at, open_game, position_of, text_of }
+
+with test_tabs
+
+// A ring is 16 across, and its line adds a little.
+fn shows_whole(ring: Point) -> Bool { 9.2 <= ring.x <= 1090.8 and 9.2 <= ring.y <= 650.8 }
+
+// How far down the lowest silk is drawn.
+fn lowest_silk(tab: BrowserTab) -> F64 {
+  outline = tab.attribute(css(".silk.easy"), "d") else panic("it isn't a path")
+  numbers = outline.replace("M", " ").replace("L", " ").words().list().filter_map(n => n.to_float())
+  List.filled_by(numbers.size / 2, i => numbers[2 * i + 1]).max() else panic("there's no silk")
+}
+
+test "a cast at wood that's above or below the picture is forecast to miss, and misses" {
+  degrees = each(24, -34)
+  tab = open_game()
+  tab.type("Aim", "{degrees}")
+  tab.type("Pay out", "24")
+  expect tab.count(css(".forecast")) == 1 and tab.count(css(".forecast.sticks")) == 0
+
+  cast(tab, degrees, 24)
+  expect text_of(tab, ".message") == "Missed. The wind took 24 lengths of silk."
+  expect text_of(tab, ".silk-left") == "86" and tab.count(css(".ring")) == 1
+}
+
+test "a slack thread lies on the floor, where another sticks to it and she walks to their ring" {
+  set_time_limit(120s)
+  tab = open_game()
+  tab.click("Clearings")
+  tab.click("Pine Ridge")
+  cast(tab, -10, 20)
+  wait(5s)
+  expect position_of(tab, ".ring + .ring").x > 750.0
+  expect lowest_silk(tab) == 650.0
+
+  cast(tab, -40, 14)
+  expect text_of(tab, ".message") == "Stuck to the silk. That junction is a place to cast from."
+  expect text_of(tab, ".silk-left") == "76" and tab.count(css(".ring")) == 3
+
+  wait(4s)
+  rings = [1, 2, 3].map(n => ":nth-child({n} of .ring)")
+  expect rings.all(ring => shows_whole(position_of(tab, ring)))
+
+  junction = position_of(tab, rings[1])
+  click_at(tab, junction.x, junction.y)
+  for _ in 0..20 {
+    wait(100ms)
+    expect shows_whole(position_of(tab, ".spider"))
+  }
+
+  expect position_of(tab, ".spider") == position_of(tab, rings[1])
+  expect position_of(tab, ".spider").y > 600.0 and text_of(tab, ".silk-left") == "76"
+}
