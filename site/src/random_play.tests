@@ -4,7 +4,7 @@ import random
 import ./clearing { Clearing }
 import ./event { Event }
 import ./game { Game }
-import ./geometry { degrees_of, distance }
+import ./geometry { Point, degrees_of, distance }
 import ./spool { Lengths }
 import ./strands { KnotId }
 import ./thread { Aim }
@@ -32,12 +32,15 @@ fn flood(silk: Web, starts: [KnotId]) -> List<Bool> {
   is_wet
 }
 
+// Whether a ring here would show whole. A position that isn't a number doesn't.
+fn is_in_sight(spot: Point) -> Bool { 9.5 <= spot.x <= 1090.5 and 9.5 <= spot.y <= 650.5 }
+
 fn inspect(stay: Game) {
   silk = stay.web
   (is_held, is_hers) = (flood(silk, silk.anchors), flood(silk, [0]))
   expect is_hers[stay.spider.goal] and silk.casting_points().all(ring => is_hers[ring])
   for strand in silk.strands {
-    expect is_held[strand.to] and silk.position(strand.to).length() < 5000.0
+    expect is_held[strand.to]
     expect distance(silk.position(strand.from), silk.position(strand.to)) <= 22.4001
   }
 
@@ -67,6 +70,8 @@ fn strands_lost_in(happening: Event) -> Int {
 fn refereed_tick(edit stay: Game) -> List<Event> {
   (supper, strand_count) = (stay.supper(), stay.web.strands.size)
   events = stay.tick()
+  expect is_in_sight(stay.spider.position)
+    and stay.web.knots.all(knot => is_in_sight(knot.position))
   expect stay.supper() == supper + events.sum(supper_in)
   if not events.any(happening => happening is :stuck(_, _)) {
     expect stay.web.strands.size == strand_count - events.sum(strands_lost_in)
