@@ -14,7 +14,6 @@ It's a page of HTML and SVG, written in Stet. Stet's pages are experimental, and
 - **Should a stay outlast a reload?** It doesn't, though the browser asks first. A phone that closes a tab in the background won't ask.
 - **Is the spool meant to be topped up?** The brief has one spool and one dusk. This has three evenings, with new silk between them.
 - **Should all of a thread's spare silk sag?** At least half is paid for and lost in the knot. Keeping it makes long loops.
-- **Should silk stay inside the picture?** About one ring in 200 ends up outside it in random play, where only "Next ring" and its keys reach it. The alternative is a floor, or a cast that misses at the edge.
 - **Should "Wait for dusk" wait for a thread that's in the air?** It's ignored then, as casts and walks are, and has to be pressed again.
 
 ## How to play
@@ -33,6 +32,8 @@ The sliders and buttons do the same, and so do the keys that "How to play" lists
 - She casts from the perch or from where a thread has stuck, even if that thread has since gone. A cast that's made while she's walking is paid for at once, and sets out when she gets there. It's lost if a tear sends her home from that ring.
 - Only a thread's tip is sticky, and not within three quarters of a length of her. Until it has reached open air, it slips past silk that's within 30° of its course.
 - A thread that lands on wood shares any ring that its own would overlap, if it can stretch that far.
+- A tip only sticks where its whole ring would be in the picture. Elsewhere it floats on, and may drift back in. A ring on silk goes on a knot, so a tip that has dipped just under the floor still sticks to the silk on it.
+- The web stops 10 units inside each edge of the picture, which is 1100 by 660. Silk rests on the floor there, though a pull or a strong gust drags it along. No edge is an anchor, or sticky. Threads in the air, falling scraps and insects may leave the picture.
 - When a thread sticks with silk to spare, up to half of that sags and the rest is lost in the knot.
 - A thread is a chain of strands, two to a length, and each snaps by itself.
 - A snap frees the fighting beetle that's nearest along the silk, unless there's an anchor between them.

@@ -1,7 +1,7 @@
 import random
 import ./geometry { point, zero }
 import ./insect { Swarm, hatch }
-import ./web_helpers { bridge, lay, tug }
+import ./web_helpers { bridge, floor_at, lay, tug }
 
 fn arriving(visitors: [(Species, Point)]) -> Dusk {
   Dusk(List.filled_by(visitors.size, id => {
@@ -45,6 +45,23 @@ test "a catch falls with its piece of web, and one that's cut off from the perch
   evening.advance(silk, 2.0, edit events)
   expect evening.next_meal(silk, zero) is none and evening.is_over(silk)
   expect (evening.snapped, evening.fallen, evening.still_stuck(), evening.supper()) == (2, 2, 1, 0)
+}
+
+test "a piece that's torn out falls, with its ring and its catch, though it lay on the floor" {
+  var silk = bridge(24, bounds: floor_at(60.0)), events = List<Event>()
+  for _ in 0..6 * 360 { _ = silk.sway([], zero) }
+  _ = silk.spin(11, [], :silk(12))
+  expect silk.casting_points() == [0, 12, 24]
+    and every knot in 8..=16 { silk.position(knot).y == 60.0 }
+
+  var evening = arriving([(:moth, silk.position(12))])
+  evening.advance(silk, 2.0, edit events)
+  damage = silk.sway([tug(8, -4e6), tug(16, -4e6)], zero)
+  evening.suffer(silk, damage, edit events)
+  expect (evening.snapped, evening.fallen) == (4, 7) and evening.fates() == [:dropped]
+  expect silk.casting_points() == [0]
+  expect silk.strands.map(strand => strand.from)
+    == [0, 1, 2, 3, 4, 5, 6, 17, 18, 19, 20, 21, 22, 23]
 }
 
 test "an insect that's still fighting flies off when its piece falls" {

@@ -61,6 +61,7 @@ pub type Game {
   }
   claim every method { @clearing == old @clearing and keeps_anchors(old @web, @web) }
   // Sight: a ring on any knot would show whole, so all of the silk is in the picture.
+  claim identical(@web.bounds, geometry.in_sight)
   claim every knot in @web.knots { not is_past_edge(knot.position, 9.5) }
   // No catch is left hanging in the air.
   claim @phase == :afternoon or are_on_silk(@dusk.insects, @web)
@@ -90,7 +91,7 @@ pub fn Game.new(clearing: Clearing, seed: Int) -> Game {
   claim result.evening == 1 and result.is_ready() and result.web.strands.is_empty()
   claim supper_of(result) == 0
 
-  silk = Web(clearing.perch())
+  silk = Web(clearing.perch(), bounds: geometry.in_sight)
   Game {
     clearing,
     spool: Spool(clearing.silk),
@@ -286,7 +287,10 @@ fn Game.float_thread(edit self, edit events: List<Event>) {
 }
 
 fn Game.make_fast(edit self, hold: Hold, edit events: List<Event>) {
-  proved require if hold is :twig(spot) { is_on_wood(@clearing.limbs(), spot) }
+  proved require if hold is :twig(spot) {
+    is_on_wood(@clearing.limbs(), spot) and not @web.bounds.excludes(spot)
+  }
+
   proved require if hold is :silk(knot) { @web.has_silk_at(knot) }
 
   // The thread is spun into the web from her ring, to where it has stuck.

@@ -26,3 +26,34 @@ pub fn nearest_on(from: Point, to: Point, target: Point) -> Point {
   if along.length_squared() == 0.0 { return from }
   from + along * ((target - from).dot(along) / along.length_squared()).clamp(0.0, 1.0)
 }
+
+// A rectangle, with its edges.
+pub data Bounds { top_left: Point, bottom_right: Point }
+  where top_left.x <= bottom_right.x and top_left.y <= bottom_right.y
+
+pub fn Bounds.excludes(self, spot: Point) -> Bool {
+  spot.x < @top_left.x
+    or spot.x > @bottom_right.x
+    or spot.y < @top_left.y
+    or spot.y > @bottom_right.y
+}
+
+pub fn Bounds.nearest(self, spot: Point) -> Point {
+  claim not @excludes(result)
+
+  point(spot.x.clamp(@top_left.x, @bottom_right.x), spot.y.clamp(@top_left.y, @bottom_right.y))
+}
+
+pub const everywhere = Bounds {
+  top_left: point(-F64.infinity(), -F64.infinity()),
+  bottom_right: point(F64.infinity(), F64.infinity()),
+}
+
+// A ring and its line reach a little less than this from their knot.
+const margin = 10.0
+
+// Where a ring shows whole. Its bottom edge is the floor.
+pub const in_sight = Bounds {
+  top_left: point(margin, margin),
+  bottom_right: point(width - margin, height - margin),
+}

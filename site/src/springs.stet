@@ -1,6 +1,6 @@
 // How silk moves. Each strand is a short spring that can pull but can't push, and its weight is
 // shared by the knots at its ends. A strand's mass is the unit of mass.
-import ./geometry { Point, distance, point }
+import ./geometry { Bounds, Point, distance, point }
 import ./strands { KnotId, Strand }
 
 pub const strand_length = 20.0
@@ -12,6 +12,7 @@ pub const gravity = 150.0
 const stiffness = 30_000.0
 const damping = 40.0
 const air_drag = 1.5
+const floor_friction = 1.0
 
 // A junction is a knot where a thread ends. The others only let a thread bend.
 pub type Role = anchor | junction | bend
@@ -28,11 +29,15 @@ pub fn tension(knots: [Knot], strand: Strand) -> F64 {
 fn tension_at(span: F64) -> F64 { max(0.0, span - strand_length) * stiffness }
 
 // Moves the knots on by one step.
-pub fn step(edit knots: [Knot], strands: [Strand], loads: [Load], wind: Point) {
+pub fn step(edit knots: [Knot], strands: [Strand], loads: [Load], wind: Point, bounds: Bounds) {
   claim knots.size == old knots.size
   claim every id, was in old knots { knots[id].role == was.role }
   claim every id, was in old knots {
     if was.role == :anchor { identical(knots[id], was) }
+  }
+
+  claim every id, was in old knots {
+    bounds.excludes(was.position) or not bounds.excludes(knots[id].position)
   }
 
   var masses = List.filled(knots.size, 0.0), forces = List.filled(knots.size, geometry.zero)
@@ -54,7 +59,10 @@ pub fn step(edit knots: [Knot], strands: [Strand], loads: [Load], wind: Point) {
 
   for i, edit knot in knots {
     // A knot has no mass once all of its strands have gone.
-    if knot.role != :anchor and masses[i] > 0.0 { knot.accelerate(forces[i] / masses[i]) }
+    if knot.role != :anchor and masses[i] > 0.0 {
+      knot.accelerate(forces[i] / masses[i])
+      knot.stop_at(bounds)
+    }
   }
 }
 
@@ -69,4 +77,22 @@ fn pull(from: Knot, to: Knot) -> Point {
 fn Knot.accelerate(edit self, push: Point) {
   @velocity += (push + point(0.0, gravity) - @velocity * air_drag) * step_seconds
   @position += @velocity * step_seconds
+}
+
+// An edge doesn't hold a knot, which may slide along it or be lifted off, and doesn't bounce it.
+fn Knot.stop_at(edit self, bounds: Bounds) {
+  claim if not bounds.excludes(old @position) { identical(self, old self) }
+
+  if not bounds.excludes(@position) { return }
+  stop = bounds.nearest(@position)
+
+  // The floor drags in proportion to how hard it's pressed, or silk would skate in every gust.
+  if stop.y < @position.y {
+    grip = floor_friction * @velocity.y.abs()
+    @velocity.x -= @velocity.x.clamp(-grip, grip)
+  }
+
+  if stop.x != @position.x { @velocity.x = 0.0 }
+  if stop.y != @position.y { @velocity.y = 0.0 }
+  @position = stop
 }

@@ -94,6 +94,7 @@ pub fn is_on_wood(limbs: [Limb], spot: Point) -> Bool {
 pub fn Thread.feel_for_hold(edit self, origin: Point, limbs: [Limb], silk: Web) -> Hold? {
   claim @lengths == old @lengths
   claim if result is some(:twig(spot)) { identical(spot, @tip) and is_on_wood(limbs, spot) }
+  claim if result is some(:twig(spot)) { not silk.bounds.excludes(spot) }
   claim if result is some(:silk(knot)) { silk.has_silk_at(knot) }
 
   // Threads that look joined on wood are joined. A ring is drawn 16 across, and a new one never
@@ -109,9 +110,11 @@ pub fn Thread.feel_for_hold(edit self, origin: Point, limbs: [Limb], silk: Web) 
   @is_in_the_open = @is_in_the_open or silk.strand_near(@tip, open_air) is none
   if distance(origin, @tip) < clearance { return none }
   if is_on_wood(limbs, @tip) {
-    return if @anchor_at_tip(origin, silk) is some(anchor) { :silk(anchor) } else { :twig(@tip) }
+    if @anchor_at_tip(origin, silk) is some(anchor) { return :silk(anchor) }
+    if not silk.bounds.excludes(@tip) { return :twig(@tip) }
   }
 
+  // On silk, the ring goes on a knot. That's in bounds even if the tip has dipped just past them.
   touched = try silk.strand_near_where(@tip, sticking_reach, strand => {
     @is_in_the_open or @is_crossing(silk.position(strand.from), silk.position(strand.to))
   })

@@ -1,6 +1,6 @@
 import random
 import ./geometry { zero }
-import ./web_helpers { bridge, lay, one_thread }
+import ./web_helpers { bridge, floor_at, lay, one_thread }
 
 const post = Limb(2.0, [(300.0, -400.0), (300.0, 400.0)], tip_radius: 2.0)
 
@@ -193,5 +193,37 @@ test "a thread shares a ring on wood only if theirs would overlap, and it can st
     silk = one_thread(point(x, 42.0), point(x, 142.0))
     hold = land(Aim { degrees: -90.0, lengths }, [bough], silk)
     expect if is_shared { hold == some(:silk(0)) } else { hold is some(:twig(_)) }
+  }
+}
+
+test "a tip floats through wood that's past an edge, and sticks if it drifts back in" {
+  low_roof = geometry.Bounds { top_left: point(-500.0, -20.0), bottom_right: point(500.0, 500.0) }
+  (aim, silk) = (Aim { degrees: 20.0, lengths: 8 }, Web(zero, bounds: low_roof))
+  trunk = Limb(20.0, [(310.0, -400.0), (310.0, 400.0)], tip_radius: 20.0)
+  expect land(aim, [trunk], Web(zero)) is some(:twig(spot)) and spot.y < -50.0
+  expect land(aim, [trunk], silk, wind: point(0.0, -40.0)) is none
+  expect land(aim, [trunk], silk, wind: point(0.0, 20.0)) is some(:twig(back))
+    and -20.0 <= back.y < -19.0
+}
+
+test "a tip doesn't stick to the floor, but however hard it's thrown it sticks to silk there" {
+  lengths: Lengths = each(3..=24)
+  for depth in 90..100 {
+    (aim, floor) = (Aim { degrees: -90.0, lengths }, F64(depth))
+    var silk = Web(point(-100.0, floor), bounds: floor_at(floor))
+    expect land(aim, [], silk) is none
+    lay(edit silk, 0, point(100.0, floor))
+    expect land(aim, [], silk) is some(:silk(_))
+  }
+}
+
+test "a tip that meets wood just past an edge still shares a ring that's beside it" {
+  // The tip meets this bough at (0, 39).
+  bough = Limb(2.0, [(-100.0, 46.0), (100.0, 46.0)], tip_radius: 2.0)
+  for (x, is_shared) in [(12.0, true), (17.0, false)] {
+    var silk = Web(point(x, 36.0), bounds: floor_at(36.0))
+    lay(edit silk, 0, point(x + 100.0, 36.0))
+    hold = land(Aim { degrees: -90.0, lengths: 2 }, [bough], silk)
+    expect hold == if is_shared { some(:silk(0)) } else { none }
   }
 }

@@ -1,5 +1,5 @@
 // The web, and the rules that it keeps however it's changed.
-import ./geometry { Point, distance, nearest_on }
+import ./geometry { Bounds, Point, distance, nearest_on }
 import ./springs { Knot, Load, tension }
 import ./strands { KnotId, Strand, held_and_loose, hops_from, is_connected }
 
@@ -26,8 +26,12 @@ pub type Web {
   pub readonly knots: List<Knot>,
   pub readonly strands: List<Strand>,
   pub readonly anchors: List<KnotId>,
+  pub readonly bounds: Bounds,
   hops_from_perch: Map<KnotId, Size>,
 }
+  // The edges stop the web. They aren't anchors, so nothing else here mentions them.
+  claim every knot in @knots { not @bounds.excludes(knot.position) }
+  claim every method { identical(@bounds, old @bounds) }
   // No strand is past the limit.
   claim every strand in @strands { not is_overloaded(@knots, strand) }
   // Nothing hangs in the air.
@@ -53,14 +57,16 @@ pub data Damage { snapped: List<Strand> = [], fallen: List<Strand> = [] }
 // What a thread's far end has stuck to.
 pub type Hold = twig(Point) | silk(KnotId)
 
-pub fn Web.new(perch_position: Point) -> Web {
+pub fn Web.new(perch_position: Point, bounds: Bounds = geometry.everywhere) -> Web {
+  require not bounds.excludes(perch_position)
   claim result.strands.is_empty() and result.anchors == [perch]
-  claim identical(result.position(perch), perch_position)
+  claim identical(result.position(perch), perch_position) and identical(result.bounds, bounds)
 
   Web {
     knots: [Knot { position: perch_position, role: :anchor }],
     strands: [],
     anchors: [perch],
+    bounds,
     hops_from_perch: hops_from([], [perch]),
   }
 }
@@ -143,10 +149,12 @@ pub fn Web.nearer_end(self, strand: Strand, spot: Point) -> KnotId {
   if is_from_nearer { strand.from } else { strand.to }
 }
 
-// Adds a thread that runs from `origin`, through a new knot at each of `bends`, to `hold`.
+// Adds a thread that runs from `origin`, through a new knot at each of `bends`, to `hold`. A
+// bend that would be past an edge lies along it.
 pub fn Web.spin(edit self, origin: KnotId, bends: [Point], hold: Hold) -> Damage {
   proved require @is_reachable(origin)
   proved require if hold is :silk(knot) { @has_silk_at(knot) }
+  proved require if hold is :twig(spot) { not @bounds.excludes(spot) }
   claim @strands.size + result.snapped.size + result.fallen.size
     == old @strands.size + bends.size + 1
 
@@ -167,7 +175,10 @@ pub fn Web.spin(edit self, origin: KnotId, bends: [Point], hold: Hold) -> Damage
     identical(@knots[id], if is_new_junction { Knot { ..was, role: :junction } } else { was })
   }
 
-  claim every i, position in bends { identical(@knots[first + i], Knot { position, role: :bend }) }
+  claim every i, bend in bends {
+    identical(@knots[first + i], Knot { position: @bounds.nearest(bend), role: :bend })
+  }
+
   claim @knots.size == first + bends.size + if hold is :twig(_) { 1 } else { 0 }
 
   // The only new anchor is where the thread has stuck to a twig.
@@ -179,10 +190,13 @@ pub fn Web.spin(edit self, origin: KnotId, bends: [Point], hold: Hold) -> Damage
   }
 
   var last = origin
-  for done, position in bends {
+  for done, bend in bends {
     invariant @knots.size == first + done
     invariant every id, was in old @knots { identical(@knots[id], was) }
-    invariant every i in 0..done { identical(@knots[first + i], Knot { position: bends[i] }) }
+    invariant every i in 0..done {
+      identical(@knots[first + i], Knot { position: @bounds.nearest(bends[i]) })
+    }
+
     invariant last == if done == 0 { origin } else { first + done - 1 }
     invariant if done == 0 {
       @strands == old @strands
@@ -192,7 +206,7 @@ pub fn Web.spin(edit self, origin: KnotId, bends: [Point], hold: Hold) -> Damage
 
     @strands.push(Strand { from: last, to: @knots.size })
     last = @knots.size
-    @knots.push(Knot { position })
+    @knots.push(Knot { position: @bounds.nearest(bend) })
   }
 
   end = tie_off(edit @knots, edit @anchors, hold)
@@ -233,7 +247,7 @@ pub fn Web.sway(edit self, loads: [Load], wind: Point) -> Damage {
   claim every id, was in old @knots { @knots[id].role == was.role }
   claim if result.snapped.is_empty() { @strands == old @strands }
 
-  springs.step(edit @knots, @strands, loads, wind)
+  springs.step(edit @knots, @strands, loads, wind, @bounds)
   if not @strands.any(strand => is_overloaded(@knots, strand)) {
     proof nothing_to_shed(@strands, @knots, @anchors)
     return Damage {}

@@ -1,5 +1,5 @@
 import ./geometry { point }
-import ./web_helpers { bridge, tug }
+import ./web_helpers { bridge, floor_at, tug }
 
 fn hang(edit web: Web, loads: [Load], seconds: Int) -> Damage {
   var total = Damage {}
@@ -91,5 +91,53 @@ test "a strand snaps at the same stretch, whichever way it lies" (turn: u8) {
     var web = Web(point(300.0, 200.0))
     _ = web.spin(perch, [], :twig(point(300.0, 200.0) + geometry.heading(F64(turn) * 1.41) * span))
     expect web.strands.size == strands_left
+  }
+}
+
+test "silk that sags to the floor rests there, even in a breeze, and can be lifted off again" {
+  var web = bridge(24, bounds: floor_at(90.0))
+  expect hang(edit web, [], 12) == Damage {}
+  expect (every knot in 10..=14 { web.position(knot).y == 90.0 })
+  expect web.knots.all(knot => knot.velocity.length() < 0.5) and web.anchors == [perch, 24]
+
+  resting = web.position(12)
+  for _ in 0..360 { _ = web.sway([], point(40.0, 0.0)) }
+  expect distance(web.position(12), resting) < 1.0
+
+  _ = hang(edit web, [tug(12, -2000.0)], 2)
+  expect web.knots.all(knot => knot.position.y < 90.0)
+}
+
+test "each edge stops a loose end that's blown against it, and lets it go when the wind turns" {
+  (x, y) = each((1.0, 0.0), (-1.0, 0.0), (0.0, 1.0), (0.0, -1.0), (1.0, 1.0), (-1.0, -1.0))
+  box = Bounds { top_left: point(-30.0, -30.0), bottom_right: point(30.0, 30.0) }
+  var web = Web(geometry.zero, bounds: box)
+
+  // The last strand snaps at once, which leaves three hanging from the perch.
+  _ = web.spin(perch, List.filled(3, geometry.zero), :twig(point(30.0, 0.0)))
+  for side in [1.0, -1.0] {
+    // It has to blow harder along the floor than down on it, or the floor's grip would win.
+    for _ in 0..3 * 360 { _ = web.sway([], point(600.0 * x, 300.0 * y) * side) }
+    expect x == 0.0 or web.position(3).x == 30.0 * x * side
+    expect y == 0.0 or web.position(3).y == 30.0 * y * side
+  }
+}
+
+test "a thread that billows past an edge as it sticks is laid along it" {
+  var web = Web(geometry.zero, bounds: floor_at(5.0))
+  expect web.spin(perch, [point(15.0, 12.0)], :twig(point(30.0, 0.0))) == Damage {}
+  expect web.position(1) == point(15.0, 5.0)
+}
+
+test "a web that's clear of the edges hangs and tears just as if there were none" (
+  knot: u8,
+  force: i8,
+  gust: (i8, i8),
+) {
+  var bounded = bridge(22, bounds: floor_at(500.0)), free = bridge(22)
+  wind = point(F64(gust.0), F64(gust.1))
+  for _ in 0..720 {
+    loads = [tug(Int(knot) % 22, if free.strands.size == 22 { F64(force) * 1000.0 } else { 0.0 })]
+    expect bounded.sway(loads, wind) == free.sway(loads, wind) and bounded.knots == free.knots
   }
 }

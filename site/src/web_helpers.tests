@@ -1,11 +1,11 @@
-import ./geometry { Point, distance, point }
+import ./geometry { Bounds, Point, distance, everywhere, point }
 import ./springs { Load }
 import ./strands { KnotId }
 import ./web { Web, perch }
 
 // A level thread from the perch to a twig that's 400 away. Knot n is n strands along it.
-pub fn bridge(strand_count: Size) -> Web {
-  var web = Web(point(0.0, 0.0))
+pub fn bridge(strand_count: Size, bounds: Bounds = everywhere) -> Web {
+  var web = Web(point(0.0, 0.0), bounds: bounds)
   bends = List.filled_by(strand_count - 1, i => point(400.0 * F64(i + 1) / F64(strand_count), 0.0))
   _ = web.spin(perch, bends, :twig(point(400.0, 0.0)))
   web
@@ -27,3 +27,8 @@ pub fn one_thread(start: Point, end: Point) -> Web {
 }
 
 pub fn tug(knot: KnotId, force: F64) -> Load { Load { knot, mass: 0.0, force: point(0.0, force) } }
+
+// There's a floor `depth` below the perch, and the other edges are far away.
+pub fn floor_at(depth: F64) -> Bounds {
+  Bounds { top_left: point(-2000.0, -2000.0), bottom_right: point(2000.0, depth) }
+}
