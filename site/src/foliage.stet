@@ -1,7 +1,7 @@
 // The outlines of the woods. They come from fixed seeds, so a clearing always looks the same.
 import random
 import ./clearing { Clearing }
-import ./geometry { Point, heading, point, width }
+import ./geometry { Point, heading, height, in_sight, point, width }
 import ./limb { Limb }
 import ./paths { pair }
 
@@ -69,6 +69,25 @@ pub fn skyline(place: Clearing, seed: Int, level: F64, size: F64) -> Text {
   }
 
   path + "V700Z"
+}
+
+// The mossy bank that silk lies on. Its top is level, as the floor is.
+pub fn bank() -> Text { "M0 {in_sight.bottom_right.y}H{width}V{height}H0Z" }
+
+// Tufts that grow along the bank, whose blades are about `size` long.
+pub fn undergrowth(seed: Int, size: F64) -> Text {
+  var rng = random.new(seed), x = 0.0, path = ""
+  while x < width {
+    root = point(x, in_sight.bottom_right.y + 3.0 + 5.0 * rng.float())
+    for i in 0..5 {
+      degrees = 30.0 + F64(i) * 25.0 + 20.0 * rng.float()
+      path += leaf(root, degrees, size * (0.6 + 0.7 * rng.float()), 0.2)
+    }
+
+    x += size * (0.3 + 0.9 * rng.float())
+  }
+
+  path
 }
 
 // Short marks across the trunks.

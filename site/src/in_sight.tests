@@ -1,7 +1,7 @@
 // The web at the edges of the picture, which is 1100 by 660, as the page shows it.
 import test_tabs { BrowserTab, css, wait }
 import ./geometry { Point }
-import ./page_helpers { cast, click_at, open_game, position_of, text_of }
+import ./page_helpers { cast, click_at, open_game, pieces_in, position_of, text_of }
 
 with test_tabs
 
@@ -54,4 +54,10 @@ test "a slack thread lies on the floor, where another sticks to it and she walks
 
   expect position_of(tab, ".spider") == position_of(tab, rings[1])
   expect position_of(tab, ".spider").y > 600.0 and text_of(tab, ".silk-left") == "76"
+}
+
+test "undergrowth is drawn right across the picture, with its bank where the silk lies" {
+  tab = open_game()
+  expect tab.attribute(css(".undergrowth .bank"), "d") == "M0 650H1100V660H0Z"
+  expect pieces_in(tab, ".undergrowth .leaves") > 100
 }

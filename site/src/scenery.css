@@ -46,7 +46,7 @@
 .middle { fill: #344f57; }
 .near { fill: #1c333b; }
 .shaded { fill: var(--shaded); }
-.leaves { fill: var(--leaves); }
+.leaves, .bank { fill: var(--leaves); }
 .sunlit { fill: var(--sunlit); }
 .rims { fill: #e9b678; }
 .limbs { fill: var(--wood); }

@@ -28,6 +28,11 @@ view Woods(place: Clearing) {
     <g class="limbs"><Limbs place={place}/></g>
     <path class="bark" d={foliage.bark(place)}/>
     <path class="sunlit" d={foliage.leaves(place, 3, 9)}/>
+    <g class="undergrowth">
+      <path class="leaves" d={foliage.undergrowth(6, 27.0)}/>
+      <path class="bank" d={foliage.bank()}/>
+      <path class="sunlit" d={foliage.undergrowth(7, 11.0)}/>
+    </g>
   </svg>
 }
 
