@@ -1,7 +1,7 @@
 // The web at the edges of the picture, which is 1100 by 660, as the page shows it.
 import test_tabs { BrowserTab, css, wait }
 import ./geometry { Point }
-import ./page_helpers { cast, click_at, open_game, pieces_in, position_of, text_of }
+import ./page_helpers { cast, click_at, open_game, pieces_in, point_to, position_of, text_of }
 
 with test_tabs
 
@@ -60,4 +60,16 @@ test "undergrowth is drawn right across the picture, with its bank where the sil
   tab = open_game()
   expect tab.attribute(css(".undergrowth .bank"), "d") == "M0 650H1100V660H0Z"
   expect pieces_in(tab, ".undergrowth .leaves") > 100
+}
+
+// What's clipped from view is also hidden from the pointer, and a phone's corners are the roundest.
+test "no corner of the picture is cut off where a ring could be" {
+  tab = open_game()
+  tab.resize(340, 700)
+  for (x, y, degrees) in [
+    (3.0, 3.0, 144), (1097.0, 3.0, 17), (3.0, 657.0, -127), (1097.0, 657.0, -29),
+  ] {
+    point_to(tab, x, y)
+    expect text_of(tab, ".degrees") == "{degrees}°"
+  }
 }
