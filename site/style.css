@@ -32,8 +32,6 @@ main {
 .stage {
   position: relative;
   aspect-ratio: 1100 / 660;
-  border-radius: 0.8rem;
-  overflow: hidden;
   user-select: none;
 }
 

@@ -5,6 +5,9 @@
   --wood: #2e201d;
   --bark: #54392c;
   background: linear-gradient(#1d4160, #2f6878 42%, #6e8b80 68%, #e6b673 84%);
+  /* The board over it keeps its square corners, so that a ring in one shows whole. */
+  border-radius: 0.8rem;
+  overflow: hidden;
 }
 .scenery.birch { --shaded: #3f4528; --leaves: #77722d; --sunlit: #c9a53e; --wood: #cbc3b2; --bark: #37302e; }
 .scenery.pine { --shaded: #0f2d2e; --leaves: #1a4640; --sunlit: #43745a; --wood: #3d2420; --bark: #6b3d2b; }
