@@ -49,6 +49,7 @@ The sliders and buttons do the same, and so do the keys that "How to play" lists
 | She walks to rings (web, spider, game) | The rings are just the anchors and junctions that are connected to the perch, and a junction is made just where a thread sticks to silk that has no ring. When she's free, a walk is accepted just if it's to a ring, and she heads there along the strands. A tear sends her home just when it cuts off her or her goal. | Her pace, and that she gets there, are only tested. |
 | A strand snaps when its tension passes the limit (web) | No web has a strand that's past the limit, which is a stretch of 12%, to within 0.005%. As the web moves or gains a thread, just those that pass it snap. A new thread is one chain of strands from its origin to its hold. | How the knots move is only tested. That includes their staying finite, which matters, since a length that isn't a number wouldn't count as past the limit. |
 | A piece without an anchor falls (strands, springs, web, dusk, game) | Every strand is connected to an anchor. As the web moves or gains a thread, just the strands that a snap leaves without one fall, and the others stay. No catch is left where there's no silk. The anchors are the perch and the spots where threads have stuck to wood, and none ever moves or comes loose. A new one's ring never overlaps that of an anchor with silk that the thread was long enough to reach. | Working out whether a spot is on wood is only tested. |
+| The web stays in sight (geometry, springs, web, thread, spider, game) | No knot is ever within 9.5 units of an edge of the picture or beyond it, so no strand is, and no ring is cut off. The spider's position is never outside the picture, even as she walks. A knot that has moved is only stopped if it has passed an edge, and the rows above hold on the floor as anywhere else. | A position that isn't a number wouldn't count as outside. That there's none is only tested, and so are how silk lies on the floor, that a tip floats on and can stick to silk there, and that a ring at an edge can be picked. |
 | Only a connected catch is supper, and it counts once (dusk, game) | An insect is only eaten when it's tired, and stuck on the knot where she stands, which is connected to the perch. One that has flown, dropped or been eaten stays so. Supper is 1, 3 or 5 for each that was eaten, and sleeping leaves the total as it was. Until she sleeps, a catch that isn't eaten stays as long as its silk does, unless it's a fighting beetle and a strand snaps. Night doesn't fall on a catch that she could reach. | Which insects are caught, when they tire and which beetle breaks free are only tested, and so is that she gets round to each and the evening ends. |
 
 The proofs are about calls that return, so they don't rule out a panic or an endless loop. Some also assume that looking up a knot's position or a strand's tension returns. No proof says what the page draws, or what a press asks the game to do.

@@ -3,7 +3,7 @@ import random
 import ./clearing { Clearing, Evening, last_evening }
 import ./dusk { Dusk, are_on_silk, follows, worth }
 import ./event { Event, Scrap }
-import ./geometry { Point }
+import ./geometry { Point, is_past_edge }
 import ./insect
 import ./spider { Spider }
 import ./spool { Spool }
@@ -60,9 +60,10 @@ pub type Game {
     anchor == perch or is_on_wood(@clearing.limbs(), @web.position(anchor))
   }
   claim every method { @clearing == old @clearing and keeps_anchors(old @web, @web) }
-  // Sight: a ring on any knot would show whole, so all of the silk is in the picture.
+  // Sight: a ring on any knot would show whole, so all of the silk is in the picture. So is she.
   claim identical(@web.bounds, geometry.in_sight)
   claim every knot in @web.knots { not is_past_edge(knot.position, 9.5) }
+  claim not is_past_edge(@spider.position, 0.0)
   // No catch is left hanging in the air.
   claim @phase == :afternoon or are_on_silk(@dusk.insects, @web)
   // Supper: it only grows as she hunts, and an evening keeps its insects until she sleeps.
@@ -76,11 +77,6 @@ pub type Game {
 
 // The claims use this and not `is_ready`, so that a slip there would break them.
 spec fn is_free(stay: Game) -> Bool { stay.phase == :afternoon and stay.thread is none }
-
-// Whether something that reaches `radius` from `spot` would stick out of the picture.
-spec fn is_past_edge(spot: Point, radius: F64) -> Bool {
-  spot.x < radius or spot.x > 1100.0 - radius or spot.y < radius or spot.y > 660.0 - radius
-}
 
 spec fn supper_of(stay: Game) -> Int { stay.earlier_supper + worth(stay.dusk.insects) }
 

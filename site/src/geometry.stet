@@ -57,3 +57,9 @@ pub const in_sight = Bounds {
   top_left: point(margin, margin),
   bottom_right: point(width - margin, height - margin),
 }
+
+// Whether something that reaches `radius` from `spot` would stick out of the picture. It has its
+// own figures, so that a slip in `in_sight` would break the claims.
+pub spec fn is_past_edge(spot: Point, radius: F64) -> Bool {
+  spot.x < radius or spot.x > 1100.0 - radius or spot.y < radius or spot.y > 660.0 - radius
+}

@@ -1,4 +1,4 @@
-import ./geometry { Point, distance, point }
+import ./geometry { Point, distance, is_past_edge, point }
 import ./springs { Load }
 import ./strands { KnotId, Walk, route, start_is_connected, walk_is_one_piece, way_within_piece }
 import ./web { Web, perch }
@@ -74,17 +74,28 @@ pub fn Spider.run(edit self, silk: Web, seconds: F64) {
   claim if old @keeps_to(silk) { @keeps_to(silk) }
   claim if @has_arrived() { identical(@position, silk.position(@goal)) }
 
+  // She only moves toward a knot, so a web that's in sight keeps her in the picture.
+  spec is_in_sight =
+    identical(silk.bounds, geometry.in_sight) and not is_past_edge(old @position, 0.0)
+  claim if is_in_sight and seconds >= 0.0 { not is_past_edge(@position, 0.0) }
+
   var stride = speed * seconds
   while @ahead.last() is some(next) {
+    invariant if is_in_sight and seconds >= 0.0 {
+      not is_past_edge(@position, 0.0) and not stride < 0.0
+    }
+
     way = silk.position(next) - @position
     @facing = way.normalize() else @facing
     if way.length() > stride {
-      @position += @facing * stride
+      share = stride / way.length()
+      prove stride < 0.0 or not (share < 0.0 or share > 1.0)
+      @position += way * share
       return
     }
 
     stride -= way.length()
-    @position += way
+    @position = silk.position(next)
     @footing = next
     @is_retreating = false
     _ = @ahead.pop()
