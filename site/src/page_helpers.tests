@@ -35,10 +35,14 @@ pub fn pieces_in(tab: BrowserTab, selector: Str) -> Int {
   outline.bytes.count(byte => byte == 'M')
 }
 
-pub fn cast(tab: BrowserTab, degrees: Int, lengths: Int) {
+pub fn launch(tab: BrowserTab, degrees: Int, lengths: Int) {
   tab.type("Aim", "{degrees}")
   tab.type("Pay out", "{lengths}")
   tab.click("Cast")
+}
+
+pub fn cast(tab: BrowserTab, degrees: Int, lengths: Int) {
+  launch(tab, degrees, lengths)
   wait(4s)
 }
 
