@@ -176,3 +176,39 @@ test "Birch Ride's headwind blows back a thread that's dropped, and an end that 
   _ = run(edit game, 5)
   expect game.web.position(1).x < game.origin().x - 5.0
 }
+
+// The twin never asks while her thread is out, and asks on the very tick that it's down.
+test "whenever dusk is asked for, it falls once, as soon as her thread is down, and costs nothing" (
+  turn: u8,
+  lengths: spool.Lengths,
+  walks_first: Bool,
+  pauses: [u8; 2],
+) {
+  set_time_limit(120s)
+  var game = Game(:hazel, 1)
+  expect game.cast(across)
+  _ = run(edit game, 2)
+  expect game.walk_to(if walks_first { 27 } else { perch })
+  expect game.cast(Aim { degrees: F64(turn) * 1.41, lengths })
+
+  var twin = copy game
+  asks_at = [Int(pauses[0]), Int(pauses[0]) + 2 * Int(pauses[1])]
+  for now in 0..800 {
+    var events = List<Event>(), expected = List<Event>()
+    if asks_at.has(now) { events += game.wait_for_dusk() }
+    if now == asks_at[0] and twin.thread is none { expected += twin.wait_for_dusk() }
+    events += game.tick()
+    expected += twin.tick()
+    if now >= asks_at[0] and twin.thread is none { expected += twin.wait_for_dusk() }
+
+    expect events == expected and game.phase == twin.phase and game.thread == twin.thread
+    expect game.spool == twin.spool and game.web.strands == twin.web.strands
+    if game.phase == :dusk and now >= asks_at[1] { break }
+  }
+
+  while game.phase == :dusk { _ = game.tick() }
+  _ = game.wait_for_dusk()
+  game.sleep()
+  expect run(edit game, 1).all(happening => happening != :dusk_fell)
+  expect game.evening == 2 and game.is_ready()
+}
