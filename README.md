@@ -14,13 +14,12 @@ It's a page of HTML and SVG, written in Stet. Stet's pages are experimental, and
 - **Should a stay outlast a reload?** It doesn't, though the browser asks first. A phone that closes a tab in the background won't ask.
 - **Is the spool meant to be topped up?** The brief has one spool and one dusk. This has three evenings, with new silk between them.
 - **Should all of a thread's spare silk sag?** At least half is paid for and lost in the knot. Keeping it makes long loops.
-- **Should "Wait for dusk" wait for a thread that's in the air?** It's ignored then, as casts and walks are, and has to be pressed again.
 
 ## How to play
 
 - **Cast** by pointing and clicking, or by dragging and letting go. The further you point, the more silk goes out. The dotted line turns green when the cast would stick in the present wind. The second half of a double click doesn't cast, and nor does a held key's repeat.
 - **Walk** by picking a ring, and cast from there.
-- **Cover the dotted circles,** where the insects will fly through. Dusk comes when you ask for it, or when the spool is empty.
+- **Cover the dotted circles,** where the insects will fly through. Dusk comes when you ask for it, or when the spool is empty. Either way, it waits until any thread is down.
 - A moth is worth 1, a luna moth 3 and a beetle 5. A stay earns stars at 20, 50 and 80.
 
 The sliders and buttons do the same, and so do the keys that "How to play" lists. The browser keeps your best score in each clearing, but not a stay that's under way.
@@ -30,6 +29,7 @@ The sliders and buttons do the same, and so do the keys that "How to play" lists
 - There's one spool, but it's topped up between evenings: 10 lengths, and 2 for each point of supper. That's what makes damage worth mending.
 - "Connected to the perch" means by silk. The spider doesn't walk on bark, and can't eat a catch that's cut off. If she's cut off herself, she goes back to the perch.
 - She casts from the perch or from where a thread has stuck, even if that thread has since gone. A cast that's made while she's walking is paid for at once, and sets out when she gets there. It's lost if a tear sends her home from that ring.
+- While a thread is in the air or waiting for her, casts and walks are ignored, but a request for dusk is kept. The line under the picture says so, in place of any other news, until the thread has stuck, missed or been lost.
 - Only a thread's tip is sticky, and not within three quarters of a length of her. Until it has reached open air, it slips past silk that's within 30° of its course.
 - A thread that lands on wood shares any ring that its own would overlap, if it can stretch that far.
 - A tip only sticks where its whole ring would be in the picture. Elsewhere it floats on, and may drift back in. A ring on silk goes on a knot, so a tip that has dipped just under the floor still sticks to the silk on it.
@@ -45,6 +45,7 @@ The sliders and buttons do the same, and so do the keys that "How to play" lists
 |-|-|-|
 | Silk is spent in whole lengths, even on a miss (spool, game) | A cast is accepted just when it's afternoon, no thread is in the air and she has enough. It takes exactly its lengths at once, and only casting and sleeping change the spool. The web and the thread in the air never have more strands than were paid for. Dusk comes unasked just when the spool is empty and the last thread is down. | How much of a stuck thread's spare silk is kept is only tested. |
 | Silk comes back once a night (spool, game) | Sleeping after the first or second evening gives 10 lengths and 2 for each point of that evening's supper, up to a full spool, and starts the next day. At any other time it does nothing. The figure that's promised beforehand is the same. | That the count shows that figure is only tested. |
+| Dusk waits its turn (game) | Asking in the afternoon brings dusk at once if no thread is out. Otherwise the request is kept, and dusk falls on the first tick that ends with no thread out. Asking changes no thread, spool or web, and asking again, or after the afternoon, changes nothing. Only asking makes a request, and none outlasts its afternoon or is in a new stay. | That the thread goes on to fly just as it would have, and what the line says, are only tested. |
 | She casts only from a point connected to her perch (strands, spider, game) | The knot that she casts from is always connected to the perch by silk. A thread only floats while she stands there. It sets out from her, and is spun into the web from that knot to the first hold that it finds. It only misses after floating for 2.8 seconds. | Its direction, its drift and finding a hold are only tested, and so is her return to the perch after hunting. |
 | She walks to rings (web, spider, game) | The rings are just the anchors and junctions that are connected to the perch, and a junction is made just where a thread sticks to silk that has no ring. When she's free, a walk is accepted just if it's to a ring, and she heads there along the strands. A tear sends her home just when it cuts off her or her goal. | Her pace, and that she gets there, are only tested. |
 | A strand snaps when its tension passes the limit (web) | No web has a strand that's past the limit, which is a stretch of 12%, to within 0.005%. As the web moves or gains a thread, just those that pass it snap. A new thread is one chain of strands from its origin to its hold. | How the knots move is only tested. That includes their staying finite, which matters, since a length that isn't a number wouldn't count as past the limit. |

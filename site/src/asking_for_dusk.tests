@@ -73,3 +73,19 @@ test "a request for dusk doesn't follow her to a new stay" {
   expect is_afternoon(tab) and text_of(tab, ".evening") == "1 of 3"
   expect text_of(tab, ".silk-left") == "115"
 }
+
+test "her last thread promises dusk only if it's asked for, and then there's still just one" {
+  set_time_limit(120s)
+  tab = open_game()
+  for _ in 0..4 { cast(tab, 48, 24) }
+  launch(tab, 48, 14)
+  wait(500ms)
+  expect text_of(tab, ".message") == "Missed. The wind took 24 lengths of silk."
+  tab.press_in("Pay out", "shift+d")
+  expect text_of(tab, ".message") == promise
+
+  expect becomes_true(40s, () => tab.count(css(".report")) == 1)
+  tab.click("Next day")
+  wait(2s)
+  expect is_afternoon(tab) and text_of(tab, ".silk-left") == "10"
+}

@@ -9,6 +9,8 @@ pub const morning = "A new day, and the swarms have moved. Mend the web, or reac
 
 pub const cut_off = "The faint silk is cut off from her perch. Land a thread on it to win it back."
 
+pub const dusk_is_due = "Dusk will fall when this thread is down."
+
 pub fn counted(count: Size, species: Species) -> Text {
   match species {
     :moth => count.with_noun("moth", "moths")

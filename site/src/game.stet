@@ -30,6 +30,8 @@ pub type Game {
   pub readonly thread: Thread? = none,
   pub readonly seconds: F64 = 0.0,
   pub readonly phase: Phase = :afternoon,
+  // Whether dusk has been asked for, and is waiting for her thread to be down.
+  pub readonly is_dusk_due: Bool = false,
   pub readonly evening: Evening = 1,
   pub readonly dusk: Dusk = Dusk([]),
   earlier_supper: Size = 0,
@@ -44,6 +46,12 @@ pub type Game {
   claim every method except [cast, sleep] { @spool == old @spool }
   // Only sleep brings a new day.
   claim every method except [sleep] { @evening == old @evening and Int(@phase) >= Int(old @phase) }
+  // A request for dusk is only made by asking, and lasts just until the afternoon ends.
+  claim every method except [wait_for_dusk] { old @is_dusk_due or not @is_dusk_due }
+  claim every method {
+    if old @is_dusk_due and @phase == :afternoon { @is_dusk_due }
+  }
+  claim @phase == :afternoon or not @is_dusk_due
   // Casting: the point that she casts from is connected to her perch, and so is her way there.
   claim is_connected(@web.strands, [perch], @spider.goal)
   claim @spider.keeps_to(@web)
@@ -85,7 +93,7 @@ spec fn strands_in(floating: Thread?) -> Int { (floating?.lengths else 0) * stra
 pub fn Game.new(clearing: Clearing, seed: Int) -> Game {
   claim result.clearing == clearing and result.spool.left == clearing.silk
   claim result.evening == 1 and result.is_ready() and result.web.strands.is_empty()
-  claim supper_of(result) == 0
+  claim supper_of(result) == 0 and not result.is_dusk_due
 
   silk = Web(clearing.perch(), bounds: geometry.in_sight)
   Game {
@@ -154,9 +162,18 @@ pub fn Game.cast(edit self, aim: Aim) -> Bool {
 }
 
 pub fn Game.wait_for_dusk(edit self) -> List<Event> {
-  claim if is_free(old self) { @phase == :dusk } else { identical(self, old self) }
+  claim if is_free(old self) {
+    @phase == :dusk
+  } else {
+    identical(self, Game { ..old self, is_dusk_due: old @phase == :afternoon })
+  }
 
-  if not @is_ready() { return [] }
+  // Asking never costs her a thread, or any of the web.
+  claim identical(@thread, old @thread) and identical(@web, old @web)
+
+  if @phase != :afternoon { return [] }
+  @is_dusk_due = @thread is not none
+  if @is_dusk_due { return [] }
   @phase = :dusk
   @dusk = Dusk(insect.hatch(@clearing.swarms(@evening), edit @rng))
   [:dusk_fell]
@@ -183,9 +200,9 @@ pub fn Game.sleep(edit self) {
 }
 
 pub fn Game.tick(edit self) -> List<Event> {
-  // The afternoon ends unasked just when her last length is down.
+  // The afternoon ends just when no thread is out, and she has asked for dusk or has no silk left.
   claim if old @phase == :afternoon {
-    (@phase != :afternoon) == (@spool.left == 0 and @thread is none)
+    (@phase != :afternoon) == ((old @is_dusk_due or @spool.left == 0) and @thread is none)
   }
 
   var events = List<Event>()
@@ -195,7 +212,7 @@ pub fn Game.tick(edit self) -> List<Event> {
   origin = @origin()
   if edit @thread is some(floating) { floating.wait_at(origin) }
   if @spider.has_arrived() { @float_thread(edit events) }
-  if @spool.left == 0 { events += @wait_for_dusk() }
+  if @is_ready() and (@is_dusk_due or @spool.left == 0) { events += @wait_for_dusk() }
   if @phase == :dusk { @hunt(edit events) }
   events
 }

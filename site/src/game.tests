@@ -110,7 +110,8 @@ test "with no web there's no supper, and the stay ends after three evenings" {
   expect game.is_over() and game.supper() == 0
 }
 
-test "if the silk breaks behind her, she loses the thread that she's casting and goes home" {
+// She's at the far end of a bridge that's about to break.
+fn game_with_doomed_bridge() -> Game {
   var game = Game(:hazel, 1)
   expect game.cast(across)
   _ = run(edit game, 4)
@@ -126,10 +127,22 @@ test "if the silk breaks behind her, she loses the thread that she's casting and
     seconds: 0.2,
   }))
 
+  game
+}
+
+test "if the silk breaks behind her, she loses the thread that she's casting and goes home" {
+  var game = game_with_doomed_bridge()
   expect game.cast(Aim { degrees: 165.0, lengths: 5 })
   expect run(edit game, 4).all(happening => happening is :torn(_, _))
   expect game.spider.position == game.web.position(perch) and game.is_ready()
   expect game.spool.left == 91 and not game.walk_to(27)
+}
+
+test "dusk that has been asked for falls as soon as a tear loses her the thread" {
+  var game = game_with_doomed_bridge(), events = List<Event>()
+  expect game.cast(Aim { degrees: 165.0, lengths: 5 }) and game.wait_for_dusk().is_empty()
+  while game.thread is not none { events = game.tick() }
+  expect events is [:torn(_, _), .., :dusk_fell] and game.spool.left == 91
 }
 
 test "if the web tears after nightfall, that's counted, and a catch falls with its silk" {

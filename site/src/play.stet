@@ -15,14 +15,16 @@ const longest_frame_seconds = 0.1
 
 pub var current = new_game(:hazel)
 pub var sky = Air()
-pub var message: Text = commentary.opening
+var news: Text = commentary.opening
+
+pub live message: Text = if @current.is_dusk_due { commentary.dusk_is_due } else { @news }
 
 fn new_game(place: Clearing) -> Game { Game(place, Random.below(1_000_000)) }
 
 pub fn start(place: Clearing) {
   @current = new_game(place)
   @sky = Air()
-  @message = commentary.opening
+  @news = commentary.opening
 }
 
 pub fn cast(aim: Aim) { _ = @current.cast(aim) }
@@ -42,7 +44,7 @@ pub fn wait_for_dusk() {
 
 pub fn sleep_until_morning() {
   @current.sleep()
-  @message = if @current.web.has_cut_off_silk() { commentary.cut_off } else { commentary.morning }
+  @news = if @current.web.has_cut_off_silk() { commentary.cut_off } else { commentary.morning }
 }
 
 task guard_stay {
@@ -73,5 +75,5 @@ fn announce(happening: Event) {
 
   @sky.show(happening)
   sound.play(happening)
-  if commentary.about(happening) is some(words) { @message = words }
+  if commentary.about(happening) is some(words) { @news = words }
 }
