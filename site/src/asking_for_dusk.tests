@@ -89,3 +89,13 @@ test "her last thread promises dusk only if it's asked for, and then there's sti
   wait(2s)
   expect is_afternoon(tab) and text_of(tab, ".silk-left") == "10"
 }
+
+test "Shift+D that's held down is one request, and doesn't end the next day too" {
+  set_time_limit(120s)
+  tab = open_game()
+  for key in ["shift", "d"] { tab.key_down(key) }
+  expect becomes_true(40s, () => tab.count(css(".report")) == 1)
+  tab.click("Next day")
+  tab.key_repeat("d")
+  expect is_afternoon(tab) and text_of(tab, ".evening") == "2 of 3"
+}
