@@ -81,7 +81,7 @@ test "holding C casts one thread" {
   expect text_of(tab, ".silk-left") == "96"
 }
 
-test "whichever key is held, its repeats may move the aim but spend no silk" {
+test "whichever key is held, its repeats may move the aim but spend no silk or afternoon" {
   command = each(commands)
   key = command.keys.replace("shift+", "")
   tab = open_game()
@@ -93,4 +93,9 @@ test "whichever key is held, its repeats may move the aim but spend no silk" {
   tab.key_repeat(key)
   expect text_of(tab, ".silk-left") == silk_left
   expect (text_of(tab, ".sliders b") != aim) == (command.id is :turn(_) | :pay_out(_))
+
+  tab.click("Clearings")
+  tab.click("Birch Ride")
+  tab.key_repeat(key)
+  expect text_of(tab, ".silk-left") == "120" and not tab.is_disabled("Cast")
 }
