@@ -17,7 +17,7 @@ It's a page of HTML and SVG, written in Stet. Stet's pages are experimental, and
 
 ## How to play
 
-- **Cast** by pointing and clicking, or by dragging and letting go. The further you point, the more silk goes out. The dotted line turns green when the cast would stick in the present wind. The second half of a double click doesn't cast, and nor does a held key's repeat.
+- **Cast** by pointing and clicking, or by dragging and letting go. The further you point, the more silk goes out. The dotted line turns green when the cast would stick in the present wind. The second half of a double click doesn't cast, and a held key's repeat neither casts nor asks for dusk.
 - **Walk** by picking a ring, and cast from there.
 - **Cover the dotted circles,** where the insects will fly through. Dusk comes when you ask for it, or when the spool is empty. Either way, it waits until any thread is down.
 - A moth is worth 1, a luna moth 3 and a beetle 5. A stay earns stars at 20, 50 and 80.

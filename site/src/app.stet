@@ -43,8 +43,8 @@ view Page() {
       if event.key == "Escape" { aiming.call_off() }
       order = @listener.press(event, controls.commands) else return
 
-      // A held key would cast again as soon as each thread had stuck.
-      if not (event.repeat and order == :cast) { controls.obey(order) }
+      // A held key would cast again as soon as each thread had stuck, or end the next day too.
+      if not (event.repeat and order is :cast | :wait_for_dusk) { controls.obey(order) }
     }
   >
     <header>
