@@ -27,6 +27,17 @@ test "a cast at wood that's above or below the picture is forecast to miss, and 
   expect text_of(tab, ".silk-left") == "86" and tab.count(css(".ring")) == 1
 }
 
+test "a tip that drifts back into the picture sticks at its top, where the ring can be picked" {
+  tab = open_game()
+  cast(tab, 24, 18)
+  ring = position_of(tab, ".ring + .ring")
+  expect shows_whole(ring) and ring.y < 11.0
+
+  click_at(tab, ring.x, 2.0)
+  wait(2s)
+  expect position_of(tab, ".spider") == ring and text_of(tab, ".silk-left") == "92"
+}
+
 test "a slack thread lies on the floor, where another sticks to it and she walks to their ring" {
   set_time_limit(120s)
   tab = open_game()
