@@ -9,12 +9,6 @@ It's a page of HTML and SVG, written in Stet. Stet's pages are experimental, and
     stet test           # runs the tests, some of them in Chromium
     stet release        # writes the site to site/dist
 
-## Questions for the owner
-
-- **Should a stay outlast a reload?** It doesn't, though the browser asks first. A phone that closes a tab in the background won't ask.
-- **Is the spool meant to be topped up?** The brief has one spool and one dusk. This has three evenings, with new silk between them.
-- **Should all of a thread's spare silk sag?** At least half is paid for and lost in the knot. Keeping it makes long loops.
-
 ## How to play
 
 - **Cast** by pointing and clicking, or by dragging and letting go. The further you point, the more silk goes out. The dotted line turns green when the cast would stick in the present wind. The second half of a double click doesn't cast, and a held key's repeat neither casts nor asks for dusk.
@@ -22,22 +16,29 @@ It's a page of HTML and SVG, written in Stet. Stet's pages are experimental, and
 - **Cover the dotted circles,** where the insects will fly through. Dusk comes when you ask for it, or when the spool is empty. Either way, it waits until any thread is down.
 - A moth is worth 1, a luna moth 3 and a beetle 5. A stay earns stars at 20, 50 and 80.
 
-The sliders and buttons do the same, and so do the keys that "How to play" lists. The browser keeps your best score in each clearing, but not a stay that's under way.
+The sliders and buttons do the same, and so do the keys that "How to play" lists. The browser keeps your best score in each clearing, but not a stay that's under way. It asks before you leave one, though a phone that closes a tab in the background won't.
 
 ## Where the brief was silent
 
-- There's one spool, but it's topped up between evenings: 10 lengths, and 2 for each point of supper. That's what makes damage worth mending.
+The owner has settled these.
+
+- A stay is three evenings. There's one spool, but it's topped up overnight: 10 lengths, and 2 for each point of supper. That's what makes damage worth mending.
 - "Connected to the perch" means by silk. The spider doesn't walk on bark, and can't eat a catch that's cut off. If she's cut off herself, she goes back to the perch.
 - She casts from the perch or from where a thread has stuck, even if that thread has since gone. A cast that's made while she's walking is paid for at once, and sets out when she gets there. It's lost if a tear sends her home from that ring.
-- While a thread is in the air or waiting for her, casts and walks are ignored, but a request for dusk is kept. The line under the picture says so, in place of any other news, until the thread has stuck, missed or been lost.
 - Only a thread's tip is sticky, and not within three quarters of a length of her. Until it has reached open air, it slips past silk that's within 30° of its course.
 - A thread that lands on wood shares any ring that its own would overlap, if it can stretch that far.
-- A tip only sticks where its whole ring would be in the picture. Elsewhere it floats on, and may drift back in. A ring on silk goes on a knot, so a tip that has dipped just under the floor still sticks to the silk on it.
-- The web stops 10 units inside each edge of the picture, which is 1100 by 660. Silk rests on the floor there, though a pull or a strong gust drags it along. No edge is an anchor, or sticky. Threads in the air, falling scraps and insects may leave the picture.
-- When a thread sticks with silk to spare, up to half of that sags and the rest is lost in the knot.
+- When a thread sticks with silk to spare, at least half of that is lost in the knot, and the rest sags.
 - A thread is a chain of strands, two to a length, and each snaps by itself.
 - A snap frees the fighting beetle that's nearest along the silk, unless there's an anchor between them.
+- A stay isn't saved. Asking before leaving is enough.
 - The web goes on moving while the evening's count is shown, and a tear then is added to it.
+
+## The edges, and waiting for dusk
+
+- A tip only sticks where its whole ring would be in the picture. Elsewhere it floats on, and may drift back in. A ring on silk goes on a knot, so a tip that has dipped just under the floor still sticks to the silk on it.
+- The web stops 10 units inside each edge of the picture, which is 1100 by 660. Silk rests on the floor there, though a pull or a strong gust drags it along. No edge is an anchor, or sticky. Threads in the air, falling scraps and insects may leave the picture.
+- A ring at an edge shows whole. The larger halo that it has under the pointer may be trimmed there, and so may the spider's figure.
+- While a thread is in the air or waiting for her, casts and walks are ignored, but a request for dusk is kept. The line under the picture says so, in place of any other news, until the thread has stuck, missed or been lost.
 
 ## The rules, and what's proved
 
@@ -45,17 +46,17 @@ The sliders and buttons do the same, and so do the keys that "How to play" lists
 |-|-|-|
 | Silk is spent in whole lengths, even on a miss (spool, game) | A cast is accepted just when it's afternoon, no thread is in the air and she has enough. It takes exactly its lengths at once, and only casting and sleeping change the spool. The web and the thread in the air never have more strands than were paid for. Dusk comes unasked just when the spool is empty and the last thread is down. | How much of a stuck thread's spare silk is kept is only tested. |
 | Silk comes back once a night (spool, game) | Sleeping after the first or second evening gives 10 lengths and 2 for each point of that evening's supper, up to a full spool, and starts the next day. At any other time it does nothing. The figure that's promised beforehand is the same. | That the count shows that figure is only tested. |
-| Dusk waits its turn (game) | Asking in the afternoon brings dusk at once if no thread is out. Otherwise the request is kept, and dusk falls on the first tick that ends with no thread out. Asking changes no thread, spool or web, and asking again, or after the afternoon, changes nothing. Only asking makes a request, and none outlasts its afternoon or is in a new stay. | That the thread goes on to fly just as it would have, and what the line says, are only tested. |
+| Dusk waits its turn (game) | Asking in the afternoon brings dusk at once if no thread is out. Otherwise the request is kept, and dusk falls on the first tick that ends with no thread out. Asking changes no thread, spool or web, and asking again while it's kept, or after the afternoon, changes nothing. Only asking makes a request, and none outlasts its afternoon or is in a new stay. | That the thread goes on to fly just as it would have, and what the line says, are only tested. |
 | She casts only from a point connected to her perch (strands, spider, game) | The knot that she casts from is always connected to the perch by silk. A thread only floats while she stands there. It sets out from her, and is spun into the web from that knot to the first hold that it finds. It only misses after floating for 2.8 seconds. | Its direction, its drift and finding a hold are only tested, and so is her return to the perch after hunting. |
 | She walks to rings (web, spider, game) | The rings are just the anchors and junctions that are connected to the perch, and a junction is made just where a thread sticks to silk that has no ring. When she's free, a walk is accepted just if it's to a ring, and she heads there along the strands. A tear sends her home just when it cuts off her or her goal. | Her pace, and that she gets there, are only tested. |
 | A strand snaps when its tension passes the limit (web) | No web has a strand that's past the limit, which is a stretch of 12%, to within 0.005%. As the web moves or gains a thread, just those that pass it snap. A new thread is one chain of strands from its origin to its hold. | How the knots move is only tested. That includes their staying finite, which matters, since a length that isn't a number wouldn't count as past the limit. |
 | A piece without an anchor falls (strands, springs, web, dusk, game) | Every strand is connected to an anchor. As the web moves or gains a thread, just the strands that a snap leaves without one fall, and the others stay. No catch is left where there's no silk. The anchors are the perch and the spots where threads have stuck to wood, and none ever moves or comes loose. A new one's ring never overlaps that of an anchor with silk that the thread was long enough to reach. | Working out whether a spot is on wood is only tested. |
-| The web stays in sight (geometry, springs, web, thread, spider, game) | No knot is ever within 9.5 units of an edge of the picture or beyond it, so no strand is, and no ring is cut off. The spider's position is never outside the picture, even as she walks. A knot that has moved is only stopped if it has passed an edge, and the rows above hold on the floor as anywhere else. | A position that isn't a number wouldn't count as outside. That there's none is only tested, and so are how silk lies on the floor, that a tip floats on and can stick to silk there, and that a ring at an edge can be picked. |
+| The web stays in sight (geometry, springs, web, thread, spider, game) | No knot is ever within 9.5 units of an edge of the picture or beyond it, so no strand is, and no ring is cut off. The spider's position is never outside the picture, even as she walks. The rows above hold on the floor as anywhere else, so it holds up no piece that has no anchor. | A position that isn't a number wouldn't count as outside. That there's none is only tested, and so are how silk lies on the floor, that a web clear of the edges moves as if there were none, that a tip floats on and can stick to silk there, and that a ring at an edge can be picked. |
 | Only a connected catch is supper, and it counts once (dusk, game) | An insect is only eaten when it's tired, and stuck on the knot where she stands, which is connected to the perch. One that has flown, dropped or been eaten stays so. Supper is 1, 3 or 5 for each that was eaten, and sleeping leaves the total as it was. Until she sleeps, a catch that isn't eaten stays as long as its silk does, unless it's a fighting beetle and a strand snaps. Night doesn't fall on a catch that she could reach. | Which insects are caught, when they tire and which beetle breaks free are only tested, and so is that she gets round to each and the evening ends. |
 
 The proofs are about calls that return, so they don't rule out a panic or an endless loop. Some also assume that looking up a knot's position or a strand's tension returns. No proof says what the page draws, or what a press asks the game to do.
 
-**Checked at run time:** an index or a sum that the compiler can't show to be safe, and that a route can always take its next step. Each panics if it fails.
+**Checked at run time:** an index or a sum that the compiler can't show to be safe, that a clearing's perch is in the picture, and that a route can always take its next step. Each panics if it fails.
 
 **Only tested:** the last column above, the forecast, the stars and records, the controls, and the figures and strands that the page shows. A slack thread is compared with a catenary, and its breaking load with one worked out by hand. Random throws are played through all three evenings, from and onto torn webs, under a referee that works out the rules for itself (random_play.tests). A robot plays each clearing as a rough check of its difficulty.
 
