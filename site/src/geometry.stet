@@ -44,6 +44,7 @@ pub fn Bounds.nearest(self, spot: Point) -> Point {
   point(spot.x.clamp(@top_left.x, @bottom_right.x), spot.y.clamp(@top_left.y, @bottom_right.y))
 }
 
+// A web has no edges unless it's given some.
 pub const everywhere = Bounds {
   top_left: point(-F64.infinity(), -F64.infinity()),
   bottom_right: point(F64.infinity(), F64.infinity()),

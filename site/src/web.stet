@@ -29,7 +29,7 @@ pub type Web {
   pub readonly bounds: Bounds,
   hops_from_perch: Map<KnotId, Size>,
 }
-  // The edges stop the web. They aren't anchors, so nothing else here mentions them.
+  // The edges stop the web. They aren't anchors, so they have no say in what falls.
   claim every knot in @knots { not @bounds.excludes(knot.position) }
   claim every method { identical(@bounds, old @bounds) }
   // No strand is past the limit.
