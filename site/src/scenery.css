@@ -51,6 +51,8 @@
 .shaded { fill: var(--shaded); }
 .leaves, .bank { fill: var(--leaves); }
 .sunlit { fill: var(--sunlit); }
+/* Silk on the floor would be hard to see against the birches' gold. */
+.birch .undergrowth { --leaves: #4a4e29; --sunlit: #77722d; }
 .rims { fill: #e9b678; }
 .limbs { fill: var(--wood); }
 .bark { stroke: var(--bark); stroke-width: 2.2; stroke-linecap: round; }
