@@ -191,13 +191,7 @@ test "Birch Ride's headwind blows back a thread that's dropped, and an end that 
 }
 
 // The twin never asks while her thread is out, and asks on the very tick that it's down.
-test "whenever dusk is asked for, it falls once, as soon as her thread is down, and costs nothing" (
-  turn: u8,
-  lengths: spool.Lengths,
-  walks_first: Bool,
-  pauses: [u8; 2],
-) {
-  set_time_limit(120s)
+fn compare_requests(turn: u8, lengths: spool.Lengths, walks_first: Bool, pauses: [u8; 2]) {
   var game = Game(:hazel, 1)
   expect game.cast(across)
   _ = run(edit game, 2)
@@ -212,10 +206,15 @@ test "whenever dusk is asked for, it falls once, as soon as her thread is down, 
     if now == asks_at[0] and twin.thread is none { expected += twin.wait_for_dusk() }
     events += game.tick()
     expected += twin.tick()
-    if now >= asks_at[0] and twin.thread is none { expected += twin.wait_for_dusk() }
+    if now >= asks_at[0] and twin.is_ready() {
+      // A dusk that falls during a tick has the rest of that tick.
+      expected += twin.wait_for_dusk()
+      twin.hunt(edit expected)
+    }
 
     expect events == expected and game.phase == twin.phase and game.thread == twin.thread
     expect game.spool == twin.spool and game.web.strands == twin.web.strands
+    expect game.dusk.insects == twin.dusk.insects
     if game.phase == :dusk and now >= asks_at[1] { break }
   }
 
@@ -224,4 +223,18 @@ test "whenever dusk is asked for, it falls once, as soon as her thread is down, 
   game.sleep()
   expect run(edit game, 1).all(happening => happening != :dusk_fell)
   expect game.evening == 2 and game.is_ready()
+}
+
+test "whenever dusk is asked for, it falls once, as soon as her thread is down, and costs nothing" (
+  turn: u8,
+  lengths: spool.Lengths,
+  walks_first: Bool,
+  pauses: [u8; 2],
+) {
+  set_time_limit(120s)
+  compare_requests(turn, lengths, walks_first, pauses)
+}
+
+test "a second request, after the first catch of the evening, changes nothing" {
+  compare_requests(118, 24, true, [152, 225])
 }
