@@ -11,9 +11,10 @@ It's a page of HTML and SVG, written in Stet. Stet's pages are experimental, and
 
 ## How to play
 
-- **Cast** by pointing and clicking, or by dragging and letting go. The further you point, the more silk goes out. The dotted line turns green when the cast would stick in the present wind. The second half of a double click doesn't cast, and a held key's repeat neither casts nor asks for dusk.
+- **Cast** by pointing and clicking, or by dragging and letting go. The further you point, the more silk goes out. The dotted line turns green when the cast would stick in the present wind. The second half of a double click doesn't cast, and a held key's repeat doesn't cast, ask for dusk, do a job or turn reworking on or off.
 - **Walk** by picking a ring, and cast from there.
-- **Cover the dotted circles,** where the insects will fly through. Dusk comes when you ask for it, or when the spool is empty. Either way, it waits until any thread is down.
+- **Rework** the web by turning on "Rework" and picking a span, which is the silk from a ring to the next ring or to a loose end. "Take up" removes it, and "Tighten" takes out up to two strands. Every four strands put a length back on the spool.
+- **Cover the dotted circles,** where the insects will fly through. Dusk comes when you ask for it, or when the spool is empty and no silk is connected to her perch. Either way, it waits for any thread or job.
 - A moth is worth 1, a luna moth 3 and a beetle 5. A stay earns stars at 20, 50 and 80.
 
 The sliders and buttons do the same, and so do the keys that "How to play" lists. The browser keeps your best score in each clearing, but not a stay that's under way. It asks before you leave one, though a phone that closes a tab in the background won't.
@@ -39,6 +40,29 @@ The owner has settled these.
 - The web stops 10 units inside each edge of the picture, which is 1100 by 660. Silk rests on the floor there, though a pull or a strong gust drags it along. No edge is an anchor, or sticky. Threads in the air, falling scraps and insects may leave the picture.
 - A ring at an edge shows whole. The larger halo that it has under the pointer may be trimmed there, and so may the spider's figure.
 - While a thread is in the air or waiting for her, casts and walks are ignored, but a request for dusk is kept. The line under the picture says so, in place of any other news, until the thread has stuck, missed or been lost.
+
+## Reworking
+
+- Reworking is only on in the afternoon. Nothing is cast while it's on, and a click picks the nearest span that's connected to her perch. The picked span shows the lengths that taking it up would put on the spool, and the silk that would then fall or be cut off.
+- "Take up" removes the whole span, and what's left without an anchor falls. "Tighten" takes out two strands, or one, so long as the rest reach between the span's two rings with at most 2% of stretch. If it can't, the line says why.
+- Odd strands count toward the next length for the whole stay. Lengths that don't fit on the spool are lost, and silk that misses, snaps or falls gives nothing.
+- She does a job at the span's ring that's fewest strands from her perch, or the older in a tie. It's dropped if a tear first sends her home or breaks the span. Until then casts, walks and other jobs are ignored, and a request for dusk is kept. Jobs are ignored while a thread is out.
+
+These always hold.
+
+- Reworking never makes silk. A stay returns at most one length for every four strands that she has removed.
+- Apart from what falls, a job removes only the picked span's silk. It never cuts her off from her perch.
+- After any job, no strand is past the limit, nothing hangs without an anchor, and the web is inside the picture.
+
+The ticket left these open, and the owner hasn't settled them.
+
+- If a tear makes the span's other ring the nearer, she goes there instead. Otherwise the job could cut her off.
+- A ring's age counts from when a thread first stuck there, so a new junction on an old thread is a young ring.
+- A junction is still a ring when it dangles, so a span that ends at one has no loose end.
+- Whether a span has a strand to spare is asked twice: at once, so that she doesn't walk for nothing, and again when she gets there.
+- A pick ends when reworking is turned off, when a click is near no span, and when the span is taken up, broken, cut off or divided by a new junction. Picking another span, or turning reworking off, doesn't stop a job.
+- "Next ring" and its keys still walk while reworking is on.
+- When the spool is empty no forecast shows, and news of a job or a tear comes before the line's sentence about the spool. What a job brought is still said if dusk falls as it ends.
 
 ## The rules, and what's proved
 
