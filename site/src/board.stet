@@ -7,11 +7,12 @@ import ./geometry { height, width }
 import ./paths
 import ./play
 import ./thread
-import ./visitors { Haunt, Visitor }
+import ./visitors { Haunt, SwarmLabel, Visitor }
 import ./web { Web }
 
 pub view Board() {
   live game = play.current
+  live swarms = if @game.phase == :afternoon { @game.clearing.swarms(@game.evening) } else { [] }
 
   <svg
     class="board"
@@ -26,15 +27,14 @@ pub view Board() {
     on.pointerleave={aiming.pointer_leave()}
     on.pointercancel={aiming.call_off()}
   >
-    if @game.phase == :afternoon {
-      for i, swarm in @game.clearing.swarms(@game.evening) key i { <Haunt swarm={swarm}/> }
-    }
+    for i, swarm in @swarms key i { <Haunt swarm={swarm}/> }
     <Silk silk={@game.web}/>
     if @game.thread is some(floating) {
       <path class="floating" d={paths.line(floating.line(@game.origin()))}/>
       <circle class="glue" r="3" transform={paths.moved_to(floating.tip)}/>
     }
     <Rings silk={@game.web}/>
+    for i, swarm in @swarms key i { <SwarmLabel swarm={swarm}/> }
     if @game.is_ready() and aiming.hovered is none { <Forecast/> }
     for bug in @game.dusk.insects { <Visitor bug={bug} spot={place_of(bug, @game.web)}/> }
     if @game.spider.is_retreating {

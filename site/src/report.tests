@@ -9,7 +9,7 @@ const looks = [".silk.easy", ".silk.taut", ".silk.straining", ".silk.cut_off"]
 test "a stay with no web ends hungry after three evenings, and can be played again" {
   set_time_limit(120s)
   tab = open_game()
-  expect text_of(tab, ".haunt text") == "26 moths|2 beetles"
+  expect text_of(tab, ".swarm-label") == "26 moths|2 beetles"
   expect position_of(tab, ".haunt.moth") == point(530.0, 310.0)
   cast(tab, 48, 13)
 
@@ -18,7 +18,7 @@ test "a stay with no web ends hungry after three evenings, and can be played aga
   expect text_of(tab, ".overnight") == "Overnight she makes 10 lengths of silk."
   tab.click("Next day")
   expect text_of(tab, ".evening") == "2 of 3" and text_of(tab, ".silk-left") == "107"
-  expect text_of(tab, ".haunt text") == "26 moths|3 luna moths|3 beetles"
+  expect text_of(tab, ".swarm-label") == "26 moths|3 luna moths|3 beetles"
 
   sit_out_dusk(tab)
   expect text_of(tab, ".overnight") == "Overnight she makes 3 lengths of silk."

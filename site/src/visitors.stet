@@ -11,11 +11,21 @@ const leaving_seconds = 1.2
 pub view Haunt(swarm: Swarm) {
   <g class="haunt {swarm.species.name}" transform={paths.moved_to(swarm.center)}>
     <circle r={swarm.radius}/>
-    <text y={-swarm.radius - 7.0}>{commentary.counted(swarm.count, swarm.species)}</text>
     <g class="hint" transform="rotate(-70)">
       <creatures.Bug species={swarm.species} spread={1.0}/>
     </g>
   </g>
+}
+
+// It's apart from the circle, since it's drawn over the web and the circle is drawn under it.
+pub view SwarmLabel(swarm: Swarm) {
+  <text
+    class="swarm-label {swarm.species.name}"
+    x={swarm.center.x}
+    y={swarm.center.y - swarm.radius - 7.0}
+  >
+    {commentary.counted(swarm.count, swarm.species)}
+  </text>
 }
 
 data Pose { offset: Point = geometry.zero, degrees: F64, size: F64 = 1.0, opacity: F64 = 1.0 }
