@@ -24,10 +24,27 @@ main {
   background: none;
 }
 
-.theater { position: relative; width: min(100%, (100dvh - 11.5rem) * 1100 / 660); margin-inline: auto; }
+.theater {
+  --picture-width: calc((100dvh - 11.5rem) * 1100 / 660);
+  width: min(100%, var(--picture-width));
+  justify-self: center;
+  display: grid;
+  grid-template-columns: minmax(0, 1fr);
+  align-items: center;
+  gap: 0.5rem;
+}
 
 /* A phone on its side has room for the picture alone. */
-@media (max-height: 36rem) { .theater { width: min(100%, (100dvh - 1rem) * 1100 / 660); } }
+@media (max-height: 36rem) { .theater { --picture-width: calc((100dvh - 1rem) * 1100 / 660); } }
+
+/* The evening's count goes under the picture, or beside it in a wide window. There the picture
+   only shrinks if the window's margins aren't enough. */
+@media (min-width: 56rem) {
+  .theater:has(.report) {
+    width: min(100vw - 2rem, var(--picture-width) + 17rem);
+    grid-template-columns: minmax(0, 1fr) 16.5rem;
+  }
+}
 
 .stage {
   position: relative;

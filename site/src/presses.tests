@@ -7,8 +7,12 @@ test "a double click on Next day leaves the morning's silk on the spool" {
   set_time_limit(120s)
   tab = open_game()
   sit_out_dusk(tab)
-  expect tab.bounding_box("Next day").overlaps(tab.bounding_box(css(".board")))
+  button = tab.bounding_box("Next day")
   tab.double_click("Next day")
+
+  // The picture has moved back to where the second click landed.
+  board = tab.bounding_box(css(".board"))
+  expect button.overlaps(board) and button.x + button.width / 2.0 < board.x + board.width
   expect text_of(tab, ".evening") == "2 of 3" and text_of(tab, ".silk-left") == "110"
 }
 

@@ -1,16 +1,10 @@
 .report {
   display: grid;
   gap: 0.6rem;
-  margin-top: 0.5rem;
   padding: 1.1rem;
   border: 1px solid #ffffff22;
   border-radius: 0.8rem;
   background: #101828e8;
-}
-
-/* Where there's room, it sits over the far tree, so that the web can still be admired. */
-@media (min-width: 56rem) and (min-height: 30rem) {
-  .report { position: absolute; top: 50%; right: 1rem; width: 16.5rem; margin: 0; translate: 0 -50%; }
 }
 
 h2, h3, p, dl, dd { margin: 0; }
