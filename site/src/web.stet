@@ -73,6 +73,8 @@ pub fn Web.new(perch_position: Point, bounds: Bounds = geometry.everywhere) -> W
 
 pub fn Web.position(self, knot: KnotId) -> Point { @knots[knot].position }
 
+pub fn Web.is_bend(self, knot: KnotId) -> Bool { @knots[knot].role == :bend }
+
 pub fn Web.is_reachable(self, knot: KnotId) -> Bool {
   claim result == is_connected(@strands, [perch], knot)
 

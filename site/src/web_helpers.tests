@@ -32,3 +32,14 @@ pub fn tug(knot: KnotId, force: F64) -> Load { Load { knot, mass: 0.0, force: po
 pub fn floor_at(depth: F64) -> Bounds {
   Bounds { top_left: point(-2000.0, -2000.0), bottom_right: point(2000.0, depth) }
 }
+
+// Adds a thread of `count` strands from one knot to another, which bows out by `bow` in the middle.
+pub fn tie(edit web: Web, origin: KnotId, end: KnotId, count: Size, bow: Point = geometry.zero) {
+  (from, to) = (web.position(origin), web.position(end))
+  bends = List.filled_by(count - 1, i => {
+    share = F64(i + 1) / F64(count)
+    from.mix(to, share) + bow * (4.0 * share * (1.0 - share))
+  })
+
+  expect web.spin(origin, bends, :silk(end)).snapped.is_empty()
+}

@@ -1,0 +1,77 @@
+// A span is the silk from a ring to the next ring, or to a loose end. It's what she can rework.
+import ./geometry { Point }
+import ./strands { KnotId, Strand }
+import ./web { Web }
+
+// A web keeps each thread's strands together and in order, so a span is a run of them. `start` is
+// where that run begins, which tells apart two single strands that join the same rings.
+pub data Span { start: Size, strands: List<Strand> } where strands.size >= 1
+
+pub fn Span.stop(self) -> Int { @start + @strands.size }
+
+pub fn Span.first_knot(self) -> KnotId { @strands[0].from }
+
+pub fn Span.last_knot(self) -> KnotId { @strands[@strands.size - 1].to }
+
+pub fn Span.knots(self) -> List<KnotId> { [@first_knot()] + @strands.map(strand => strand.to) }
+
+// Whether this is a whole span of `silk`, and is connected to her perch.
+pub fn Span.is_in(self, silk: Web) -> Bool {
+  @stop() <= silk.strands.size
+    and (every i, strand in @strands { silk.strands[@start + i] == strand })
+    and silk.is_reachable(@first_knot())
+    and (every at in (@start + 1)..@stop() { only_bends_before(silk, at) })
+    and ends_a_span(silk, @first_knot())
+    and ends_a_span(silk, @last_knot())
+}
+
+// Whether the strand at `at` goes on from the one before it, at a bend that has no other silk.
+fn only_bends_before(silk: Web, at: Int) -> Bool {
+  knot = silk.strands[at].from
+  silk.is_bend(knot) and every i, strand in silk.strands {
+    (strand.to == knot) == (i == at - 1) and (strand.from == knot) == (i == at)
+  }
+}
+
+fn ends_a_span(silk: Web, knot: KnotId) -> Bool {
+  not silk.is_bend(knot) or silk.strands.count(strand => strand.touches(knot)) == 1
+}
+
+// The spans that can be picked, in the order that they were spun.
+pub fn all_in(silk: Web) -> List<Span> {
+  claim every span in result { span.is_in(silk) }
+
+  var runs = List<Span>(), start = 0
+  for at, strand in silk.strands {
+    if silk.is_bend(strand.to) and silk.strands.get(at + 1)?.from == strand.to { continue }
+    runs.push(Span { start, strands: silk.strands[start..at + 1] })
+    start = at + 1
+  }
+
+  runs.filter(span => span.is_in(silk))
+}
+
+// The same span once the web has changed, unless it has been broken, divided or cut off.
+pub fn Span.found_in(self, silk: Web) -> Span? {
+  claim if result is some(found) { found.is_in(silk) and found.strands == @strands }
+  claim if @is_in(silk) { result == self }
+
+  if @is_in(silk) { return self }
+  all_in(silk).first_where(span => span.strands == @strands)
+}
+
+// The span after `current`, which comes round to the first again.
+pub fn next(silk: Web, current: Span?) -> Span? {
+  spans = all_in(silk)
+  if current is some(span) and spans.first_where(other => other.start > span.start) is some(later) {
+    return later
+  }
+
+  spans.first()
+}
+
+// The span that's nearest to `spot`, if any is within `reach` of it.
+pub fn nearest(silk: Web, spot: Point, reach: F64) -> Span? {
+  touched = try silk.strand_near_where(spot, reach, strand => silk.is_reachable(strand.from))
+  all_in(silk).first_where(span => span.strands.has(touched))
+}
