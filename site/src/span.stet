@@ -1,7 +1,7 @@
 // A span is the silk from a ring to the next ring, or to a loose end. It's what she can rework.
 import ./geometry { Point }
-import ./strands { KnotId, Strand }
-import ./web { Web }
+import ./strands { KnotId, Strand, held_and_loose, hops_from, is_connected }
+import ./web { Web, perch }
 
 // A web keeps each thread's strands together and in order, so a span is a run of them. `start` is
 // where that run begins, which tells apart two single strands that join the same rings.
@@ -14,6 +14,11 @@ pub fn Span.first_knot(self) -> KnotId { @strands[0].from }
 pub fn Span.last_knot(self) -> KnotId { @strands[@strands.size - 1].to }
 
 pub fn Span.knots(self) -> List<KnotId> { [@first_knot()] + @strands.map(strand => strand.to) }
+
+// The web's other strands.
+pub fn Span.rest_of(self, strands: [Strand]) -> List<Strand> {
+  strands[..@start] + strands[@stop()..]
+}
 
 // Whether this is a whole span of `silk`, and is connected to her perch.
 pub fn Span.is_in(self, silk: Web) -> Bool {
@@ -74,4 +79,22 @@ pub fn next(silk: Web, current: Span?) -> Span? {
 pub fn nearest(silk: Web, spot: Point, reach: F64) -> Span? {
   touched = try silk.strand_near_where(spot, reach, strand => silk.is_reachable(strand.from))
   all_in(silk).first_where(span => span.strands.has(touched))
+}
+
+// What would fall if a span were taken up, and what would still hang but be out of her reach.
+pub data Warning { falling: List<Strand> = [], cut_off: List<Strand> = [] }
+
+pub fn Span.warning(self, strands: [Strand], anchors: [KnotId]) -> Warning {
+  spec rest = @rest_of(strands)
+  claim result.falling == rest.filter(strand => not is_connected(rest, anchors, strand.from))
+  claim result.cut_off
+    == rest.filter(strand => is_connected(rest, anchors, strand.from)).filter(strand => {
+      is_connected(strands, [perch], strand.from) and not is_connected(rest, [perch], strand.from)
+    })
+
+  left = @rest_of(strands)
+  (held, falling) = held_and_loose(left, anchors)
+  (hers, still_hers) = (hops_from(strands, [perch]), hops_from(left, [perch]))
+  cut_off = held.filter(strand => hers.has(strand.from) and not still_hers.has(strand.from))
+  Warning { falling, cut_off }
 }

@@ -1,5 +1,4 @@
 import ./geometry { point, zero }
-import ./web { perch }
 import ./web_helpers { bridge, lay, tie, tug }
 
 // The knot at each end of each span, and how many strands it has.
@@ -66,4 +65,47 @@ test "the nearest span is found within reach, and cut-off silk is passed over" {
 
   _ = silk.sway([tug(5, 3e6)], zero)
   expect nearest(silk, point(300.0, 0.0), 20.0)?.start == 18
+}
+
+test "taking up a span drops what has no anchor and leaves the rest, just as it warned" {
+  // A bridge has junctions at 5 and 8, which a second thread joins, and goes on to a twig.
+  var silk = bridge(20)
+  tie(edit silk, perch, 5, 5)
+  tie(edit silk, 5, 8, 4)
+  expect outline(silk) == [(0, 5, 5), (5, 8, 3), (8, 20, 12), (0, 5, 5), (5, 8, 4)]
+
+  // Each step is a span, and how many strands would fall and be cut off without it.
+  steps = each(
+    [(0, 0, 0), (2, 0, 19)][..],
+    [(2, 0, 0), (0, 0, 0), (1, 7, 0)][..],
+    [(1, 0, 0), (3, 0, 12), (0, 0, 0), (0, 0, 0)][..],
+  )
+  for (place, falling, cut_off) in steps {
+    span = all_in(silk)[place]
+    (warning, before) = (span.warning(silk.strands, silk.anchors), copy silk)
+    expect (warning.falling.size, warning.cut_off.size) == (falling, cut_off)
+    expect silk.take_up(span) == warning.falling and silk.knots == before.knots
+    expect silk.strands == before.strands.filter(
+      strand => not span.strands.has(strand) and not warning.falling.has(strand)
+    )
+    expect warning.cut_off.all(strand => not silk.is_reachable(strand.from))
+  }
+}
+
+test "of two strands that are alike, taking up one leaves the other" {
+  var silk = bridge(20)
+  tie(edit silk, perch, 1, 1)
+  expect silk.take_up(all_in(silk)[each(0, 2)]).is_empty()
+  expect silk.strands.size == 20 and silk.is_reachable(20)
+}
+
+test "a span's near ring is the one that's fewest strands from the perch, or else the older" {
+  // The junction at 15 is 15 strands from the perch, and is younger than the anchor at 20.
+  (way_round, ring) = each((14, 20), (15, 20), (16, 15))
+  var silk = Web(zero)
+  _ = silk.spin(perch, List.filled(19, zero), :twig(zero))
+  tie(edit silk, perch, 20, way_round)
+  tie(edit silk, 20, 15, 9)
+  expect outline(silk) == [(0, 15, 15), (15, 20, 5), (0, 20, way_round), (20, 15, 9)]
+  expect all_in(silk).map(span => silk.near_ring(span)) == [perch, ring, perch, ring]
 }

@@ -1,5 +1,6 @@
 // The web, and the rules that it keeps however it's changed.
 import ./geometry { Bounds, Point, distance, nearest_on }
+import ./span { Span }
 import ./springs { Knot, Load, tension }
 import ./strands { KnotId, Strand, held_and_loose, hops_from, is_connected }
 
@@ -28,6 +29,8 @@ pub type Web {
   pub readonly anchors: List<KnotId>,
   pub readonly bounds: Bounds,
   hops_from_perch: Map<KnotId, Size>,
+  // Each knot that has been made a ring. Ids don't give this order, as a junction is an old bend.
+  oldest_first: List<KnotId> = [perch],
 }
   // The edges stop the web. They aren't anchors, so they have no say in what falls.
   claim every knot in @knots { not @bounds.excludes(knot.position) }
@@ -212,6 +215,7 @@ pub fn Web.spin(edit self, origin: KnotId, bends: [Point], hold: Hold) -> Damage
   }
 
   end = tie_off(edit @knots, edit @anchors, hold)
+  if not @oldest_first.has(end) { @oldest_first.push(end) }
   @strands.push(Strand { from: last, to: end })
   damage = shed(edit @strands, @knots, @anchors)
   @hops_from_perch = hops_from(@strands, [perch])
@@ -239,6 +243,40 @@ fn tie_off(edit knots: List<Knot>, edit anchors: List<KnotId>, hold: Hold) -> Kn
       knot
     }
   }
+}
+
+// The span's ring that's fewest strands from the perch, or the older if they tie.
+pub fn Web.near_ring(self, span: Span) -> KnotId {
+  proved require span.is_in(self)
+  claim span.knots().has(result) and @is_reachable(result)
+
+  // Her way home from there doesn't depend on the span.
+  claim is_connected(span.rest_of(@strands), [perch], result)
+
+  knots = span.knots()
+  fewest = knots.filter_map(knot => @hops_from_perch.get(knot)).min()
+  @oldest_first.first_where(ring => knots.has(ring) and @hops_from_perch.get(ring) == fewest)
+    else panic("the way to a bend is through one of its span's rings")
+}
+
+// Removes a span, and returns what falls.
+pub fn Web.take_up(edit self, span: Span) -> List<Strand> {
+  proved require span.is_in(self)
+
+  // Of the other strands, just those that are left without an anchor fall.
+  spec rest = span.rest_of(old @strands)
+  claim result == rest.filter(strand => not is_connected(rest, @anchors, strand.from))
+  claim @strands == rest.filter(strand => is_connected(rest, @anchors, strand.from))
+  claim @strands.size + span.strands.size + result.size == old @strands.size
+  claim identical(@knots, old @knots) and @anchors == old @anchors
+  claim every knot: KnotId {
+    if is_connected(rest, [perch], knot) { @is_reachable(knot) }
+  }
+
+  (held, fallen) = held_and_loose(span.rest_of(@strands), @anchors)
+  @strands = held
+  @hops_from_perch = hops_from(@strands, [perch])
+  fallen
 }
 
 // Lets the web move for one of `springs.step_seconds`.
