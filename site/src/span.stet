@@ -20,6 +20,15 @@ pub fn Span.rest_of(self, strands: [Strand]) -> List<Strand> {
   strands[..@start] + strands[@stop()..]
 }
 
+// The span with its last `count` bends left out.
+pub fn Span.shorter_by(self, count: Size) -> Span {
+  require count < @strands.size
+
+  last = @strands.size - count - 1
+  shortcut = Strand { from: @strands[last].from, to: @last_knot() }
+  Span { start: @start, strands: @strands[..last] + [shortcut] }
+}
+
 // Whether this is a whole span of `silk`, and is connected to her perch.
 pub fn Span.is_in(self, silk: Web) -> Bool {
   @stop() <= silk.strands.size

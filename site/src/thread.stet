@@ -26,7 +26,7 @@ const glancing_degrees = 30.0
 pub const ring_radius = 8.0
 
 // A strand that she pulls tight is stretched by up to 2%, which tugs at whatever it has stuck to.
-const tight_strand: F64 = springs.strand_length * 1.02
+pub const tight_strand: F64 = springs.strand_length * 1.02
 
 // To be tied to a knot that's just beyond its tip, a thread may stretch, but not until it snaps.
 const most_stretch = 1.1

@@ -1,5 +1,6 @@
 // The web, and the rules that it keeps however it's changed.
 import ./geometry { Bounds, Point, distance, nearest_on }
+import ./slack
 import ./span { Span }
 import ./springs { Knot, Load, tension }
 import ./strands { KnotId, Strand, held_and_loose, hops_from, is_connected }
@@ -277,6 +278,39 @@ pub fn Web.take_up(edit self, span: Span) -> List<Strand> {
   @strands = held
   @hops_from_perch = hops_from(@strands, [perch])
   fallen
+}
+
+// Takes the spare strands out of a span, and returns what's left of it.
+pub fn Web.tighten(edit self, span: Span) -> Span {
+  proved require span.is_in(self)
+  claim result == span.shorter_by(slack.spare(span, old self))
+
+  // Every other strand stays, so nothing snaps or falls, and only the span's own bends move.
+  claim @strands == (old @strands)[..span.start] + result.strands + (old @strands)[span.stop()..]
+  claim @knots.size == old @knots.size and @anchors == old @anchors
+  claim every id, was in old @knots {
+    @knots[id].role == was.role
+      and (identical(@knots[id], was) or (was.role == :bend and span.knots().has(id)))
+  }
+
+  // No ring is cut off.
+  claim every knot: KnotId {
+    if (old self).is_ring(knot) { @is_reachable(knot) }
+  }
+
+  tight = span.shorter_by(slack.spare(span, self))
+  spots = slack.drawn_in(span.knots().map(knot => @position(knot)), tight.strands.size)
+  for i in 1..tight.strands.size {
+    @knots[tight.strands[i].from].position = @bounds.nearest(spots[i])
+  }
+
+  @strands = @strands[..span.start] + tight.strands + @strands[span.stop()..]
+  if @strands.any(strand => is_overloaded(@knots, strand)) {
+    panic("a span that's tightened is stretched by 2% at most")
+  }
+
+  @hops_from_perch = hops_from(@strands, [perch])
+  tight
 }
 
 // Lets the web move for one of `springs.step_seconds`.
