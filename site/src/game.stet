@@ -5,6 +5,7 @@ import ./dusk { Dusk, are_on_silk, follows, worth }
 import ./event { Event, Scrap }
 import ./geometry { Point, is_past_edge }
 import ./insect
+import ./span { Span }
 import ./spider { Spider }
 import ./spool { Spool }
 import ./strands { KnotId, Strand, is_connected }
@@ -28,6 +29,8 @@ pub type Game {
   pub readonly web: Web,
   pub readonly spider: Spider,
   pub readonly thread: Thread? = none,
+  pub readonly is_reworking: Bool = false,
+  pub readonly picked: Span? = none,
   pub readonly seconds: F64 = 0.0,
   pub readonly phase: Phase = :afternoon,
   // Whether dusk has been asked for, and is waiting for her thread to be down.
@@ -62,6 +65,9 @@ pub type Game {
       old @thread?.lengths == floating.lengths and @spider.goal == old @spider.goal
     }
   }
+  // Reworking is only on in the afternoon, and only a whole span that she can get to is picked.
+  claim @phase == :afternoon or not @is_reworking
+  claim if @picked is some(span) { @is_reworking and span.is_in(@web) }
   // Anchors: the perch is at the tip of its bough, the others are on wood too, and all stay put.
   claim identical(@web.position(perch), @clearing.perch())
   claim every anchor in @web.anchors {
@@ -93,7 +99,7 @@ spec fn strands_in(floating: Thread?) -> Int { (floating?.lengths else 0) * stra
 pub fn Game.new(clearing: Clearing, seed: Int) -> Game {
   claim result.clearing == clearing and result.spool.left == clearing.silk
   claim result.evening == 1 and result.is_ready() and result.web.strands.is_empty()
-  claim supper_of(result) == 0 and not result.is_dusk_due
+  claim supper_of(result) == 0 and not result.is_dusk_due and not result.is_reworking
 
   silk = Web(clearing.perch(), bounds: geometry.in_sight)
   Game {
@@ -139,7 +145,7 @@ pub fn Game.walk_to(edit self, knot: KnotId) -> Bool {
 
 // The silk is paid for here, before anyone knows whether the thread will stick.
 pub fn Game.cast(edit self, aim: Aim) -> Bool {
-  claim result == (is_free(old self) and aim.lengths <= old @spool.left)
+  claim result == (is_free(old self) and not old @is_reworking and aim.lengths <= old @spool.left)
   claim if result {
     @spool.left == old @spool.left - aim.lengths and @spool.spent == old @spool.spent + aim.lengths
   } else {
@@ -156,10 +162,28 @@ pub fn Game.cast(edit self, aim: Aim) -> Bool {
   claim identical(self, Game { ..old self, spool: @spool, thread: @thread })
 
   launched = Thread(@origin(), aim)
-  if not @is_ready() or not @spool.pay_out(aim.lengths) { return false }
+  if not @is_ready() or @is_reworking or not @spool.pay_out(aim.lengths) { return false }
   @thread = launched
   true
 }
+
+pub fn Game.toggle_reworking(edit self) {
+  spec is_on = old @phase == :afternoon and not old @is_reworking
+  claim identical(self, Game { ..old self, is_reworking: is_on, picked: none })
+
+  @is_reworking = @phase == :afternoon and not @is_reworking
+  @picked = none
+}
+
+pub fn Game.pick(edit self, take wanted: Span?) {
+  // Picking costs nothing.
+  claim identical(self, Game { ..old self, picked: @picked })
+  claim if @is_reworking and old wanted is some(span) and span.is_in(@web) { @picked == span }
+
+  if @is_reworking { @picked = still_there(wanted, @web) }
+}
+
+fn still_there(picked: Span?, silk: Web) -> Span? { (try picked).found_in(silk) }
 
 pub fn Game.wait_for_dusk(edit self) -> List<Event> {
   claim if is_free(old self) {
@@ -175,6 +199,8 @@ pub fn Game.wait_for_dusk(edit self) -> List<Event> {
   @is_dusk_due = @thread is not none
   if @is_dusk_due { return [] }
   @phase = :dusk
+  @is_reworking = false
+  @picked = none
   @dusk = Dusk(insect.hatch(@clearing.swarms(@evening), edit @rng))
   [:dusk_fell]
 }
@@ -261,6 +287,7 @@ fn Game.sway(edit self, edit events: List<Event>) {
   post = @spider.goal
   @spider.head_for(@web, post)
   if @spider.goal != post { @thread = none }
+  @picked = still_there(@picked, @web)
   events.push(tear(@web, damage))
   if @phase != :afternoon { @dusk.suffer(@web, damage, edit events) }
 }
@@ -326,6 +353,7 @@ fn Game.make_fast(edit self, hold: Hold, edit events: List<Event>) {
   post = @spider.goal
   damage = @web.spin(post, bends, hold)
   @thread = none
+  @picked = still_there(@picked, @web)
   @spider.head_for(@web, post)
   events.push(:stuck(end, hold is :twig(_)))
   if not damage.snapped.is_empty() { events.push(tear(@web, damage)) }

@@ -238,3 +238,37 @@ test "whenever dusk is asked for, it falls once, as soon as her thread is down, 
 test "a second request, after the first catch of the evening, changes nothing" {
   compare_requests(118, 24, true, [152, 225])
 }
+
+// Turns reworking on, and picks the span that's `place` along in the order that they were spun.
+fn pick_span(edit game: Game, place: Size) {
+  if not game.is_reworking { game.toggle_reworking() }
+  game.pick(span.all_in(game.web)[place])
+}
+
+test "nothing is cast while she's reworking, and dusk turns that off" {
+  var game = game_with_junction()
+  game.pick(span.all_in(game.web)[0])
+  expect game.picked is none
+
+  pick_span(edit game, 0)
+  expect game.picked is not none and not game.cast(across) and game.spool.left == 80
+  expect game.wait_for_dusk() == [:dusk_fell] and not game.is_reworking and game.picked is none
+  game.toggle_reworking()
+  expect not game.is_reworking
+}
+
+test "a pick ends if a thread that was in the air divides its span, and otherwise stays" {
+  (degrees, stays_picked) = each((190.0, false), (90.0, true))
+  var game = Game(:hazel, 1)
+  expect game.cast(Aim { degrees: 2.0, lengths: 18 })
+  _ = run(edit game, 6)
+  expect game.walk_to(game.web.anchors[1]) and game.cast(Aim { degrees, lengths: 12 })
+  pick_span(edit game, 0)
+  expect run(edit game, 4) is [:stuck(_, _)] and (game.picked is not none) == stays_picked
+}
+
+test "a pick ends when a tear breaks its span" {
+  var game = game_with_doomed_bridge()
+  pick_span(edit game, 0)
+  expect run(edit game, 4) is [:torn(_, _), ..] and game.picked is none and game.is_reworking
+}
