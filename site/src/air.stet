@@ -31,6 +31,10 @@ pub fn Air.show(edit self, happening: Event) {
       for piece in snapped { @add(:spark, piece.from.mix(piece.to, 0.5)) }
       for piece in fallen { @add(:scrap([piece.from, piece.to]), geometry.zero) }
     }
+    :reworked(_, spot, fallen) => {
+      @add(:ripple, spot)
+      for piece in fallen { @add(:scrap([piece.from, piece.to]), geometry.zero) }
+    }
     :eaten(species, spot) => @add(:morsel(species.supper), spot)
     else => return
   }

@@ -18,9 +18,12 @@ import ./sound
 import ./thread { Thread }
 import ./web { Web }
 
-// Nothing goes round the methods whose claims say where a thread starts, and what she may eat.
+// Nothing goes round the methods whose claims say where a thread starts, what a job removes and what
+// she may eat.
 claim never uses Thread.drift except [Game.float_thread, thread.forecast]
 claim never uses Web.spin except [Game.make_fast]
+claim never uses Web.take_up except [Game.finish_job]
+claim never uses Web.tighten except [Game.finish_job]
 claim never uses Dusk.eat_at except [Game.hunt]
 
 // The sun sinks as the spool empties.

@@ -1,5 +1,5 @@
 // What the line under the picture says.
-import ./event { Event }
+import ./event { Event, Haul }
 import ./insect { Species }
 
 pub const opening =
@@ -27,6 +27,10 @@ pub fn about(happening: Event) -> Text? {
     :missed(lengths, _) => "Missed. The wind took {lengths.with_noun("length", "lengths")} of silk."
     :torn(_, []) => "A strand snapped."
     :torn(_, _) => "The web tore, and a piece of it fell."
+    :reworked(haul, _, _) => about_haul(haul)
+    :cannot_tighten(true) => "She can't tighten a span that has a loose end."
+    :cannot_tighten(false) => "She can't tighten that span. It has no strand to spare."
+    :job_dropped => "The web tore before she got there, and she has dropped the job."
     :caught(:luna) => "A luna moth is in the web!"
     :caught(:beetle) => "A beetle! Will the silk hold?"
     :broke_free => "The beetle snapped a strand and got away."
@@ -35,4 +39,13 @@ pub fn about(happening: Event) -> Text? {
     :night_fell => "The clearing is quiet again."
     :caught(:moth) | :eaten(_, _) => none
   }
+}
+
+fn about_haul(haul: Haul) -> Text {
+  verb = if haul.chore == :take_up { "Took up" } else { "Tightened by" }
+  var words = "{verb} {haul.strands.with_noun("strand", "strands")}: "
+  words += "{haul.lengths.with_noun("length", "lengths")} back"
+  if haul.odd_strands > 0 { words += ", and {haul.odd_strands.with_noun("strand", "strands")} over" }
+  if haul.lost > 0 { words += ". The spool had no room for {haul.lost} more" }
+  words + "."
 }

@@ -2,9 +2,11 @@
 import random
 import ./clearing { Clearing, Evening, last_evening }
 import ./dusk { Dusk, are_on_silk, follows, worth }
-import ./event { Event, Scrap }
+import ./event { Event, Haul, Scrap }
 import ./geometry { Point, is_past_edge }
 import ./insect
+import ./job { Chore, Job }
+import ./slack
 import ./span { Span }
 import ./spider { Spider }
 import ./spool { Spool }
@@ -31,22 +33,26 @@ pub type Game {
   pub readonly thread: Thread? = none,
   pub readonly is_reworking: Bool = false,
   pub readonly picked: Span? = none,
+  pub readonly job: Job? = none,
   pub readonly seconds: F64 = 0.0,
   pub readonly phase: Phase = :afternoon,
-  // Whether dusk has been asked for, and is waiting for her thread to be down.
+  // Whether dusk has been asked for, and is waiting for her thread or her job.
   pub readonly is_dusk_due: Bool = false,
   pub readonly evening: Evening = 1,
   pub readonly dusk: Dusk = Dusk([]),
   earlier_supper: Size = 0,
   rng: random.Rng,
 }
-  // Silk: there's never more in the clearing than she has paid for.
-  claim @web.strands.size + strands_in(@thread) <= @spool.spent * strands_per_length
-  // She has one spool, and it has gained no more than the nights so far have earned.
+  // Silk: what's in the clearing, and what she has removed, is never more than she has paid for.
+  claim @web.strands.size + strands_in(@thread) + @spool.removed
+    <= @spool.spent * strands_per_length
+  // She has one spool, and it has gained no more than the nights and her jobs have earned.
   claim @spool.capacity == @clearing.silk
   claim @spool.regained <= 10 * (@evening - 1) + 2 * @earlier_supper
+  claim @spool.left + @spool.spent <= @clearing.silk + @spool.regained + @spool.removed / 4
   // Nothing that happens to a thread gives its silk back, or costs any more.
-  claim every method except [cast, sleep] { @spool == old @spool }
+  claim every method except [cast, sleep, tick, finish_job] { @spool == old @spool }
+  claim every method except [tick, finish_job] { @spool.removed == old @spool.removed }
   // Only sleep brings a new day.
   claim every method except [sleep] { @evening == old @evening and Int(@phase) >= Int(old @phase) }
   // A request for dusk is only made by asking, and lasts just until the afternoon ends.
@@ -68,6 +74,15 @@ pub type Game {
   // Reworking is only on in the afternoon, and only a whole span that she can get to is picked.
   claim @phase == :afternoon or not @is_reworking
   claim if @picked is some(span) { @is_reworking and span.is_in(@web) }
+  // Jobs: she has one at a time, in the afternoon, and does it from where it can't cut her off.
+  claim if @job is some(job) {
+    @phase == :afternoon and @thread is none and job.is_safe_from(@spider.goal, @web)
+  }
+  claim every method except [start_job] {
+    if @job is some(job) {
+      old @job is some(was) and job.chore == was.chore and job.span.strands == was.span.strands
+    }
+  }
   // Anchors: the perch is at the tip of its bough, the others are on wood too, and all stay put.
   claim identical(@web.position(perch), @clearing.perch())
   claim every anchor in @web.anchors {
@@ -90,7 +105,9 @@ pub type Game {
   }
 
 // The claims use this and not `is_ready`, so that a slip there would break them.
-spec fn is_free(stay: Game) -> Bool { stay.phase == :afternoon and stay.thread is none }
+spec fn is_free(stay: Game) -> Bool {
+  stay.phase == :afternoon and stay.thread is none and stay.job is none
+}
 
 spec fn supper_of(stay: Game) -> Int { stay.earlier_supper + worth(stay.dusk.insects) }
 
@@ -100,6 +117,7 @@ pub fn Game.new(clearing: Clearing, seed: Int) -> Game {
   claim result.clearing == clearing and result.spool.left == clearing.silk
   claim result.evening == 1 and result.is_ready() and result.web.strands.is_empty()
   claim supper_of(result) == 0 and not result.is_dusk_due and not result.is_reworking
+  claim result.spool.removed == 0
 
   silk = Web(clearing.perch(), bounds: geometry.in_sight)
   Game {
@@ -115,8 +133,8 @@ pub fn Game.wind(self) -> Point { @clearing.breeze.at(@seconds) }
 
 pub fn Game.origin(self) -> Point { @web.position(@spider.goal) }
 
-// Whether the spider is free to walk or to cast.
-pub fn Game.is_ready(self) -> Bool { @phase == :afternoon and @thread is none }
+// Whether the spider is free to walk, to cast or to start a job.
+pub fn Game.is_ready(self) -> Bool { @phase == :afternoon and @thread is none and @job is none }
 
 pub fn Game.is_over(self) -> Bool { @phase == :night and @evening == last_evening }
 
@@ -185,6 +203,32 @@ pub fn Game.pick(edit self, take wanted: Span?) {
 
 fn still_there(picked: Span?, silk: Web) -> Span? { (try picked).found_in(silk) }
 
+// She sets out for the picked span, and `finish_job` does the work when she gets there.
+pub fn Game.start_job(edit self, chore: Chore) -> List<Event> {
+  claim if is_free(old self)
+      and old @picked is some(span)
+      and (chore == :take_up or slack.spare(span, old @web) > 0) {
+    @job == Job { chore, span } and span.knots().has(@spider.goal)
+  } else {
+    identical(self, old self)
+  }
+
+  claim identical(self, Game { ..old self, spider: @spider, job: @job })
+
+  span = @picked else return []
+  if not @is_ready() { return [] }
+  job = Job { chore, span }
+  if refusal(job, @web) is some(why) { return [why] }
+  @spider.head_for(@web, @web.near_ring(span))
+  @job = job
+  []
+}
+
+fn refusal(job: Job, silk: Web) -> Event? {
+  if job.chore == :take_up or slack.spare(job.span, silk) > 0 { return none }
+  :cannot_tighten(slack.has_loose_end(job.span, silk))
+}
+
 pub fn Game.wait_for_dusk(edit self) -> List<Event> {
   claim if is_free(old self) {
     @phase == :dusk
@@ -192,11 +236,11 @@ pub fn Game.wait_for_dusk(edit self) -> List<Event> {
     identical(self, Game { ..old self, is_dusk_due: old @phase == :afternoon })
   }
 
-  // Asking never costs her a thread, or any of the web.
-  claim identical(@thread, old @thread) and identical(@web, old @web)
+  // Asking never costs her a thread, a job, or any of the web.
+  claim identical(@thread, old @thread) and @job == old @job and identical(@web, old @web)
 
   if @phase != :afternoon { return [] }
-  @is_dusk_due = @thread is not none
+  @is_dusk_due = not @is_ready()
   if @is_dusk_due { return [] }
   @phase = :dusk
   @is_reworking = false
@@ -226,10 +270,15 @@ pub fn Game.sleep(edit self) {
 }
 
 pub fn Game.tick(edit self) -> List<Event> {
-  // The afternoon ends just when no thread is out, and she has asked for dusk or has no silk left.
+  // The afternoon ends just when she has no thread or job, and has asked for dusk or has no silk.
   claim if old @phase == :afternoon {
-    (@phase != :afternoon) == ((old @is_dusk_due or @spool.left == 0) and @thread is none)
+    (@phase != :afternoon)
+      == ((old @is_dusk_due or @spool.left == 0) and @thread is none and @job is none)
   }
+
+  // The spool only changes as a job ends.
+  claim @spool == old @spool or (old @job is not none and @job is none)
+  claim @spool.spent == old @spool.spent and @spool.regained == old @spool.regained
 
   var events = List<Event>()
   @seconds += tick_seconds
@@ -238,6 +287,7 @@ pub fn Game.tick(edit self) -> List<Event> {
   origin = @origin()
   if edit @thread is some(floating) { floating.wait_at(origin) }
   if @spider.has_arrived() { @float_thread(edit events) }
+  if @spider.has_arrived() { @finish_job(edit events) }
   if @is_ready() and (@is_dusk_due or @spool.left == 0) { events += @wait_for_dusk() }
   if @phase == :dusk { @hunt(edit events) }
   events
@@ -272,12 +322,18 @@ fn Game.hunt(edit self, edit events: List<Event>) {
 }
 
 fn Game.sway(edit self, edit events: List<Event>) {
-  // She gives up her ring, or her thread, only if she has been cut off.
+  // She gives up her ring, or her thread, only if she has been cut off. With a job, she may make
+  // for its span's other ring.
   claim if @web.is_reachable(old @spider.goal) and @web.is_reachable(old @spider.footing) {
-    @spider.goal == old @spider.goal and identical(@thread, old @thread)
+    identical(@thread, old @thread)
+      and (@spider.goal == old @spider.goal
+        or @job is some(job) and job.span.knots().has(@spider.goal))
   } else {
-    @spider.goal == perch
+    @spider.goal == perch and @job is none
   }
+
+  // Only a tear makes her drop a job.
+  claim if @web.strands == old @web.strands { @job == old @job }
 
   wind = @wind()
   damage = @web.sway(@dusk.loads() + [@spider.load()], wind)
@@ -285,10 +341,21 @@ fn Game.sway(edit self, edit events: List<Event>) {
 
   // Her way may be broken. If she has to leave her post, she lets go of the thread.
   post = @spider.goal
+  is_sent_home = not @web.is_reachable(post) or not @web.is_reachable(@spider.footing)
   @spider.head_for(@web, post)
   if @spider.goal != post { @thread = none }
   @picked = still_there(@picked, @web)
   events.push(tear(@web, damage))
+
+  // The tear may have left her ring hanging by the very span that she's to remove.
+  if @job is some(job) {
+    @job = if is_sent_home { none } else { job.found_in(@web) }
+    match @job {
+      some(kept) => @spider.head_for(@web, @web.near_ring(kept.span))
+      none => events.push(:job_dropped)
+    }
+  }
+
   if @phase != :afternoon { @dusk.suffer(@web, damage, edit events) }
 }
 
@@ -357,6 +424,52 @@ fn Game.make_fast(edit self, hold: Hold, edit events: List<Event>) {
   @spider.head_for(@web, post)
   events.push(:stuck(end, hold is :twig(_)))
   if not damage.snapped.is_empty() { events.push(tear(@web, damage)) }
+}
+
+fn Game.finish_job(edit self, edit events: List<Event>) {
+  // She only works where she's standing, and is still there afterward.
+  proved require @spider.has_arrived()
+  claim @job is none and identical(@spider, old @spider) and identical(@thread, old @thread)
+  claim old @job is not none or identical(self, old self)
+
+  // The web changes by just that job, on just its span.
+  claim before Web.take_up(_, span) { old @job == Job { chore: :take_up, span } }
+  claim before Web.tighten(_, span) { old @job == Job { chore: :tighten, span } }
+
+  // What she removes counts toward the spool, and what falls doesn't.
+  spec removed = match old @job {
+    some(job) if job.chore == :take_up => job.span.strands.size
+    some(job) => slack.spare(job.span, old @web)
+    none => 0
+  }
+
+  claim @spool.removed == old @spool.removed + removed
+  claim @web.strands.size + removed <= old @web.strands.size
+  claim @spool.left == old @spool.left + (old @spool).gain_from(removed)
+  claim @spool.spent == old @spool.spent and @spool.regained == old @spool.regained
+
+  job = @job else return
+  @job = none
+
+  // The rings may have moved apart since she was asked.
+  if refusal(job, @web) is some(why) {
+    events.push(why)
+    return
+  }
+
+  var left: Span? = none, fallen = List<Strand>()
+  match job.chore {
+    :take_up => fallen = @web.take_up(job.span)
+    :tighten => left = @web.tighten(job.span)
+  }
+
+  @picked = still_there(if @picked == job.span { left } else { @picked }, @web)
+  strands = job.span.strands.size - (left?.strands.size else 0)
+  lengths = @spool.gain_from(strands)
+  lost = @spool.made_from(strands) - lengths
+  @spool.reel_in(strands)
+  haul = Haul { chore: job.chore, strands, lengths, lost, odd_strands: @spool.odd_strands() }
+  events.push(:reworked(haul, @spider.position, scraps(@web, fallen)))
 }
 
 fn tear(silk: Web, damage: Damage) -> Event {

@@ -1,4 +1,6 @@
+import ./geometry { point }
 import ./insect { Insect }
+import ./web_helpers { lay, tie, tug }
 
 fn run(edit game: Game, seconds: Int) -> List<Event> {
   var events = List<Event>()
@@ -271,4 +273,145 @@ test "a pick ends when a tear breaks its span" {
   var game = game_with_doomed_bridge()
   pick_span(edit game, 0)
   expect run(edit game, 4) is [:torn(_, _), ..] and game.picked is none and game.is_reworking
+}
+
+// A game whose web is to be laid out by hand, from the perch at (320, 235). It has 62 lengths left.
+fn game_with_room() -> Game {
+  var game = Game(:hazel, 1)
+  for _ in 0..2 { expect game.spool.pay_out(24) }
+  game
+}
+
+test "a loop that hangs by one span falls when that's taken up, and gives nothing" {
+  // The last strand of this snaps at once, which leaves 13 hanging from the perch.
+  var game = game_with_room()
+  bends = List.filled_by(13, i => point(320.0, 255.0 + 20.0 * F64(i)))
+  _ = game.web.spin(perch, bends, :twig(point(720.0, 495.0)))
+
+  // A thread that's taken up again leaves its junction behind.
+  tie(edit game.web, perch, 8, 8)
+  _ = game.web.take_up(span.all_in(game.web)[2])
+  tie(edit game.web, 8, 13, 5)
+  expect span.all_in(game.web).map(span => span.strands.size) == [8, 5, 5]
+
+  pick_span(edit game, 0)
+  warning = game.picked.map(span => span.warning(game.web.strands, game.web.anchors))
+  expect warning == span.Warning { falling: game.web.strands[8..] }
+  expect game.start_job(:take_up).is_empty()
+  [:reworked(haul, _, fallen)] = run(edit game, 1) else panic("it's done at the perch")
+  expect fallen.size == 10 and haul.lengths == 2
+  expect game.web.strands.is_empty() and game.spool.left == 64
+}
+
+// Two threads lead from the perch, to rings at 17 and 39 on the far tree, and a third joins those.
+fn game_with_triangle() -> Game {
+  var game = game_with_room()
+  lay(edit game.web, perch, point(650.0, 235.0))
+  lay(edit game.web, perch, point(720.0, 400.0))
+  tie(edit game.web, 17, 39, 14)
+  game
+}
+
+test "she walks to the nearer ring, and until the job is done she takes no other orders" {
+  var game = game_with_triangle()
+  pick_span(edit game, 2)
+  expect game.start_job(:tighten).is_empty() and game.spider.goal == 17
+
+  // She can still pick, and that doesn't change the job.
+  pick_span(edit game, 0)
+  expect game.start_job(:take_up).is_empty() and not game.walk_to(39)
+  game.toggle_reworking()
+  expect not game.cast(across)
+  while game.spider.position != game.web.position(17) {
+    expect game.web.strands.size == 53
+    _ = game.tick()
+  }
+
+  _ = game.tick()
+  expect span.all_in(game.web).map(span => span.strands.size) == [17, 22, 12] and game.is_ready()
+}
+
+test "a job is ignored with nothing picked, while a thread is out, and after the afternoon" {
+  var game = game_with_triangle()
+  expect game.start_job(:take_up).is_empty() and game.job is none
+  expect game.cast(across)
+  pick_span(edit game, 0)
+  expect game.start_job(:take_up).is_empty() and game.job is none
+
+  _ = run(edit game, 4)
+  pick_span(edit game, 0)
+  expect game.wait_for_dusk() == [:dusk_fell]
+  expect game.start_job(:take_up).is_empty() and game.job is none
+}
+
+// Flings a knot so hard that the strands on each side of it snap on the next tick.
+fn tear_at(edit game: Game, knot: KnotId) -> List<Event> {
+  expect game.web.sway([tug(knot, 8e5)], geometry.zero).snapped.is_empty()
+  events = game.tick()
+  expect events is [:torn(_, _), ..]
+  events
+}
+
+test "a tear that breaks its span drops a job, and any dusk that was waiting for it falls" {
+  var game = game_with_triangle()
+  pick_span(edit game, 2)
+  expect game.start_job(:take_up).is_empty() and game.wait_for_dusk().is_empty()
+  expect tear_at(edit game, 46) is [_, :job_dropped, .., :dusk_fell]
+  _ = run(edit game, 2)
+  expect game.spool.left == 62 and game.spool.removed == 0
+}
+
+test "a tear that sends her home drops a job, even one that she was to do at home" {
+  var game = game_with_room()
+  lay(edit game.web, perch, point(720.0, 235.0))
+  lay(edit game.web, perch, point(320.0, 400.0))
+  expect game.walk_to(20)
+  _ = run(edit game, 1)
+
+  pick_span(edit game, 1)
+  expect game.start_job(:take_up).is_empty() and game.spider.goal == perch
+  expect tear_at(edit game, 10).has(:job_dropped)
+  _ = run(edit game, 2)
+  expect game.spool.removed == 0 and game.picked?.strands.size == 9 and game.is_ready()
+}
+
+test "if a tear leaves her ring hanging by the span, she takes it up from its other ring" {
+  var game = game_with_triangle()
+  pick_span(edit game, 2)
+  expect game.start_job(:take_up).is_empty() and game.spider.goal == 17
+  expect not tear_at(edit game, 9).has(:job_dropped) and game.spider.goal == 39
+
+  expect run(edit game, 2).last() is some(:reworked(_, _, []))
+  expect game.spool.removed == 14 and game.spider.position == game.web.position(39)
+  expect game.web.casting_points() == [perch, 39]
+}
+
+test "a span whose rings have drawn apart by the time she gets there isn't tightened" {
+  // The last of these strands snaps at once, which leaves a slack junction at 23 to drop.
+  var game = game_with_room()
+  lay(edit game.web, perch, point(720.0, 235.0))
+  bends = List.filled_by(3, i => point(720.0, 245.0 + 10.0 * F64(i)))
+  _ = game.web.spin(20, bends, :twig(point(720.0, 400.0)))
+  tie(edit game.web, 20, 23, 3)
+  pick_span(edit game, 1)
+  expect game.start_job(:tighten).is_empty() and game.job is not none
+  expect run(edit game, 2) == [:cannot_tighten(false)]
+  expect game.web.strands.size == 26 and game.spool.removed == 0 and game.is_ready()
+}
+
+test "odd strands count toward the next length overnight" {
+  var game = Game(:hazel, 1)
+  for lengths_back in [6, 7] {
+    expect game.cast(across)
+    _ = run(edit game, 4)
+    pick_span(edit game, 0)
+    expect game.picked?.strands.size == 27 and game.start_job(:take_up).is_empty()
+    left = game.spool.left
+    _ = run(edit game, 1)
+    expect game.spool.left == left + lengths_back
+
+    _ = game.wait_for_dusk()
+    _ = run(edit game, 20)
+    game.sleep()
+  }
 }

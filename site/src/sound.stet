@@ -20,12 +20,13 @@ pub fn toggle() {
 pub fn play(happening: Event) {
   match happening {
     :stuck(spot, _) => pluck(note_at(spot), 1.4)
+    :reworked(_, spot, _) => pluck(note_at(spot), 0.5, slide: 1.5)
     :eaten(_, spot) => pluck(2.0 * note_at(spot), 0.7)
     :missed(_, _) => pluck(220.0, 0.6, slide: 0.7)
     :torn(_, _) => pluck(1400.0, 0.15, slide: 0.1)
     :caught(:beetle) => pluck(110.0, 1.2)
     :dusk_fell | :night_fell => for note in [220.0, 329.6] { pluck(note, 3.0) }
-    :caught(_) | :broke_free => return
+    :caught(_) | :broke_free | :cannot_tighten(_) | :job_dropped => return
   }
 }
 

@@ -3,6 +3,9 @@
 // No cast can be longer than the clearing is wide.
 pub const longest_cast = 24
 
+// It takes this many strands of old silk to make one new length.
+pub const strands_per_reworked_length = 4
+
 pub type Lengths = Int where 1 <= it <= longest_cast
 
 pub type Spool {
@@ -10,14 +13,19 @@ pub type Spool {
   pub readonly left: Size,
   pub readonly spent: Size = 0,
   pub readonly regained: Size = 0,
+  // The strands that she has removed from the web, and the lengths that they've put on the spool.
+  pub readonly removed: Size = 0,
+  pub readonly recovered: Size = 0,
 }
   claim @left <= @capacity
   // Every length that was ever on the spool is either still there or was spent.
-  claim @left + @spent == @capacity + @regained
+  claim @left + @spent == @capacity + @regained + @recovered
+  claim 4 * @recovered <= @removed
   claim every method { @capacity == old @capacity }
 
 pub fn Spool.new(capacity: Size) -> Spool {
   claim result.left == capacity and result.capacity == capacity and result.spent == 0
+  claim result.removed == 0
 
   Spool { capacity, left: capacity }
 }
@@ -46,4 +54,29 @@ pub fn Spool.wind_on(edit self, lengths: Size) {
   fitting = @room_for(lengths)
   @left += fitting
   @regained += fitting
+}
+
+// The strands that count toward the next length.
+pub fn Spool.odd_strands(self) -> Size { @removed % strands_per_reworked_length }
+
+// The lengths that `strands` more would make, whether or not they'd fit.
+pub fn Spool.made_from(self, strands: Size) -> Size {
+  (@odd_strands() + strands) / strands_per_reworked_length
+}
+
+// The lengths that `strands` more would put on the spool.
+pub fn Spool.gain_from(self, strands: Size) -> Size {
+  claim result == min((@removed + strands) / 4 - @removed / 4, @capacity - @left)
+
+  @room_for(@made_from(strands))
+}
+
+pub fn Spool.reel_in(edit self, strands: Size) {
+  claim @left == old @left + (old self).gain_from(strands) and @removed == old @removed + strands
+  claim @spent == old @spent and @regained == old @regained
+
+  gain = @gain_from(strands)
+  @left += gain
+  @recovered += gain
+  @removed += strands
 }

@@ -15,3 +15,16 @@ test "new silk fills the spool, but doesn't overfill it" {
   spool.wind_on(50)
   expect (spool.left, spool.regained) == (10, 6)
 }
+
+test "every four strands make a length, odd ones are kept, and a length that doesn't fit is lost" {
+  var spool = Spool(10)
+  expect spool.pay_out(3)
+  for (strands, left, odd) in [(3, 7, 3), (2, 8, 1), (14, 10, 3)] {
+    spool.reel_in(strands)
+    expect (spool.left, spool.odd_strands()) == (left, odd)
+  }
+
+  expect spool.pay_out(5)
+  spool.reel_in(1)
+  expect spool.left == 6
+}
