@@ -7,6 +7,7 @@
   --silk: #f6f3e8;
   --gold: #ffd98a;
   --ember: #ff8663;
+  --lit: #8fe9ff;
 }
 
 :root, body { background: #0d141e; }

@@ -1,4 +1,4 @@
-// The cast that's being lined up, and how the pointer turns into walks and casts.
+// The cast that's being lined up, and how the pointer turns into walks, casts and picks.
 import ./geometry { Point, distance, point }
 import ./play
 import ./presses
@@ -6,8 +6,8 @@ import ./strands { KnotId }
 import ./thread { Aim }
 import ./spool
 
-// How near to a ring a press has to be. It's in screen pixels, so that a finger can do it on a
-// phone.
+// How near to a ring or a span a press has to be. It's in screen pixels, so that a finger can do it
+// on a phone.
 const grab_pixels = 18.0
 
 // A press on a ring, or the second of a double click, isn't a cast until it's dragged away from
@@ -42,7 +42,13 @@ pub fn cast() {
 }
 
 pub fn pointer_down(event: PointerEvent) {
-  if event.button != 0 or @press is not none or not play.current.is_ready() { return }
+  if event.button != 0 or @press is not none { return }
+  if play.current.is_reworking {
+    play.pick_near(spot_of(event), reach_of(event))
+    return
+  }
+
+  if not play.current.is_ready() { return }
   pointer_move(event)
   is_cast = @hovered is none and not presses.is_second(event)
   @press = Press { pointer_id: event.id, start: spot_of(event), is_cast }
@@ -50,6 +56,7 @@ pub fn pointer_down(event: PointerEvent) {
 }
 
 pub fn pointer_move(event: PointerEvent) {
+  if play.current.is_reworking { return }
   if @press is some(held) {
     if held.pointer_id != event.id or (not held.is_cast and is_over(event, held.start)) { return }
     @press = Press { ..held, is_cast: true }
@@ -89,8 +96,10 @@ fn spot_of(event: PointerEvent) -> Point {
   point(event.x, event.y) * (geometry.width / event.width)
 }
 
+fn reach_of(event: PointerEvent) -> F64 { grab_pixels * geometry.width / event.width }
+
 fn is_over(event: PointerEvent, spot: Point) -> Bool {
-  distance(spot_of(event), spot) <= grab_pixels * geometry.width / event.width
+  distance(spot_of(event), spot) <= reach_of(event)
 }
 
 fn ring_under(event: PointerEvent) -> KnotId? {

@@ -18,8 +18,8 @@ import ./sound
 import ./thread { Thread }
 import ./web { Web }
 
-// Nothing goes round the methods whose claims say where a thread starts, what a job removes and what
-// she may eat.
+// Nothing goes round the methods whose claims say where a thread starts, what a job removes and
+// what she may eat.
 claim never uses Thread.drift except [Game.float_thread, thread.forecast]
 claim never uses Web.spin except [Game.make_fast]
 claim never uses Web.take_up except [Game.finish_job]
@@ -45,9 +45,7 @@ view Page() {
     on.keydown={
       if event.key == "Escape" { aiming.call_off() }
       order = @listener.press(event, controls.commands) else return
-
-      // A held key would cast again as soon as each thread had stuck, or end the next day too.
-      if not (event.repeat and order is :cast | :wait_for_dusk) { controls.obey(order) }
+      if order.repeats() or not event.repeat { controls.obey(order) }
     }
   >
     <header>

@@ -14,7 +14,7 @@
 @media (max-width: 40rem), (max-height: 30rem) { .board { --line: 2.8px; --spider-size: 1.6; } }
 
 .ready { cursor: crosshair; }
-.ready.picking { cursor: pointer; }
+.ready.picking, .reworking { cursor: pointer; }
 
 /* Shapes come and go under a finger, so the board itself takes every event. */
 .board :global(*) { pointer-events: none; }

@@ -5,6 +5,7 @@ import ./drifting { Drifting }
 import ./dusk { place_of }
 import ./geometry { height, width }
 import ./paths
+import ./picked
 import ./play
 import ./thread
 import ./visitors { Haunt, SwarmLabel, Visitor }
@@ -18,6 +19,7 @@ pub view Board() {
     class="board"
     class.ready={@game.is_ready()}
     class.picking={aiming.hovered is not none}
+    class.reworking={@game.is_reworking}
     viewBox="0 0 {width} {height}"
     role="img"
     aria-label="The clearing"
@@ -33,9 +35,10 @@ pub view Board() {
       <path class="floating" d={paths.line(floating.line(@game.origin()))}/>
       <circle class="glue" r="3" transform={paths.moved_to(floating.tip)}/>
     }
+    if @game.picked is some(span) { <picked.Marks silk={@game.web} span={span}/> }
     <Rings silk={@game.web}/>
     for i, swarm in @swarms key i { <SwarmLabel swarm={swarm}/> }
-    if @game.is_ready() and aiming.hovered is none { <Forecast/> }
+    if @game.is_ready() and not @game.is_reworking and aiming.hovered is none { <Forecast/> }
     for bug in @game.dusk.insects { <Visitor bug={bug} spot={place_of(bug, @game.web)}/> }
     if @game.spider.is_retreating {
       <path class="dragline" d={paths.line([@game.spider.position, @game.origin()])}/>

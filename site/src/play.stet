@@ -5,8 +5,10 @@ import ./clearing { Clearing }
 import ./commentary
 import ./event { Event }
 import ./game { Game, tick_seconds }
+import ./geometry { Point }
 import ./records
 import ./sound
+import ./span
 import ./strands { KnotId }
 import ./thread { Aim }
 
@@ -37,6 +39,12 @@ pub fn walk_on(places: Int) {
   here = rings.find(@current.spider.goal) else return
   walk_to(rings[(here + places).floor_mod(rings.size)])
 }
+
+pub fn toggle_reworking() { @current.toggle_reworking() }
+
+pub fn pick_near(spot: Point, reach: F64) { @current.pick(span.nearest(@current.web, spot, reach)) }
+
+pub fn pick_next() { @current.pick(span.next(@current.web, @current.picked)) }
 
 pub fn wait_for_dusk() {
   for happening in @current.wait_for_dusk() { announce(happening) }
