@@ -11,6 +11,8 @@ pub const cut_off = "The faint silk is cut off from her perch. Land a thread on 
 
 pub const dusk_is_due = "Dusk will fall when this thread is down."
 
+pub const dusk_after_job = "Dusk will fall when she has finished."
+
 pub fn counted(count: Size, species: Species) -> Text {
   match species {
     :moth => count.with_noun("moth", "moths")
@@ -19,7 +21,18 @@ pub fn counted(count: Size, species: Species) -> Text {
   }
 }
 
-pub fn about(happening: Event) -> Text? {
+// The last news of a tick takes the place of the rest, but how a job ended is always said.
+pub fn news_of(happenings: [Event]) -> Text? {
+  latest = try happenings.filter_map(about).last()
+  job = happenings.first_where(it => it is :reworked(_, _, _) | :cannot_tighten(_) | :job_dropped)
+  if job is some(ending) and about(ending) is some(words) and words != latest {
+    return "{words} {latest}"
+  }
+
+  latest
+}
+
+fn about(happening: Event) -> Text? {
   match happening {
     :stuck(_, true) =>
       "Stuck fast. Pick any ring to cast from, and fill the dotted circles with silk before dusk."

@@ -2,13 +2,23 @@
 import icons { Icon }
 import widgets/shortcuts { Command }
 import ./aiming
+import ./job { Chore }
 import ./picked
 import ./play
 import ./spool { longest_cast }
 
-pub type Order = turn(Int) | pay_out(Int) | walk(Int) | cast | rework | next_span | wait_for_dusk
+pub type Order =
+  | turn(Int)
+  | pay_out(Int)
+  | walk(Int)
+  | cast
+  | rework
+  | next_span
+  | job(Chore)
+  | wait_for_dusk
 
-// A held key would cast again as soon as each thread had stuck, or end the next day too.
+// A held key would cast again as soon as each thread had stuck, tighten a span again and again, or
+// end the next day too.
 pub fn Order.repeats(self) -> Bool { self is :turn(_) | :pay_out(_) | :walk(_) | :next_span }
 
 pub const commands: List<Command<Order>> = [
@@ -21,6 +31,8 @@ pub const commands: List<Command<Order>> = [
   Command { id: :cast, label: "Cast", keys: "c" },
   Command { id: :rework, label: "Turn reworking on or off", keys: "r" },
   Command { id: :next_span, label: "Pick the next span", keys: "s" },
+  Command { id: :job(:take_up), label: "Take up the span", keys: "u" },
+  Command { id: :job(:tighten), label: "Tighten the span", keys: "t" },
   Command { id: :wait_for_dusk, label: "Wait for dusk", keys: "shift+d" },
 ]
 
@@ -35,6 +47,7 @@ pub fn obey(order: Order) {
       play.toggle_reworking()
     }
     :next_span => play.pick_next()
+    :job(chore) => play.start_job(chore)
     :wait_for_dusk => play.wait_for_dusk()
   }
 }
@@ -56,9 +69,13 @@ pub view Controls() {
 }
 
 view Reworking() {
+  live has_no_pick = play.current.picked is none
+
   <div class="jobs">
     <picked.Summary/>
     <button on.click={obey(:next_span)}>"Next span"</button>
+    <button disabled={@has_no_pick} on.click={obey(:job(:take_up))}>"Take up"</button>
+    <button disabled={@has_no_pick} on.click={obey(:job(:tighten))}>"Tighten"</button>
   </div>
 }
 

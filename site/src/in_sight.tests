@@ -1,7 +1,9 @@
 // The web at the edges of the picture, which is 1100 by 660, as the page shows it.
 import test_tabs { BrowserTab, css, wait }
 import ./geometry { Point }
-import ./page_helpers { cast, click_at, open_game, pieces_in, point_to, position_of, text_of }
+import ./page_helpers {
+  cast, click_at, open_game, pieces_in, point_to, points_in, position_of, text_of,
+}
 
 with test_tabs
 
@@ -10,9 +12,7 @@ fn shows_whole(ring: Point) -> Bool { 9.2 <= ring.x <= 1090.8 and 9.2 <= ring.y 
 
 // How far down the lowest silk is drawn.
 fn lowest_silk(tab: BrowserTab) -> F64 {
-  outline = tab.attribute(css(".silk.easy"), "d") else panic("it isn't a path")
-  numbers = outline.replace("M", " ").replace("L", " ").words().list().filter_map(n => n.to_float())
-  List.filled_by(numbers.size / 2, i => numbers[2 * i + 1]).max() else panic("there's no silk")
+  points_in(tab, ".silk.easy").map(spot => spot.y).max() else panic("there's no silk")
 }
 
 test "a cast at wood that's above or below the picture is forecast to miss, and misses" {

@@ -59,3 +59,25 @@ pub fn sit_out_dusk(tab: BrowserTab) {
   tab.click("Wait for dusk")
   expect becomes_true(40s, () => tab.count(css(".report")) == 1)
 }
+
+// Where each strand of a path begins and ends.
+pub fn points_in(tab: BrowserTab, selector: Str) -> List<Point> {
+  outline = tab.attribute(css(selector), "d") else panic("it isn't a path")
+  numbers = outline.replace("M", " ").replace("L", " ").words().list().filter_map(n => n.to_float())
+  List.filled_by(numbers.size / 2, i => point(numbers[2 * i], numbers[2 * i + 1]))
+}
+
+pub fn strands_shown(tab: BrowserTab) -> Int {
+  ["easy", "taut", "straining", "cut_off"].sum(look => pieces_in(tab, ".silk.{look}"))
+}
+
+pub fn pick_first_span(tab: BrowserTab) {
+  tab.click("Rework")
+  tab.click("Next span")
+}
+
+// A second is enough for her to walk across the clearing.
+pub fn do_job(tab: BrowserTab, job: Str) {
+  tab.click(job)
+  wait(1s)
+}

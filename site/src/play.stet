@@ -6,6 +6,7 @@ import ./commentary
 import ./event { Event }
 import ./game { Game, tick_seconds }
 import ./geometry { Point }
+import ./job { Chore }
 import ./records
 import ./sound
 import ./span
@@ -19,7 +20,13 @@ pub var current = new_game(:hazel)
 pub var sky = Air()
 var news: Text = commentary.opening
 
-pub live message: Text = if @current.is_dusk_due { commentary.dusk_is_due } else { @news }
+pub live message: Text = if not @current.is_dusk_due {
+  @news
+} else if @current.job is none {
+  commentary.dusk_is_due
+} else {
+  commentary.dusk_after_job
+}
 
 fn new_game(place: Clearing) -> Game { Game(place, Random.below(1_000_000)) }
 
@@ -46,9 +53,9 @@ pub fn pick_near(spot: Point, reach: F64) { @current.pick(span.nearest(@current.
 
 pub fn pick_next() { @current.pick(span.next(@current.web, @current.picked)) }
 
-pub fn wait_for_dusk() {
-  for happening in @current.wait_for_dusk() { announce(happening) }
-}
+pub fn start_job(chore: Chore) { announce(@current.start_job(chore)) }
+
+pub fn wait_for_dusk() { announce(@current.wait_for_dusk()) }
 
 pub fn sleep_until_morning() {
   @current.sleep()
@@ -71,17 +78,20 @@ task keep_time {
     seconds_owed += seconds
     while seconds_owed >= tick_seconds {
       seconds_owed -= tick_seconds
-      for happening in @current.tick() { announce(happening) }
+      announce(@current.tick())
     }
   }
 }
 
-fn announce(happening: Event) {
-  if happening is :night_fell and @current.is_over() {
-    records.note(@current.clearing, @current.supper())
+fn announce(happenings: [Event]) {
+  for happening in happenings {
+    if happening is :night_fell and @current.is_over() {
+      records.note(@current.clearing, @current.supper())
+    }
+
+    @sky.show(happening)
+    sound.play(happening)
   }
 
-  @sky.show(happening)
-  sound.play(happening)
-  if commentary.about(happening) is some(words) { @news = words }
+  if commentary.news_of(happenings) is some(words) { @news = words }
 }

@@ -1,0 +1,176 @@
+// The jobs, as the page shows them.
+import test_tabs { BrowserTab, becomes_true, css, wait }
+import ./geometry { Point, distance, point }
+import ./page_helpers {
+  cast, click_at, do_job, open_game, pick_first_span, pieces_in, points_in, position_of,
+  sit_out_dusk, strands_shown, text_of,
+}
+
+with test_tabs
+
+test "taking up a span gives what it showed, and its odd strands count toward the next" {
+  tab = open_game()
+  cast(tab, 2, 14)
+  expect text_of(tab, ".silk-left") == "96" and strands_shown(tab) == 27
+  pick_first_span(tab)
+  expect text_of(tab, ".gain") == "6 lengths"
+  do_job(tab, "Take up")
+  expect text_of(tab, ".silk-left") == "102" and strands_shown(tab) == 0
+  expect text_of(tab, ".message") == "Took up 27 strands: 6 lengths back, and 3 strands over."
+  expect tab.count(css(".picked")) == 0 and tab.count(css(".ring")) == 1
+
+  tab.click("Rework")
+  cast(tab, 90, 6)
+  expect text_of(tab, ".silk-left") == "96" and strands_shown(tab) == 9
+  pick_first_span(tab)
+  expect text_of(tab, ".gain") == "3 lengths"
+  do_job(tab, "Take up")
+  expect text_of(tab, ".silk-left") == "99"
+  expect text_of(tab, ".message") == "Took up 9 strands: 3 lengths back."
+}
+
+test "odd strands don't follow her to a new stay" {
+  tab = open_game()
+  cast(tab, 2, 14)
+  pick_first_span(tab)
+  do_job(tab, "Take up")
+  tab.click("Clearings")
+  tab.click("Hazel Gap")
+  cast(tab, 90, 6)
+  pick_first_span(tab)
+  expect text_of(tab, ".summary") == "9 strands, 2 lengths"
+}
+
+// Whether the picked span comes within `radius` of the middle of the moths' circle, whose own
+// is 120.
+fn nears_moths(tab: BrowserTab, radius: F64) -> Bool {
+  points_in(tab, ".picked").any(knot => distance(knot, point(530.0, 310.0)) < radius)
+}
+
+fn rings_of(tab: BrowserTab) -> List<Point> {
+  [1, 2].map(n => position_of(tab, ":nth-child({n} of .ring)"))
+}
+
+test "tightening lifts a drooping span into the moths' circle, and moves and snaps nothing" {
+  tab = open_game()
+  cast(tab, 2, 24)
+  wait(4s)
+  pick_first_span(tab)
+  expect text_of(tab, ".silk-left") == "86" and strands_shown(tab) == 36
+
+  // It passes under the circle, which it only brushes.
+  expect not nears_moths(tab, 115.0) and points_in(tab, ".picked").any(knot => knot.y > 450.0)
+
+  rings = rings_of(tab)
+  for strands in [34, 32, 30, 28, 26] {
+    do_job(tab, "Tighten")
+    expect pieces_in(tab, ".picked") == strands
+  }
+
+  wait(10s)
+  expect strands_shown(tab) == 26 and nears_moths(tab, 60.0) and rings_of(tab) == rings
+  expect text_of(tab, ".silk-left") == "88"
+  expect text_of(tab, ".message") == "Tightened by 2 strands: 0 lengths back, and 2 strands over."
+}
+
+test "a span that can spare one strand gives that, and then the line says that it has none" {
+  tab = open_game()
+  cast(tab, 2, 14)
+  pick_first_span(tab)
+  do_job(tab, "Tighten")
+  expect strands_shown(tab) == 26 and text_of(tab, ".silk-left") == "96"
+
+  // She doesn't walk to it for nothing.
+  tab.click("Next ring")
+  wait(2s)
+  do_job(tab, "Tighten")
+  expect text_of(tab, ".message") == "She can't tighten that span. It has no strand to spare."
+  expect pieces_in(tab, ".picked") == 26 and text_of(tab, ".silk-left") == "96"
+  expect position_of(tab, ".spider") == rings_of(tab)[1]
+
+  do_job(tab, "Take up")
+  expect text_of(tab, ".silk-left") == "102"
+}
+
+test "a torn end can't be tightened, but can be taken up" {
+  set_time_limit(120s)
+  tab = open_game()
+  tab.click("Clearings")
+  tab.click("Birch Ride")
+  cast(tab, -10, 21)
+  sit_out_dusk(tab)
+  tab.click("Next day")
+  pick_first_span(tab)
+  before = strands_shown(tab)
+  do_job(tab, "Tighten")
+  expect text_of(tab, ".message") == "She can't tighten a span that has a loose end."
+  expect strands_shown(tab) == before > pieces_in(tab, ".silk.cut_off")
+
+  do_job(tab, "Take up")
+  expect strands_shown(tab) == pieces_in(tab, ".silk.cut_off") > 0
+}
+
+test "dusk waits for a job and a cast doesn't, and what the job cuts off can't be picked" {
+  set_time_limit(120s)
+  tab = open_game()
+  cast(tab, 2, 14)
+  tab.click("Next ring")
+  wait(2s)
+  cast(tab, 90, 4)
+  pick_first_span(tab)
+  expect text_of(tab, ".silk-left") == "92"
+  expect pieces_in(tab, ".stranded") == 7 and pieces_in(tab, ".falling") == 0
+  expect text_of(tab, ".summary") == "27 strands, 6 lengths 7 strands would be cut off"
+
+  tab.click("Take up")
+  wait(200ms)
+  tab.click("Rework")
+  tab.press("c")
+  tab.click("Wait for dusk")
+  expect text_of(tab, ".message") == "Dusk will fall when she has finished."
+  expect tab.count(css(".floating")) == 0 and text_of(tab, ".silk-left") == "92"
+
+  wait(1s)
+  expect position_of(tab, ".spider") == point(320.0, 235.0) and text_of(tab, ".silk-left") == "98"
+  expect text_of(tab, ".message")
+    == "Took up 27 strands: 6 lengths back, and 3 strands over. The light is going, and here they come."
+
+  expect becomes_true(40s, () => tab.count(css(".report")) == 1)
+  tab.click("Next day")
+  pick_first_span(tab)
+  faint = points_in(tab, ".silk.cut_off")[6]
+  expect tab.count(css(".picked")) == 0
+  click_at(tab, faint.x, faint.y)
+  expect tab.count(css(".picked")) == 0
+  expect pieces_in(tab, ".silk.cut_off") == 7 and strands_shown(tab) == 7
+}
+
+test "with a full spool, a span shows no lengths and gives none" {
+  set_time_limit(120s)
+  tab = open_game()
+  cast(tab, 90, 6)
+  sit_out_dusk(tab)
+  tab.click("Next day")
+  pick_first_span(tab)
+  expect text_of(tab, ".silk-left") == "110" and text_of(tab, ".gain") == "0 lengths"
+  do_job(tab, "Take up")
+  expect text_of(tab, ".silk-left") == "110" and strands_shown(tab) == 0
+  expect text_of(tab, ".message")
+    == "Took up 9 strands: 0 lengths back, and 1 strand over. The spool had no room for 2 more."
+}
+
+test "the keys do both jobs, but only while reworking, and a held key does one" {
+  tab = open_game()
+  cast(tab, 2, 24)
+  cast(tab, 90, 6)
+  for key in ["s", "t", "u", "r", "s"] { tab.press(key) }
+  for (key, strands) in [("t", 43), ("u", 9)] {
+    tab.key_down(key)
+    wait(1s)
+    if key == "u" { tab.click("Next span") }
+    tab.key_repeat(key)
+    tab.key_up(key)
+    wait(1s)
+    expect strands_shown(tab) == strands
+  }
+}
