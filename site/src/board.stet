@@ -13,6 +13,7 @@ import ./web { Web }
 
 pub view Board() {
   live game = play.current
+  live can_cast = @game.is_ready() and not @game.is_reworking and @game.spool.left > 0
   live swarms = if @game.phase == :afternoon { @game.clearing.swarms(@game.evening) } else { [] }
 
   <svg
@@ -38,7 +39,7 @@ pub view Board() {
     if @game.picked is some(span) { <picked.Marks silk={@game.web} span={span}/> }
     <Rings silk={@game.web}/>
     for i, swarm in @swarms key i { <SwarmLabel swarm={swarm}/> }
-    if @game.is_ready() and not @game.is_reworking and aiming.hovered is none { <Forecast/> }
+    if @can_cast and aiming.hovered is none { <Forecast/> }
     for bug in @game.dusk.insects { <Visitor bug={bug} spot={place_of(bug, @game.web)}/> }
     if @game.spider.is_retreating {
       <path class="dragline" d={paths.line([@game.spider.position, @game.origin()])}/>

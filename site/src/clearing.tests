@@ -50,6 +50,7 @@ fn play_evening(edit stay: Game, edit rng: random.Rng) {
     if stay.is_ready() {
       move = best_move(stay, edit rng)
       expect stay.walk_to(move.from) and stay.cast(move.aim)
+      if stay.spool.left == 0 { _ = stay.wait_for_dusk() }
     }
 
     for _ in 0..120 { _ = stay.tick() }

@@ -13,6 +13,8 @@ pub const dusk_is_due = "Dusk will fall when this thread is down."
 
 pub const dusk_after_job = "Dusk will fall when she has finished."
 
+const spool_is_empty = "The spool is empty. Take up some silk, or wait for dusk."
+
 pub fn counted(count: Size, species: Species) -> Text {
   match species {
     :moth => count.with_noun("moth", "moths")
@@ -30,6 +32,12 @@ pub fn news_of(happenings: [Event]) -> Text? {
   }
 
   latest
+}
+
+// With an empty spool, that's all that is said of her last thread. Other news comes before it.
+pub fn with_empty_spool(news: Str, happenings: [Event]) -> Text {
+  if happenings.last() is some(:stuck(_, _) | :missed(_, _)) { return spool_is_empty }
+  "{news} {spool_is_empty}"
 }
 
 fn about(happening: Event) -> Text? {

@@ -270,10 +270,11 @@ pub fn Game.sleep(edit self) {
 }
 
 pub fn Game.tick(edit self) -> List<Event> {
-  // The afternoon ends just when she has no thread or job, and has asked for dusk or has no silk.
+  // The afternoon ends just when she has no thread or job, and has either asked for dusk or has no
+  // silk left on her spool or at her perch.
   claim if old @phase == :afternoon {
-    (@phase != :afternoon)
-      == ((old @is_dusk_due or @spool.left == 0) and @thread is none and @job is none)
+    has_none = @spool.left == 0 and not any strand in @web.strands { strand.touches(perch) }
+    (@phase != :afternoon) == ((old @is_dusk_due or has_none) and @thread is none and @job is none)
   }
 
   // The spool only changes as a job ends.
@@ -288,7 +289,8 @@ pub fn Game.tick(edit self) -> List<Event> {
   if edit @thread is some(floating) { floating.wait_at(origin) }
   if @spider.has_arrived() { @float_thread(edit events) }
   if @spider.has_arrived() { @finish_job(edit events) }
-  if @is_ready() and (@is_dusk_due or @spool.left == 0) { events += @wait_for_dusk() }
+  has_no_silk = @spool.left == 0 and not @web.has_silk_at(perch)
+  if @is_ready() and (@is_dusk_due or has_no_silk) { events += @wait_for_dusk() }
   if @phase == :dusk { @hunt(edit events) }
   events
 }

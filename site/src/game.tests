@@ -415,3 +415,19 @@ test "odd strands count toward the next length overnight" {
     game.sleep()
   }
 }
+
+test "with an empty spool, dusk falls when a tear cuts off the last silk, or she takes it up" {
+  is_torn = each(true, false)
+  var game = game_with_room()
+  for lengths in [24, 24, 14] { expect game.spool.pay_out(lengths) }
+  lay(edit game.web, perch, point(if is_torn { 720.0 } else { 375.0 }, 235.0))
+  expect game.tick().is_empty() and game.is_ready()
+
+  pick_span(edit game, 0)
+  if is_torn {
+    expect tear_at(edit game, 1).last() == :dusk_fell and game.web.has_cut_off_silk()
+  } else {
+    // Three strands don't make a length.
+    expect game.start_job(:take_up).is_empty() and game.tick() is [:reworked(_, _, _), :dusk_fell]
+  }
+}

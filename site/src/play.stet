@@ -93,5 +93,7 @@ fn announce(happenings: [Event]) {
     sound.play(happening)
   }
 
-  if commentary.news_of(happenings) is some(words) { @news = words }
+  words = commentary.news_of(happenings) else return
+  is_spent = @current.is_ready() and @current.spool.left == 0
+  @news = if is_spent { commentary.with_empty_spool(words, happenings) } else { words }
 }

@@ -85,7 +85,7 @@ fn make_throw(edit stay: Game, throw: Throw, is_torn: Bool, edit mending: Mendin
   (rings, left) = (stay.web.casting_points(), stay.spool.left)
   was_hers = flood(stay.web, [0])
   ring = rings[Int(throw.ring) % rings.size]
-  expect stay.walk_to(ring) == (left > 0)
+  expect stay.walk_to(ring) == (left > 0 or stay.web.strands.any(strand => was_hers[strand.to]))
   beetles = stay.clearing.swarms(stay.evening).last() else panic("each evening has beetles")
   degrees = degrees_of(beetles.center - stay.origin()) + F64(throw.turn) * 1.41
   is_cast = stay.cast(Aim { degrees, lengths: throw.lengths })

@@ -174,3 +174,43 @@ test "the keys do both jobs, but only while reworking, and a held key does one" 
     expect strands_shown(tab) == strands
   }
 }
+
+const spool_is_empty = "The spool is empty. Take up some silk, or wait for dusk."
+
+test "with an empty spool the afternoon goes on, until no silk is connected to her perch" {
+  set_time_limit(120s)
+  tab = open_game()
+  cast(tab, 2, 14)
+  for _ in 0..4 { cast(tab, 48, 24) }
+  expect text_of(tab, ".message") == spool_is_empty and text_of(tab, ".silk-left") == "0"
+  tab.click("Cast")
+  expect tab.count(css(".forecast, .floating")) == 0
+  wait(30s)
+  expect text_of(tab, ".message") == spool_is_empty and not tab.is_disabled("Rework")
+
+  pick_first_span(tab)
+  do_job(tab, "Take up")
+  expect text_of(tab, ".silk-left") == "6" and not tab.is_disabled("Rework")
+  expect text_of(tab, ".message") == "Took up 27 strands: 6 lengths back, and 3 strands over."
+  tab.click("Rework")
+  cast(tab, 48, 6)
+  expect text_of(tab, ".message") == "The light is going, and here they come."
+  expect tab.is_disabled("Rework")
+}
+
+test "with an empty spool the line still says how a job went, and dusk can be asked for" {
+  tab = open_game()
+  cast(tab, 2, 14)
+  for _ in 0..4 { cast(tab, 48, 24) }
+  pick_first_span(tab)
+  for news in [
+    "Tightened by 1 strand: 0 lengths back, and 1 strand over.",
+    "She can't tighten that span. It has no strand to spare.",
+  ] {
+    do_job(tab, "Tighten")
+    expect text_of(tab, ".message") == "{news} {spool_is_empty}"
+  }
+
+  tab.click("Wait for dusk")
+  expect text_of(tab, ".message") == "The light is going, and here they come."
+}
