@@ -70,3 +70,5 @@ dialog.roomy h2 { font: italic 1.5rem var(--font-heading); letter-spacing: 0; }
   main > header { column-gap: 0; }
   .message { min-height: 3lh; align-content: center; }
 }
+
+@media (max-width: 54rem) and (orientation: portrait) { main { grid-template-rows: auto auto auto 1fr; } }

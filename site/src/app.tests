@@ -39,3 +39,17 @@ test "random presses don't break the page" {
   tab.set_frame_rate(10)
   tab.run_random_steps(60)
 }
+
+test "the help explains reworking, and lists its keys" {
+  tab = open_tab("/")
+  tab.click("How to play")
+  expect tab.has_text(css("dialog"), "every four strands put a length on the spool")
+  for job in [
+    "Turn reworking on or off",
+    "Pick the next span",
+    "Take up the span",
+    "Tighten the span",
+  ] {
+    expect tab.has_text(css("dl.shortcuts"), job)
+  }
+}

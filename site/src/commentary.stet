@@ -26,9 +26,9 @@ pub fn counted(count: Size, species: Species) -> Text {
 // The last news of a tick takes the place of the rest, but how a job ended is always said.
 pub fn news_of(happenings: [Event]) -> Text? {
   latest = try happenings.filter_map(about).last()
-  job = happenings.first_where(it => it is :reworked(_, _, _) | :cannot_tighten(_) | :job_dropped)
-  if job is some(ending) and about(ending) is some(words) and words != latest {
-    return "{words} {latest}"
+  for happening in happenings {
+    if happening is not (:reworked(_, _, _) | :cannot_tighten(_) | :job_dropped) { continue }
+    if about(happening) is some(words) and words != latest { return "{words} {latest}" }
   }
 
   latest

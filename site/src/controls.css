@@ -11,3 +11,14 @@ input { width: 100%; }
 .buttons { flex: auto; display: flex; flex-wrap: wrap; gap: 0.5rem; }
 .buttons button { flex: auto; }
 button[aria-pressed="true"] { background: var(--lit); color: #0d141e; }
+
+/* On an upright phone, the buttons fill what's left of the screen. */
+@media (max-width: 54rem) and (orientation: portrait) {
+  fieldset { display: grid; grid-template: minmax(5.5rem, 1fr) minmax(6rem, 1.3fr) / minmax(0, 1fr); gap: 0.5rem; max-height: 24rem; }
+  .sliders, .jobs { align-self: stretch; }
+  .jobs { display: grid; grid-template: 2.25rem 1fr / repeat(3, 1fr); }
+  .jobs :global(.summary) { grid-column: 1 / -1; text-align: center; font-size: 0.9rem; }
+  .buttons { display: grid; grid-template-columns: 1fr 1fr; align-self: stretch; }
+  button { height: 100%; min-height: 2.75rem; font-size: 1rem; }
+  input { height: 2.75rem; }
+}

@@ -52,6 +52,13 @@ view Steps() {
       "to hold a beetle. Silk turns amber and then red before it snaps."
     </p>
     <p>
+      <b>"Rework"</b>
+      "Turn it on, and pick a span: the silk from a ring to the next, or to a loose end. “Take up” "
+      "removes it, and any silk that would then fall or be cut off is marked in orange. “Tighten” "
+      "takes up to two strands out of a slack span between rings. She walks there first, and every "
+      "four strands put a length on the spool, if it fits."
+    </p>
+    <p>
       <b>"Eat"</b>
       "At dusk the insects fly through the dotted circles. Overnight she makes {silk_per_night} "
       "lengths of silk, and {silk_per_bite} more for each point of supper, up to a full spool. The "

@@ -1,7 +1,7 @@
 // Picking a span, as the page shows it. The perch is at (320, 235).
 import test_tabs { BrowserTab, css, wait }
 import ./page_helpers {
-  cast, click_at, launch, open_game, pieces_in, point_to, position_of, text_of,
+  cast, click_at, launch, open_game, pieces_in, point_to, points_in, position_of, text_of,
 }
 
 with test_tabs
@@ -76,5 +76,36 @@ test "dusk and a new stay turn reworking off, and a held R turns it on just once
     expect not is_reworking(tab)
     tab.click("Rework")
     expect is_reworking(tab)
+  }
+}
+
+const buttons = ["Rework", "Next span", "Take up", "Tighten", "Cast", "Next ring", "Wait for dusk"]
+
+test "every button shows without scrolling, and a tap on the middle of a span picks it" {
+  set_time_limit(120s)
+  (across, down) = each((1280, 800), (390, 800), (1280, 640), (360, 640))
+  tab = open_game()
+  tab.resize(across, down)
+  cast(tab, 2, 14)
+  toggle = tab.bounding_box("Rework")
+  tab.tap("Rework")
+  expect tab.bounding_box("Rework") == toggle
+
+  // The finger lands 12 pixels under the silk.
+  scale = tab.bounding_box(css(".board")).width / 1100.0
+  middle = points_in(tab, ".silk.easy")[27]
+  tab.finger_down(css(".board"), middle.x, middle.y + 12.0 / scale)
+  tab.finger_up()
+  expect pieces_in(tab, ".picked") == 27 and text_of(tab, ".silk-left") == "96"
+
+  expect tab.bounding_box(css("main")).height <= F64(down)
+  expect not tab.overflows_horizontally(css("html"))
+  boxes = buttons.map(label => tab.bounding_box(label))
+  expect boxes.all(box => box.y >= 0.0 and box.y + box.height <= F64(down))
+
+  // On a phone they're finger-sized, and reach to the bottom of the screen.
+  if across < down {
+    expect boxes.all(box => box.width >= 44.0 and box.height >= 44.0)
+    expect boxes.any(box => box.y + box.height > F64(down) - 20.0)
   }
 }

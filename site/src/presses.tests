@@ -75,3 +75,19 @@ test "a drag from a ring still casts, just after a click on it" {
   tab.pointer_up()
   expect text_of(tab, ".silk-left") == "105"
 }
+
+test "a double tap on Next day doesn't press Cast, which takes its place on a phone" {
+  set_time_limit(120s)
+  tab = open_game()
+  tab.resize(390, 800)
+  sit_out_dusk(tab)
+  button = tab.bounding_box("Next day")
+  for pause in [150ms, 700ms] {
+    tab.finger_down(css("html"), button.x + 60.0, button.y + button.height - 5.0)
+    tab.finger_up()
+    wait(pause)
+  }
+
+  expect button.y + button.height - 5.0 > tab.bounding_box("Cast").y
+  expect text_of(tab, ".evening") == "2 of 3" and text_of(tab, ".silk-left") == "110"
+}

@@ -20,3 +20,5 @@ dt, dd { color: inherit; font: inherit; }
 .stars { display: flex; gap: 0.15em; color: #66748c; }
 .earned { color: var(--gold); }
 .earned :global(svg) { fill: currentColor; }
+
+@media (max-width: 54rem) and (orientation: portrait) { button { min-height: 2.75rem; } }
