@@ -66,7 +66,10 @@ fn about_haul(haul: Haul) -> Text {
   verb = if haul.chore == :take_up { "Took up" } else { "Tightened by" }
   var words = "{verb} {haul.strands.with_noun("strand", "strands")}: "
   words += "{haul.lengths.with_noun("length", "lengths")} back"
-  if haul.odd_strands > 0 { words += ", and {haul.odd_strands.with_noun("strand", "strands")} over" }
+  if haul.odd_strands > 0 {
+    words += ", and {haul.odd_strands.with_noun("strand", "strands")} over"
+  }
+
   if haul.lost > 0 { words += ". The spool had no room for {haul.lost} more" }
   words + "."
 }

@@ -1,27 +1,42 @@
-// Whole stays of random throws, with a referee who works out the rules again from what can be seen.
-// It calls none of the game's own searches, and has its own copy of each figure.
+// Whole stays of random throws and jobs, with a referee who works out the rules again from what can
+// be seen. It calls none of the game's own searches, and has its own copy of each figure.
 import random
 import ./clearing { Clearing }
 import ./event { Event }
 import ./game { Game }
 import ./geometry { Point, degrees_of, distance }
+import ./job { Chore }
+import ./span
 import ./spool { Lengths }
-import ./strands { KnotId }
+import ./strands { KnotId, Strand }
 import ./thread { Aim }
 import ./web { Web }
 
 // A throw is aimed `turn` away from the beetles, so small numbers make webs that get torn.
 data Throw { ring: u8, turn: i8, lengths: Lengths }
 
-// How many threads stuck after the web had torn, and how many of those won back cut-off silk.
-data Mending { from_torn_web: Int = 0, onto_torn_web: Int = 0, won_back: Int = 0 }
+type Move = throw(Throw) | rework(place: u8, chore: Chore)
+
+// How many threads stuck after the web had torn, and how many of those won back cut-off silk. The
+// rest count what came of her jobs.
+data Mending {
+  from_torn_web: Int = 0,
+  onto_torn_web: Int = 0,
+  won_back: Int = 0,
+  tightened: Int = 0,
+  loose_ends: Int = 0,
+  cut_off: Int = 0,
+  fell: Int = 0,
+}
 
 // For each knot, whether silk leads to it from one of `starts`.
-fn flood(silk: Web, starts: [KnotId]) -> List<Bool> {
+fn flood(silk: Web, starts: [KnotId]) -> List<Bool> { flood_by(silk.strands, silk, starts) }
+
+fn flood_by(strands: [Strand], silk: Web, starts: [KnotId]) -> List<Bool> {
   var is_wet = List.filled_by(silk.knots.size, knot => starts.has(knot)), is_spreading = true
   while is_spreading {
     is_spreading = false
-    for strand in silk.strands {
+    for strand in strands {
       if is_wet[strand.from] == is_wet[strand.to] { continue }
       is_wet[strand.from] = true
       is_wet[strand.to] = true
@@ -63,7 +78,11 @@ fn supper_in(happening: Event) -> Int {
 }
 
 fn strands_lost_in(happening: Event) -> Int {
-  if happening is :torn(snapped, fallen) { snapped.size + fallen.size } else { 0 }
+  match happening {
+    :torn(snapped, fallen) => snapped.size + fallen.size
+    :reworked(haul, _, fallen) => haul.strands + fallen.size
+    else => 0
+  }
 }
 
 // The page only hears of what's in the events, so they have to account for each change.
@@ -104,11 +123,106 @@ fn make_throw(edit stay: Game, throw: Throw, is_torn: Bool, edit mending: Mendin
   if any knot, was in was_hers { is_hers[knot] and not was } { mending.won_back += 1 }
 }
 
-fn play_stay(place: Clearing, seed: Int, afternoons: [List<Throw>], edit mending: Mending) {
-  var stay = Game(place, seed), is_torn = false
-  for throws in afternoons {
+fn is_ring(silk: Web, knot: KnotId) -> Bool { silk.knots[knot].role != :bend }
+
+// Each strand that's connected to her perch is in one span, with all that it meets at a bend.
+fn inspect_spans(silk: Web) {
+  (spans, is_hers) = (span.all_in(silk), flood(silk, [0]))
+  expect spans.flat_map(it => it.strands) == silk.strands.filter(strand => is_hers[strand.to])
+
+  var span_at = Map<KnotId, Size>()
+  for place, it in spans {
+    knots = it.knots()
+    expect not knots[1..knots.size - 1].any(knot => is_ring(silk, knot))
+    for knot in knots {
+      expect is_ring(silk, knot) or span_at.get_or_insert(knot, place) == place
+    }
+  }
+}
+
+fn strands_from_perch(silk: Web, knot: KnotId) -> Int {
+  var reached = Set.of([KnotId(0)]), steps = 0
+  while not reached.has(knot) {
+    for strand in silk.strands.filter(it => reached.has(it.from) or reached.has(it.to)) {
+      for end in [strand.from, strand.to] { _ = reached.add(end) }
+    }
+
+    steps += 1
+  }
+
+  steps
+}
+
+// `before` is the web at the start of the tick on which she did the job, and nothing snapped then.
+fn inspect_job(before: Web, stay: Game, chore: Chore, its: [Strand], edit mending: Mending) -> Int {
+  silk = stay.web
+  ends = [its[0].from, its[its.size - 1].to]
+  fewest = ends.filter(end => is_ring(silk, end)).map(end => strands_from_perch(before, end)).min()
+  expect ends.has(stay.spider.goal) and strands_from_perch(before, stay.spider.goal) == fewest
+  expect stay.spider.position == silk.position(stay.spider.goal)
+
+  var others = copy before.strands
+  for strand in its {
+    _ = others.remove(others.find(strand) else panic("the span was whole"))
+  }
+
+  if chore == :take_up {
+    is_held = flood_by(others, silk, silk.anchors)
+    expect silk.strands.size == others.count(strand => is_held[strand.to])
+    expect others.all(strand => silk.strands.has(strand) == is_held[strand.to])
+    (was_hers, is_hers) = (flood(before, [0]), flood(silk, [0]))
+    if silk.strands.size < others.size { mending.fell += 1 }
+    if silk.strands.any(it => was_hers[it.to] and not is_hers[it.to]) { mending.cut_off += 1 }
+    if not ends.all(end => is_ring(silk, end)) { mending.loose_ends += 1 }
+    return its.size
+  }
+
+  needed = (distance(silk.position(ends[0]), silk.position(ends[1])) / 20.4).ceil()
+  taken = min(2, its.size - needed.to_int_clamped(1, 100))
+  expect taken >= 1 and ends.all(end => is_ring(silk, end))
+  expect silk.strands.size == before.strands.size - taken and others.all(it => silk.strands.has(it))
+  expect stay.picked?.strands.size == its.size - taken
+  expect silk.casting_points() == before.casting_points()
+  mending.tightened += 1
+  taken
+}
+
+// `removed` is the referee's own count of the strands that she has removed in this stay.
+fn rework(edit stay: Game, place: u8, chore: Chore, edit removed: Int, edit mending: Mending) {
+  inspect_spans(stay.web)
+  stay.toggle_reworking()
+  for _ in 0..=place % 16 { stay.pick(span.next(stay.web, stay.picked)) }
+  its = copy (stay.picked?.strands else [])
+  (left, removed_before) = (stay.spool.left, removed)
+  _ = stay.start_job(chore)
+
+  deadline = stay.seconds + 15.0
+  while stay.job is not none and stay.seconds < deadline {
+    before = copy stay.web
+    events = refereed_tick(edit stay)
+    some(:reworked(haul, _, _)) = events.first_where(it => it is :reworked(_, _, _)) else continue
+    if events[0] is :reworked(_, _, _) {
+      expect haul.strands == inspect_job(before, stay, chore, its, edit mending)
+    }
+
+    removed += haul.strands
+  }
+
+  expect stay.job is none
+  expect stay.spool.left == min(left + removed / 4 - removed_before / 4, stay.clearing.silk)
+  stay.toggle_reworking()
+}
+
+fn play_stay(place: Clearing, seed: Int, afternoons: [List<Move>], edit mending: Mending) {
+  var stay = Game(place, seed), is_torn = false, removed = 0
+  for moves in afternoons {
     expect stay.spider.goal == 0
-    for throw in throws { make_throw(edit stay, throw, is_torn, edit mending) }
+    for move in moves {
+      match move {
+        :throw(throw) => make_throw(edit stay, throw, is_torn, edit mending)
+        :rework(at, chore) => rework(edit stay, at, chore, edit removed, edit mending)
+      }
+    }
 
     var events = stay.wait_for_dusk()
     deadline = stay.seconds + 35.0
@@ -137,7 +251,16 @@ test "however the web is thrown together, it keeps the rules, and each evening e
 ) {
   set_time_limit(300s)
   var mending = Mending {}
-  play_stay(place, seed, afternoons.map(throws => throws[..].map(throw => throw)), edit mending)
+  moves = afternoons.map(throws => throws[..].map(throw => Move.throw(throw)))
+  play_stay(place, seed, moves, edit mending)
+}
+
+fn likely_throw(edit rng: random.Rng) -> Move {
+  :throw(Throw {
+    ring: u8(rng.below(256)),
+    turn: i8(rng.below(31) - 15),
+    lengths: 1 + rng.below(24),
+  })
 }
 
 // Generated throws are often too short to stick, so this makes sure that torn webs are tried.
@@ -145,12 +268,37 @@ test "throws from and onto a torn web keep the rules, and some win back cut-off 
   set_time_limit(300s)
   var rng = random.new(1), mending = Mending {}
   for seed in 0..30 {
-    afternoons = List.filled_by(3, _ => List.filled_by(12, _ => {
-      Throw { ring: u8(rng.below(256)), turn: i8(rng.below(31) - 15), lengths: 1 + rng.below(24) }
-    }))
-
+    afternoons = List.filled_by(3, _ => List.filled_by(12, _ => likely_throw(edit rng)))
     play_stay(Clearing.all[seed % 3], seed, afternoons, edit mending)
   }
 
   expect mending.from_torn_web > 0 and mending.onto_torn_web > 0 and mending.won_back > 0
+}
+
+// Throws and jobs are mixed. Little is taken up on the first day, so that there's a web to tear.
+fn reworked_stay(seed: Int, edit mending: Mending) {
+  var rng = random.new(seed)
+  afternoons = List.filled_by(3, day => List.filled_by(24, _ => {
+    if rng.below(2) == 0 { return likely_throw(edit rng) }
+    is_taken_up = rng.below(if day == 0 { 12 } else { 3 }) == 0
+    Move.rework(u8(rng.below(256)), if is_taken_up { :take_up } else { :tighten })
+  }))
+
+  play_stay(Clearing.all[seed.floor_mod(3)], seed, afternoons, edit mending)
+}
+
+test "however a web is reworked, each job does just what it should" (seed: Int) {
+  set_time_limit(300s)
+  var mending = Mending {}
+  reworked_stay(seed, edit mending)
+}
+
+test "random jobs tighten spans, take up torn ends, cut silk off and make it fall" {
+  set_time_limit(300s)
+  var mending = Mending {}
+  for seed in 0..30 { reworked_stay(seed, edit mending) }
+  expect mending.tightened > 0
+    and mending.loose_ends > 0
+    and mending.cut_off > 0
+    and mending.fell > 0
 }
