@@ -277,7 +277,8 @@ pub fn Game.tick(edit self) -> List<Event> {
     (@phase != :afternoon) == ((old @is_dusk_due or has_none) and @thread is none and @job is none)
   }
 
-  // The spool only changes as a job ends.
+  // A job is done as soon as she gets there, and the spool only changes as one ends.
+  claim @job is none or not @spider.has_arrived()
   claim @spool == old @spool or (old @job is not none and @job is none)
   claim @spool.spent == old @spool.spent and @spool.regained == old @spool.regained
 
@@ -435,8 +436,21 @@ fn Game.finish_job(edit self, edit events: List<Event>) {
   claim old @job is not none or identical(self, old self)
 
   // The web changes by just that job, on just its span.
-  claim before Web.take_up(_, span) { old @job == Job { chore: :take_up, span } }
-  claim before Web.tighten(_, span) { old @job == Job { chore: :tighten, span } }
+  claim before Web.take_up(silk, span) {
+    identical(silk, old @web) and old @job == Job { chore: :take_up, span }
+  }
+
+  claim before Web.tighten(silk, span) {
+    identical(silk, old @web) and old @job == Job { chore: :tighten, span }
+  }
+
+  claim if Web.take_up never called and Web.tighten never called { identical(@web, old @web) }
+  claim if old @job is some(job) and job.chore == :take_up {
+    rest = job.span.rest_of(old @web.strands)
+    @web.strands == rest.filter(strand => is_connected(rest, @web.anchors, strand.from))
+  } else {
+    @web.strands.size + @spool.removed == old @web.strands.size + old @spool.removed
+  }
 
   // What she removes counts toward the spool, and what falls doesn't.
   spec removed = match old @job {

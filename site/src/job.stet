@@ -7,9 +7,11 @@ pub type Chore = take_up | tighten
 
 pub data Job { chore: Chore, span: Span }
 
-// Its span is whole, and she could get home from `post` without it.
+// Its span is whole, and `post` is a ring from which she could get home without it.
 pub spec fn Job.is_safe_from(self, post: KnotId, silk: Web) -> Bool {
-  @span.is_in(silk) and is_connected(@span.rest_of(silk.strands), [perch], post)
+  @span.is_in(silk)
+    and silk.is_ring(post)
+    and is_connected(@span.rest_of(silk.strands), [perch], post)
 }
 
 // The same job once the web has torn, unless its span has gone.

@@ -47,6 +47,7 @@ pub fn spare(span: Span, silk: Web) -> Size {
 // just until they reach, so that the span rises a little and doesn't jump.
 pub fn drawn_in(line: [Point], count: Size) -> List<Point> {
   require line.size >= 2 and count >= 1
+  claim result.size == count + 1
 
   for stage in 0..stages {
     flatter = flattened(line, F64(stage) / F64(stages))

@@ -1,6 +1,11 @@
 // A span is the silk from a ring to the next ring, or to a loose end. It's what she can rework.
+part proofs/span
+
 import ./geometry { Point }
-import ./strands { KnotId, Strand, held_and_loose, hops_from, is_connected }
+import ./strands {
+  KnotId, Strand, held_and_loose, hops_from, is_connected, spreads, start_is_connected,
+  strand_is_one_piece,
+}
 import ./web { Web, perch }
 
 // A web keeps each thread's strands together and in order, so a span is a run of them. `start` is

@@ -1,9 +1,12 @@
 // The web, and the rules that it keeps however it's changed.
 import ./geometry { Bounds, Point, distance, nearest_on }
 import ./slack
-import ./span { Span }
+import ./span { Span, is_a_chain, rest_has_the_others, tightening_cuts_nothing_off }
 import ./springs { Knot, Load, tension }
-import ./strands { KnotId, Strand, held_and_loose, hops_from, is_connected }
+import ./strands {
+  KnotId, Strand, held_and_loose, hops_from, is_connected, leads_back, needs_nothing_further,
+  outlasts_fall,
+}
 
 pub const perch: KnotId = 0
 
@@ -43,6 +46,8 @@ pub type Web {
   claim every knot: KnotId {
     @hops_from_perch.has(knot) == is_connected(@strands, [perch], knot)
   }
+  claim leads_back(@strands, [perch], @hops_from_perch)
+  claim every ring in @oldest_first { ring < @knots.size and @knots[ring].role != :bend }
   claim every strand in @strands { strand.from < @knots.size and strand.to < @knots.size }
   // The knots that hold the web up are just those that the springs keep still.
   claim every id, knot in @knots { (knot.role == :anchor) == @anchors.has(id) }
@@ -249,15 +254,28 @@ fn tie_off(edit knots: List<Knot>, edit anchors: List<KnotId>, hold: Hold) -> Kn
 // The span's ring that's fewest strands from the perch, or the older if they tie.
 pub fn Web.near_ring(self, span: Span) -> KnotId {
   proved require span.is_in(self)
-  claim span.knots().has(result) and @is_reachable(result)
+  claim span.knots().has(result) and @is_ring(result)
 
   // Her way home from there doesn't depend on the span.
   claim is_connected(span.rest_of(@strands), [perch], result)
 
   knots = span.knots()
   fewest = knots.filter_map(knot => @hops_from_perch.get(knot)).min()
-  @oldest_first.first_where(ring => knots.has(ring) and @hops_from_perch.get(ring) == fewest)
+    else panic("a span is connected to the perch")
+  near = @oldest_first.first_where(ring => knots.has(ring) and @hops_from_perch.get(ring) == fewest)
     else panic("the way to a bend is through one of its span's rings")
+  proof is_a_chain(span, self)
+  proof rest_has_the_others(span, self)
+  prove every knot in knots { (@hops_from_perch.get(knot) else fewest) >= fewest }
+  proof needs_nothing_further(
+    @strands,
+    span.rest_of(@strands),
+    [perch],
+    @hops_from_perch,
+    fewest,
+    near,
+  )
+  near
 }
 
 // Removes a span, and returns what falls.
@@ -265,13 +283,15 @@ pub fn Web.take_up(edit self, span: Span) -> List<Strand> {
   proved require span.is_in(self)
 
   // Of the other strands, just those that are left without an anchor fall.
-  spec rest = span.rest_of(old @strands)
+  spec rest = (old @strands)[..span.start] + (old @strands)[span.start + span.strands.size..]
   claim result == rest.filter(strand => not is_connected(rest, @anchors, strand.from))
   claim @strands == rest.filter(strand => is_connected(rest, @anchors, strand.from))
   claim @strands.size + span.strands.size + result.size == old @strands.size
   claim identical(@knots, old @knots) and @anchors == old @anchors
   claim every knot: KnotId {
     if is_connected(rest, [perch], knot) { @is_reachable(knot) }
+  } by {
+    outlasts_fall(rest, @strands, @anchors, perch, knot)
   }
 
   (held, fallen) = held_and_loose(span.rest_of(@strands), @anchors)
@@ -283,7 +303,8 @@ pub fn Web.take_up(edit self, span: Span) -> List<Strand> {
 // Takes the spare strands out of a span, and returns what's left of it.
 pub fn Web.tighten(edit self, span: Span) -> Span {
   proved require span.is_in(self)
-  claim result == span.shorter_by(slack.spare(span, old self))
+  claim result.strands.size == span.strands.size - slack.spare(span, old self)
+  claim result.first_knot() == span.first_knot() and result.last_knot() == span.last_knot()
 
   // Every other strand stays, so nothing snaps or falls, and only the span's own bends move.
   claim @strands == (old @strands)[..span.start] + result.strands + (old @strands)[span.stop()..]
@@ -300,17 +321,36 @@ pub fn Web.tighten(edit self, span: Span) -> Span {
 
   tight = span.shorter_by(slack.spare(span, self))
   spots = slack.drawn_in(span.knots().map(knot => @position(knot)), tight.strands.size)
-  for i in 1..tight.strands.size {
-    @knots[tight.strands[i].from].position = @bounds.nearest(spots[i])
-  }
-
-  @strands = @strands[..span.start] + tight.strands + @strands[span.stop()..]
+  after = @strands[..span.start] + tight.strands + @strands[span.stop()..]
+  proof is_a_chain(span, self)
+  proof tightening_cuts_nothing_off(span, self, tight.strands.size, after)
+  move_bends(edit @knots, tight.strands, spots, @bounds)
+  @strands = after
   if @strands.any(strand => is_overloaded(@knots, strand)) {
     panic("a span that's tightened is stretched by 2% at most")
   }
 
   @hops_from_perch = hops_from(@strands, [perch])
   tight
+}
+
+// Puts each knot between two of `strands` on its spot.
+fn move_bends(edit knots: [Knot], strands: [Strand], spots: [Point], bounds: Bounds) {
+  claim knots.size == old knots.size
+  claim every id, was in old knots { is_moved_within(was, knots[id], id, strands, bounds) }
+
+  for i in 1..strands.size {
+    invariant every id, was in old knots { is_moved_within(was, knots[id], id, strands, bounds) }
+
+    knots[strands[i].from].position = bounds.nearest(spots[i])
+  }
+}
+
+spec fn is_moved_within(was: Knot, now: Knot, id: Int, strands: [Strand], bounds: Bounds) -> Bool {
+  identical(now, was)
+    or (now.role == was.role
+      and not bounds.excludes(now.position)
+      and any i in 1..strands.size { strands[i].from == id })
 }
 
 // Lets the web move for one of `springs.step_seconds`.

@@ -2,7 +2,7 @@
 part of strands
 
 // Each knot that was found is a start, or is next to a knot that's nearer to one.
-spec fn leads_back(strands: [Strand], starts: [KnotId], hops: Map<KnotId, Size>) -> Bool {
+pub spec fn leads_back(strands: [Strand], starts: [KnotId], hops: Map<KnotId, Size>) -> Bool {
   every knot, count in hops {
     starts.has(knot) or any strand in strands { steps_back(strand, hops, knot, count) }
   }
@@ -139,5 +139,104 @@ pub proof fn way_within_piece(strands: [Strand], home: KnotId, from: KnotId, to:
 
     // and on from there to `to`.
     is_one_piece(strands, [from], home, to)
+  }
+}
+
+pub proof fn strand_is_one_piece(strands: [Strand], starts: [KnotId], strand: Strand) {
+  require strands.has(strand)
+  claim is_connected(strands, starts, strand.from) == is_connected(strands, starts, strand.to)
+
+  (from, to) = (strand.from, strand.to)
+  if is_connected(strands, starts, from) { next_is_connected(strands, starts, from, to) }
+  if is_connected(strands, starts, to) { next_is_connected(strands, starts, to, from) }
+}
+
+proof fn spreads_along_walk(
+  strands: [Strand],
+  starts: [KnotId],
+  holds: fn(KnotId) -> Bool,
+  end: KnotId,
+  walk: Walk,
+  at: Int,
+) {
+  require every start in starts { holds(start) }
+  require every strand in strands { holds(strand.from) == holds(strand.to) }
+  require leads(strands, starts, end, walk) and 0 <= at < walk.knots.size
+  claim holds(walk.knots[at])
+
+  if at > 0 {
+    spreads_along_walk(strands, starts, holds, end, walk, at - 1)
+  }
+}
+
+// What holds at the starts, and is the same at both ends of each strand, holds wherever they lead.
+pub proof fn spreads(strands: [Strand], starts: [KnotId], holds: fn(KnotId) -> Bool, knot: KnotId) {
+  require every start in starts { holds(start) }
+  require every strand in strands { holds(strand.from) == holds(strand.to) }
+  require is_connected(strands, starts, knot)
+  claim holds(knot)
+
+  prove every walk: Walk {
+    if leads(strands, starts, knot, walk) { holds(knot) }
+  } by {
+    spreads_along_walk(strands, starts, holds, knot, walk, walk.knots.size - 1)
+  }
+}
+
+// What's connected to an anchor doesn't miss the strands that fall.
+pub proof fn outlasts_fall(
+  strands: [Strand],
+  held: [Strand],
+  anchors: [KnotId],
+  home: KnotId,
+  knot: KnotId,
+) {
+  require held == strands.filter(strand => is_connected(strands, anchors, strand.from))
+  require anchors.has(home) and is_connected(strands, [home], knot)
+  claim is_connected(held, [home], knot)
+
+  start_is_connected(strands, anchors, home)
+  start_is_connected(held, [home], home)
+  prove every strand in strands {
+    (is_connected(strands, anchors, strand.from) and is_connected(held, [home], strand.from))
+      == (is_connected(strands, anchors, strand.to) and is_connected(held, [home], strand.to))
+  } by {
+    strand_is_one_piece(strands, anchors, strand)
+    if is_connected(strands, anchors, strand.from) { strand_is_one_piece(held, [home], strand) }
+  }
+
+  spreads(
+    strands,
+    [home],
+    it => is_connected(strands, anchors, it) and is_connected(held, [home], it),
+    knot,
+  )
+}
+
+// The way back from a knot only gets nearer, so it needs no strand that's as far out as that knot.
+pub proof fn needs_nothing_further(
+  strands: [Strand],
+  kept: [Strand],
+  starts: [KnotId],
+  hops: Map<KnotId, Size>,
+  limit: Size,
+  knot: KnotId,
+) {
+  require leads_back(strands, starts, hops) and hops.has(knot) and (hops.get(knot) else 0) <= limit
+  require every strand in strands {
+    kept.has(strand)
+      or ((hops.get(strand.from) else limit) >= limit and (hops.get(strand.to) else limit) >= limit)
+  }
+
+  claim is_connected(kept, starts, knot)
+  decreases hops.get(knot) else 0
+
+  count = hops.get(knot) else 0
+  if strands.first_where(strand => steps_back(strand, hops, knot, count)) is some(back) {
+    near = if back.to == knot { back.from } else { back.to }
+    needs_nothing_further(strands, kept, starts, hops, limit, near)
+    strand_is_one_piece(kept, starts, back)
+  } else {
+    start_is_connected(kept, starts, knot)
   }
 }
