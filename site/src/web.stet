@@ -339,11 +339,7 @@ fn move_bends(edit knots: [Knot], strands: [Strand], spots: [Point], bounds: Bou
   claim knots.size == old knots.size
   claim every id, was in old knots { is_moved_within(was, knots[id], id, strands, bounds) }
 
-  for i in 1..strands.size {
-    invariant every id, was in old knots { is_moved_within(was, knots[id], id, strands, bounds) }
-
-    knots[strands[i].from].position = bounds.nearest(spots[i])
-  }
+  for i in 1..strands.size { knots[strands[i].from].position = bounds.nearest(spots[i]) }
 }
 
 spec fn is_moved_within(was: Knot, now: Knot, id: Int, strands: [Strand], bounds: Bounds) -> Bool {

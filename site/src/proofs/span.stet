@@ -13,9 +13,6 @@ pub proof fn is_a_chain(span: Span, silk: Web) {
   }
 
   prove every i in 1..span.strands.size { only_bends_before(silk, span.start + i) }
-  prove every i, strand in span.strands {
-    span.knots()[i] == strand.from and span.knots()[i + 1] == strand.to
-  }
 }
 
 // Whether a knot is one of the bends that a span loses, when it keeps `kept` strands.
@@ -56,6 +53,7 @@ proof fn strand_has_heir(span: Span, silk: Web, kept: Int, after: [Strand], at: 
     prove only_bends_before(silk, span.start + i)
   }
 
+  // The strand is before the shortcut, or after the span, or in the part that's replaced.
   if at < shortcut {
     prove after[at] == Strand { from, to }
   } else if at >= span.stop() {
@@ -128,6 +126,7 @@ pub proof fn rest_has_the_others(span: Span, silk: Web) {
   claim every at, strand in silk.strands {
     span.rest_of(silk.strands).has(strand) or span.strands.has(strand)
   } by {
+    // The strand is before the span, after it or in it.
     rest = span.rest_of(silk.strands)
     if at < span.start {
       prove rest[at] == strand

@@ -146,6 +146,7 @@ pub proof fn strand_is_one_piece(strands: [Strand], starts: [KnotId], strand: St
   require strands.has(strand)
   claim is_connected(strands, starts, strand.from) == is_connected(strands, starts, strand.to)
 
+  // A strand can be walked either way.
   (from, to) = (strand.from, strand.to)
   if is_connected(strands, starts, from) { next_is_connected(strands, starts, from, to) }
   if is_connected(strands, starts, to) { next_is_connected(strands, starts, to, from) }
@@ -195,6 +196,7 @@ pub proof fn outlasts_fall(
   require anchors.has(home) and is_connected(strands, [home], knot)
   claim is_connected(held, [home], knot)
 
+  // Each knot on the way from `home` has an anchor, so each strand on that way is held.
   start_is_connected(strands, anchors, home)
   start_is_connected(held, [home], home)
   prove every strand in strands {
