@@ -431,3 +431,20 @@ test "with an empty spool, dusk falls when a tear cuts off the last silk, or she
     expect game.start_job(:take_up).is_empty() and game.tick() is [:reworked(_, _, _), :dusk_fell]
   }
 }
+
+test "however soon and however fast a drooping span is tightened, it doesn't snap" (
+  first_pause: u8,
+  pause: u8,
+) {
+  var game = Game(:hazel, 1)
+  expect game.cast(Aim { degrees: 2.0, lengths: 24 })
+  while not game.is_ready() { _ = game.tick() }
+  pick_span(edit game, 0)
+  for _ in 0..Int(first_pause) { _ = game.tick() }
+  for _ in 0..5 {
+    expect game.start_job(:tighten).is_empty()
+    for _ in 0..=Int(pause) { _ = game.tick() }
+  }
+
+  expect run(edit game, 3).is_empty() and game.web.strands.size == 26 and game.spool.left == 88
+}

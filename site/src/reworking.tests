@@ -214,3 +214,15 @@ test "with an empty spool the line still says how a job went, and dusk can be as
   tab.click("Wait for dusk")
   expect text_of(tab, ".message") == "The light is going, and here they come."
 }
+
+// Asking for the layout moves this to Chromium, where a button that's disabled loses the focus.
+test "the keys still work after reworking has disabled the button that had the focus" {
+  tab = open_game()
+  expect tab.bounding_box("Cast").width > 0.0
+  cast(tab, 2, 14)
+  for key in ["r", "s"] { tab.press(key) }
+  do_job(tab, "Take up")
+  expect tab.is_disabled("Take up")
+  for key in ["r", "c"] { tab.press(key) }
+  expect text_of(tab, ".silk-left") == "88"
+}
