@@ -39,7 +39,7 @@ The owner has settled these.
 - A tip only sticks where its whole ring would be in the picture. Elsewhere it floats on, and may drift back in. A ring on silk goes on a knot, so a tip that has dipped just under the floor still sticks to the silk on it.
 - The web stops 10 units inside each edge of the picture, which is 1100 by 660. Silk rests on the floor there, though a pull or a strong gust drags it along. No edge is an anchor, or sticky. Threads in the air, falling scraps and insects may leave the picture.
 - A ring at an edge shows whole. The larger halo that it has under the pointer may be trimmed there, and so may the spider's figure.
-- While a thread is in the air or waiting for her, casts and walks are ignored, but a request for dusk is kept. The line under the picture says so, in place of any other news, until the thread has stuck, missed or been lost.
+- While a thread is in the air or waiting for her, casts, walks and jobs are ignored, but a request for dusk is kept. The line under the picture says so, in place of any other news, until the thread has stuck, missed or been lost.
 
 ## Reworking
 
@@ -61,28 +61,33 @@ The ticket left these open, and the owner hasn't settled them.
 - A junction is still a ring when it dangles, so a span that ends at one has no loose end.
 - Whether a span has a strand to spare is asked twice: at once, so that she doesn't walk for nothing, and again when she gets there.
 - A pick ends when reworking is turned off, when a click is near no span, and when the span is taken up, broken, cut off or divided by a new junction. Picking another span, or turning reworking off, doesn't stop a job.
-- "Next ring" and its keys still walk while reworking is on.
+- While reworking is on, its buttons take the sliders' place. "Next ring" and its keys still walk.
+- The evening's count goes beside the picture in a wide window, where the picture moves over and may shrink a little, and under it in a narrow one.
 - When the spool is empty no forecast shows, and news of a job or a tear comes before the line's sentence about the spool. What a job brought is still said if dusk falls as it ends.
 
 ## The rules, and what's proved
 
 | Rule | What's proved | Where the proof stops |
 |-|-|-|
-| Silk is spent in whole lengths, even on a miss (spool, game) | A cast is accepted just when it's afternoon, no thread is in the air and she has enough. It takes exactly its lengths at once, and only casting and sleeping change the spool. The web and the thread in the air never have more strands than were paid for. Dusk comes unasked just when the spool is empty and the last thread is down. | How much of a stuck thread's spare silk is kept is only tested. |
+| Silk is spent in whole lengths, even on a miss (spool, game) | A cast is accepted just when it's afternoon, she has no thread or job, reworking is off and she has enough. It takes exactly its lengths at once, and only casting, sleeping and the end of a job change the spool. Dusk comes unasked just when the spool is empty, no silk is at her perch and she has no thread or job. | How much of a stuck thread's spare silk is kept is only tested, and so is what the line says of an empty spool. |
 | Silk comes back once a night (spool, game) | Sleeping after the first or second evening gives 10 lengths and 2 for each point of that evening's supper, up to a full spool, and starts the next day. At any other time it does nothing. The figure that's promised beforehand is the same. | That the count shows that figure is only tested. |
-| Dusk waits its turn (game) | Asking in the afternoon brings dusk at once if no thread is out. Otherwise the request is kept, and dusk falls on the first tick that ends with no thread out. Asking changes no thread, spool or web, and asking again while it's kept, or after the afternoon, changes nothing. Only asking makes a request, and none outlasts its afternoon or is in a new stay. | That the thread goes on to fly just as it would have, and what the line says, are only tested. |
+| Dusk waits its turn (game) | Asking in the afternoon brings dusk at once if she has no thread or job. Otherwise the request is kept, and dusk falls on the first tick that ends with neither. Asking changes no thread, job, spool or web, and asking again while it's kept, or after the afternoon, changes nothing. Only asking makes a request, and none outlasts its afternoon or is in a new stay. | That the thread goes on to fly just as it would have, and what the line says, are only tested. |
 | She casts only from a point connected to her perch (strands, spider, game) | The knot that she casts from is always connected to the perch by silk. A thread only floats while she stands there. It sets out from her, and is spun into the web from that knot to the first hold that it finds. It only misses after floating for 2.8 seconds. | Its direction, its drift and finding a hold are only tested, and so is her return to the perch after hunting. |
-| She walks to rings (web, spider, game) | The rings are just the anchors and junctions that are connected to the perch, and a junction is made just where a thread sticks to silk that has no ring. When she's free, a walk is accepted just if it's to a ring, and she heads there along the strands. A tear sends her home just when it cuts off her or her goal. | Her pace, and that she gets there, are only tested. |
+| She walks to rings (web, spider, game) | The rings are just the anchors and junctions that are connected to the perch, and a junction is made just where a thread sticks to silk that has no ring. When she's free, a walk is accepted just if it's to a ring, and she heads there along the strands. A tear sends her home when it cuts off her or her goal. Otherwise she keeps that goal, or makes for another ring of her job's span. | Her pace, and that she gets there, are only tested. |
 | A strand snaps when its tension passes the limit (web) | No web has a strand that's past the limit, which is a stretch of 12%, to within 0.005%. As the web moves or gains a thread, just those that pass it snap. A new thread is one chain of strands from its origin to its hold. | How the knots move is only tested. That includes their staying finite, which matters, since a length that isn't a number wouldn't count as past the limit. |
 | A piece without an anchor falls (strands, springs, web, dusk, game) | Every strand is connected to an anchor. As the web moves or gains a thread, just the strands that a snap leaves without one fall, and the others stay. No catch is left where there's no silk. The anchors are the perch and the spots where threads have stuck to wood, and none ever moves or comes loose. A new one's ring never overlaps that of an anchor with silk that the thread was long enough to reach. | Working out whether a spot is on wood is only tested. |
 | The web stays in sight (geometry, springs, web, thread, spider, game) | No knot is ever within 9.5 units of an edge of the picture or beyond it, so no strand is, and no ring is cut off. The spider's position is never outside the picture, even as she walks. The rows above hold on the floor as anywhere else, so it holds up no piece that has no anchor. | A position that isn't a number wouldn't count as outside. That there's none is only tested, and so are how silk lies on the floor, that a web clear of the edges moves as if there were none, that a tip floats on and can stick to silk there, and that a ring at an edge can be picked. |
+| Picking costs nothing (span, game) | Reworking is never on outside the afternoon, or in a new stay. Turning it on or off, and picking, change nothing else. What's picked is always a whole span that's connected to her perch. The warning is just the silk that would fall, and just the silk that she could no longer reach. | Finding the spans is only tested: that none is missed, which is nearest or next, and that a pick outlasts a tightening or a tear elsewhere. So is what's lit and marked. |
+| Reworking never makes silk (spool, game) | The strands in the web, in the air and removed by her are never more than were paid for. Just the strands that a job removes are counted, and the count is kept overnight and starts at 0. Each fourth one puts a length on the spool if it fits, so a stay returns at most one for every four. | That the page shows and says those figures is only tested. |
+| A job removes only its span, and never cuts her off (span, slack, web, job, game) | Taking up removes the span, and of the rest just what's left without an anchor. Tightening takes two strands, or else one, just if the span has no loose end and the rest would reach with 2% of stretch. It leaves every other strand, moves only that span's bends and cuts off no ring. After either she's still connected to her perch, nothing hangs without an anchor and the web is in sight. | That no strand is past the limit after tightening is checked on every call. How a tightened span lies is only tested. |
+| She walks to a job (web, game) | A job is accepted just when she's free, a span is picked, and it has a strand to spare if it's to be tightened. She heads for one of its rings, and the job ends on the tick that she gets there. Until then casts, walks and other jobs change nothing. It's dropped, with nothing gained, if a tear sends her home or its span is no longer whole, and never without a tear. | That her ring is the nearest, or the older in a tie, is only tested, and so is that any other tear leaves her the job. |
 | Only a connected catch is supper, and it counts once (dusk, game) | An insect is only eaten when it's tired, and stuck on the knot where she stands, which is connected to the perch. One that has flown, dropped or been eaten stays so. Supper is 1, 3 or 5 for each that was eaten, and sleeping leaves the total as it was. Until she sleeps, a catch that isn't eaten stays as long as its silk does, unless it's a fighting beetle and a strand snaps. Night doesn't fall on a catch that she could reach. | Which insects are caught, when they tire and which beetle breaks free are only tested, and so is that she gets round to each and the evening ends. |
 
-The proofs are about calls that return, so they don't rule out a panic or an endless loop. Some also assume that looking up a knot's position or a strand's tension returns. No proof says what the page draws, or what a press asks the game to do.
+The proofs are about calls that return, so they don't rule out a panic or an endless loop. Some also assume that looking up a knot's position, a strand's tension, or a span's knots, spare strands or the rest of its web returns. No proof says what the page draws, or what a press asks the game to do.
 
-**Checked at run time:** an index or a sum that the compiler can't show to be safe, that a clearing's perch is in the picture, and that a route can always take its next step. Each panics if it fails.
+**Checked at run time:** an index or a sum that the compiler can't show to be safe, that a clearing's perch is in the picture, that a route can always take its next step, that a span's nearest knot is a ring, and that tightening overloads no strand. Each panics if it fails.
 
-**Only tested:** the last column above, the forecast, the stars and records, the controls, and the figures and strands that the page shows. A slack thread is compared with a catenary, and its breaking load with one worked out by hand. Random throws are played through all three evenings, from and onto torn webs, under a referee that works out the rules for itself (random_play.tests). A robot plays each clearing as a rough check of its difficulty.
+**Only tested:** the last column above, the forecast, the stars and records, the controls, and the figures and strands that the page shows. A slack thread is compared with a catenary, and its breaking load with one worked out by hand. Random throws and jobs are played through all three evenings, on torn webs too, under a referee that works out the rules for itself (random_play.tests). A robot plays each clearing as a rough check of its difficulty.
 
 **Neither:** the scenery was only looked at, and nobody has listened to the sound.
 
@@ -92,8 +97,8 @@ It's all in site/src.
 
 | Part | Files |
 |-|-|
-| Rules, with no vars or views | `game` ties together `spool`, `web` (on `strands` and `springs`), `thread`, `spider`, `dusk`, `insect` and `clearing` |
+| Rules, with no vars or views | `game` ties together `spool`, `web` (on `strands` and `springs`), `span`, `slack`, `job`, `thread`, `spider`, `dusk`, `insect` and `clearing` |
 | State | `play` has the game and its clock, and `aiming` the pointer. `presses`, `records` and `sound` are beside them |
-| Views | `app` lays out `scenery`, `board`, `gauges`, `controls`, `report`, `chooser` and `help` |
+| Views | `app` lays out `scenery`, `board`, `picked`, `gauges`, `controls`, `report`, `chooser` and `help` |
 
 The page uses Stet's look, icons, dialog, shortcuts and tooltips. It leaves out toasts, since news comes every few seconds and suits one line under the picture; extra/data_table, since the evening's count is a few labeled figures with nothing to sort; and extra/zoomable, since dragging and the arrow keys already aim.
