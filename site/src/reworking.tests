@@ -2,7 +2,7 @@
 import test_tabs { BrowserTab, becomes_true, css, wait }
 import ./geometry { Point, distance, point }
 import ./page_helpers {
-  cast, click_at, do_job, open_game, pick_first_span, pieces_in, points_in, position_of,
+  cast, click_at, do_job, numbers_in, open_game, pick_first_span, pieces_in, points_in, position_of,
   sit_out_dusk, strands_shown, text_of,
 }
 
@@ -225,4 +225,28 @@ test "the keys still work after reworking has disabled the button that had the f
   expect tab.is_disabled("Take up")
   for key in ["r", "c"] { tab.press(key) }
   expect text_of(tab, ".silk-left") == "88"
+}
+
+test "silk that would fall is marked and counted, and then falls and gives nothing" {
+  // Two threads from the perch make two junctions on a slack bridge.
+  tab = open_game()
+  for (degrees, lengths) in [(2, 18), (-22, 8), (-8, 12)] { cast(tab, degrees, lengths) }
+  expect tab.count(css(".ring")) == 4
+  tab.click("Rework")
+
+  // This takes up those two, and the bridge's far end.
+  for _ in 0..3 {
+    for _ in 0..3 { tab.press("s") }
+    do_job(tab, "Take up")
+  }
+
+  tab.press("s")
+  (picked, falling) = (pieces_in(tab, ".picked"), pieces_in(tab, ".falling"))
+  expect falling > 0 and picked + falling == strands_shown(tab) and pieces_in(tab, ".stranded") == 0
+  expect text_of(tab, ".summary").ends_with(" {falling} strands would fall")
+
+  left = numbers_in(tab, ".silk-left")[0] + numbers_in(tab, ".gain")[0]
+  do_job(tab, "Take up")
+  expect strands_shown(tab) == 0 and tab.count(css(".lost")) == falling
+  expect numbers_in(tab, ".silk-left") == [left]
 }
