@@ -11,9 +11,9 @@ It's a page of HTML and SVG, written in Stet. Stet's pages are experimental, and
 
 ## How to play
 
-- **Cast** by pointing and clicking, or by dragging and letting go. The further you point, the more silk goes out. The dotted line turns green when the cast would stick in the present wind. The second half of a double click doesn't cast, and a held key's repeat doesn't cast, ask for dusk, do a job or turn reworking on or off.
+- **Cast** by pointing and clicking, or by dragging and letting go. The further you point, the more silk goes out. The dotted line turns green when the cast would stick in the present wind. The second half of a double click doesn't cast, and a held key's repeat doesn't cast, ask for dusk, do or undo a job, or turn reworking on or off.
 - **Walk** by picking a ring, and cast from there.
-- **Rework** the web by turning on "Rework" and picking a span, which is the silk from a ring to the next ring or to a loose end. "Take up" removes it, and "Tighten" takes out up to two strands. Every four strands put a length back on the spool.
+- **Rework** the web by turning on "Rework" and picking a span, which is the silk from a ring to the next ring or to a loose end. "Take up" removes it, and "Tighten" takes out up to two strands. Every four strands put a length back on the spool. "Undo" takes back her last job.
 - **Cover the dotted circles,** where the insects will fly through. Dusk comes when you ask for it, or when the spool is empty and no silk is connected to her perch. Either way, it waits for any thread or job.
 - A moth is worth 1, a luna moth 3 and a beetle 5. A stay earns stars at 20, 50 and 80.
 
@@ -47,6 +47,7 @@ The owner has settled these.
 - "Take up" removes the whole span, and what's left without an anchor falls. "Tighten" takes out two strands, or one, so long as the rest reach between the span's two rings with at most 2% of stretch. If it can't, the line says why.
 - Odd strands count toward the next length for the whole stay. Lengths that don't fit on the spool are lost, and silk that misses, snaps or falls gives nothing.
 - She does a job at the span's ring that's fewest strands from her perch, or the older in a tie. It's dropped if a tear first sends her home or breaks the span. Until then casts, walks and other jobs are ignored, and a request for dusk is kept. Jobs are ignored while a thread is out.
+- While reworking is on, the line keeps its news but gives no advice on casting. The advice is back when reworking is turned off.
 
 These always hold.
 
@@ -54,7 +55,7 @@ These always hold.
 - Apart from what falls, a job removes only the picked span's silk. It never cuts her off from her perch.
 - After any job, no strand is past the limit, nothing hangs without an anchor, and the web is inside the picture.
 
-The ticket left these open, and the owner hasn't settled them.
+The owner has settled these too.
 
 - If a tear makes the span's other ring the nearer, she goes there instead. Otherwise the job could cut her off.
 - A ring's age counts from when a thread first stuck there, so a new junction on an old thread is a young ring.
@@ -64,6 +65,26 @@ The ticket left these open, and the owner hasn't settled them.
 - While reworking is on, its buttons take the sliders' place. "Next ring" and its keys still walk.
 - The evening's count goes beside the picture in a wide window, where the picture moves over and may shrink a little, and under it in a narrow one.
 - When the spool is empty no forecast shows, and news of a job or a tear comes before the line's sentence about the spool. What a job brought is still said if dusk falls as it ends.
+
+## Undoing a job
+
+- "Undo", or Z, takes back the last job that she finished, at once and for free. Only that job can be undone, and only once. One that was refused or dropped doesn't count.
+- The web hangs as it did just before the job, with any silk that has fallen or snapped since. She's on the ring where she did the job, and its span is picked. The wind carries on.
+- The lengths that the job put on the spool come off again, and its strands no longer count toward the next length.
+- Picking, walking, and turning reworking off and on don't lose the chance. Dusk ends it, and so does a new stay.
+- It only works while reworking is on, and is ignored while she has a thread or a job. With nothing to undo, the button is disabled.
+
+These always hold.
+
+- A job that's undone straight away leaves the same strands, rings, lengths and odd strands as before it, however often that's repeated.
+- After an undo she's connected to her perch, no strand is past the limit, and nothing hangs without an anchor.
+- An undo never gives back what a cast cost, and never removes a thread that she has cast.
+
+The ticket left these open, and the owner hasn't settled them.
+
+- A thread that sticks after the job ends the chance, since putting the web back would wipe that thread out.
+- A cast that misses or is lost stays paid for, and leaves her the chance so long as the spool still holds the lengths that the job gave. If it doesn't, undoing would make silk, so the chance is gone.
+- If a job leaves her with an empty spool and no silk at her perch, dusk still falls at once, so that job can't be undone.
 
 ## The rules, and what's proved
 
