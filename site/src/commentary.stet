@@ -2,12 +2,26 @@
 import ./event { Event, Haul }
 import ./insect { Species }
 
-pub const opening =
-  "Point just past a twig on the far tree, and click or tap to cast your first thread."
+// The advice is on casting, so it's left out while she's reworking.
+pub data Line { news: Text = "", advice: Text = "" }
 
-pub const morning = "A new day, and the swarms have moved. Mend the web, or reach out to them."
+pub fn Line.words(self, is_reworking: Bool) -> Text {
+  if is_reworking { @news } else { "{@news} {@advice}".trim() }
+}
 
-pub const cut_off = "The faint silk is cut off from her perch. Land a thread on it to win it back."
+pub const opening = Line {
+  advice: "Point just past a twig on the far tree, and click or tap to cast your first thread.",
+}
+
+pub const morning = Line {
+  news: "A new day, and the swarms have moved.",
+  advice: "Mend the web, or reach out to them.",
+}
+
+pub const cut_off = Line {
+  news: "The faint silk is cut off from her perch.",
+  advice: "Land a thread on it to win it back.",
+}
 
 pub const dusk_is_due = "Dusk will fall when this thread is down."
 
@@ -40,11 +54,19 @@ pub fn with_empty_spool(news: Str, happenings: [Event]) -> Text {
   "{news} {spool_is_empty}"
 }
 
+pub fn advice_after(happenings: [Event]) -> Text {
+  match happenings.last() {
+    some(:stuck(_, true)) =>
+      "Pick any ring to cast from, and fill the dotted circles with silk before dusk."
+    some(:stuck(_, false)) => "That junction is a place to cast from."
+    else => ""
+  }
+}
+
 fn about(happening: Event) -> Text? {
   match happening {
-    :stuck(_, true) =>
-      "Stuck fast. Pick any ring to cast from, and fill the dotted circles with silk before dusk."
-    :stuck(_, false) => "Stuck to the silk. That junction is a place to cast from."
+    :stuck(_, true) => "Stuck fast."
+    :stuck(_, false) => "Stuck to the silk."
     :missed(lengths, _) => "Missed. The wind took {lengths.with_noun("length", "lengths")} of silk."
     :torn(_, []) => "A strand snapped."
     :torn(_, _) => "The web tore, and a piece of it fell."

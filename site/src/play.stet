@@ -2,7 +2,7 @@
 import router
 import ./air { Air }
 import ./clearing { Clearing }
-import ./commentary
+import ./commentary { Line }
 import ./event { Event }
 import ./game { Game, tick_seconds }
 import ./geometry { Point }
@@ -18,10 +18,10 @@ const longest_frame_seconds = 0.1
 
 pub var current = new_game(:hazel)
 pub var sky = Air()
-var news: Text = commentary.opening
+var line = commentary.opening
 
 pub live message: Text = if not @current.is_dusk_due {
-  @news
+  @line.words(@current.is_reworking)
 } else if @current.job is none {
   commentary.dusk_is_due
 } else {
@@ -33,7 +33,7 @@ fn new_game(place: Clearing) -> Game { Game(place, Random.below(1_000_000)) }
 pub fn start(place: Clearing) {
   @current = new_game(place)
   @sky = Air()
-  @news = commentary.opening
+  @line = commentary.opening
 }
 
 pub fn cast(aim: Aim) { _ = @current.cast(aim) }
@@ -59,7 +59,7 @@ pub fn wait_for_dusk() { announce(@current.wait_for_dusk()) }
 
 pub fn sleep_until_morning() {
   @current.sleep()
-  @news = if @current.web.has_cut_off_silk() { commentary.cut_off } else { commentary.morning }
+  @line = if @current.web.has_cut_off_silk() { commentary.cut_off } else { commentary.morning }
 }
 
 task guard_stay {
@@ -93,7 +93,11 @@ fn announce(happenings: [Event]) {
     sound.play(happening)
   }
 
-  words = commentary.news_of(happenings) else return
+  news = commentary.news_of(happenings) else return
   is_spent = @current.is_ready() and @current.spool.left == 0
-  @news = if is_spent { commentary.with_empty_spool(words, happenings) } else { words }
+  @line = if is_spent {
+    Line { news: commentary.with_empty_spool(news, happenings) }
+  } else {
+    Line { news, advice: commentary.advice_after(happenings) }
+  }
 }
