@@ -74,6 +74,7 @@ fn about(happening: Event) -> Text? {
     :cannot_tighten(true) => "She can't tighten a span that has a loose end."
     :cannot_tighten(false) => "She can't tighten that span. It has no strand to spare."
     :job_dropped => "The web tore before she got there, and she has dropped the job."
+    :undone(_) => "She has put it back."
     :caught(:luna) => "A luna moth is in the web!"
     :caught(:beetle) => "A beetle! Will the silk hold?"
     :broke_free => "The beetle snapped a strand and got away."

@@ -17,6 +17,7 @@ pub type Event =
   | reworked(haul: Haul, spot: Point, fallen: List<Scrap>)
   | cannot_tighten(has_loose_end: Bool)
   | job_dropped
+  | undone(spot: Point)
   | caught(Species)
   | broke_free
   | eaten(species: Species, spot: Point)

@@ -1,5 +1,6 @@
 // One stay in a clearing. The page changes it only by the public methods here.
 import random
+import ./checkpoint { Checkpoint }
 import ./clearing { Clearing, Evening, last_evening }
 import ./dusk { Dusk, are_on_silk, follows, worth }
 import ./event { Event, Haul, Scrap }
@@ -40,6 +41,7 @@ pub type Game {
   pub readonly is_dusk_due: Bool = false,
   pub readonly evening: Evening = 1,
   pub readonly dusk: Dusk = Dusk([]),
+  before_last_job: Checkpoint? = none,
   earlier_supper: Size = 0,
   rng: random.Rng,
 }
@@ -51,8 +53,8 @@ pub type Game {
   claim @spool.regained <= 10 * (@evening - 1) + 2 * @earlier_supper
   claim @spool.left + @spool.spent <= @clearing.silk + @spool.regained + @spool.removed / 4
   // Nothing that happens to a thread gives its silk back, or costs any more.
-  claim every method except [cast, sleep, tick, finish_job] { @spool == old @spool }
-  claim every method except [tick, finish_job] { @spool.removed == old @spool.removed }
+  claim every method except [cast, sleep, tick, finish_job, undo] { @spool == old @spool }
+  claim every method except [tick, finish_job, undo] { @spool.removed == old @spool.removed }
   // Only sleep brings a new day.
   claim every method except [sleep] { @evening == old @evening and Int(@phase) >= Int(old @phase) }
   // A request for dusk is only made by asking, and lasts just until the afternoon ends.
@@ -229,6 +231,21 @@ fn refusal(job: Job, silk: Web) -> Event? {
   :cannot_tighten(slack.has_loose_end(job.span, silk))
 }
 
+// If she has spent the lengths that the job gave, undoing it would make silk.
+pub fn Game.has_job_to_undo(self) -> Bool {
+  @before_last_job is some(before) and before.spool.covers(@spool)
+}
+
+pub fn Game.undo(edit self) -> List<Event> {
+  if not @is_ready() or not @is_reworking or not @has_job_to_undo() { return [] }
+  before = @before_last_job.take() else panic("she has a job to undo")
+  @web = before.web
+  @spool.go_back_to(before.spool)
+  @spider = before.spider
+  @picked = before.span
+  [:undone(@spider.position)]
+}
+
 pub fn Game.wait_for_dusk(edit self) -> List<Event> {
   claim if is_free(old self) {
     @phase == :dusk
@@ -245,6 +262,7 @@ pub fn Game.wait_for_dusk(edit self) -> List<Event> {
   @phase = :dusk
   @is_reworking = false
   @picked = none
+  @before_last_job = none
   @dusk = Dusk(insect.hatch(@clearing.swarms(@evening), edit @rng))
   [:dusk_fell]
 }
@@ -423,6 +441,9 @@ fn Game.make_fast(edit self, hold: Hold, edit events: List<Event>) {
   post = @spider.goal
   damage = @web.spin(post, bends, hold)
   @thread = none
+
+  // Going back to the web before her last job would now wipe this thread out.
+  @before_last_job = none
   @picked = still_there(@picked, @web)
   @spider.head_for(@web, post)
   events.push(:stuck(end, hold is :twig(_)))
@@ -473,6 +494,7 @@ fn Game.finish_job(edit self, edit events: List<Event>) {
     return
   }
 
+  @before_last_job = Checkpoint { web: @web, spool: @spool, spider: @spider, span: job.span }
   var left: Span? = none, fallen = List<Strand>()
   match job.chore {
     :take_up => fallen = @web.take_up(job.span)

@@ -282,7 +282,8 @@ fn game_with_room() -> Game {
   game
 }
 
-test "a loop that hangs by one span falls when that's taken up, and gives nothing" {
+// Two spans of 5 strands join the same two junctions, and hang from the perch by a span of 8.
+fn game_with_loop() -> Game {
   // The last strand of this snaps at once, which leaves 13 hanging from the perch.
   var game = game_with_room()
   bends = List.filled_by(13, i => point(320.0, 255.0 + 20.0 * F64(i)))
@@ -293,7 +294,11 @@ test "a loop that hangs by one span falls when that's taken up, and gives nothin
   _ = game.web.take_up(span.all_in(game.web)[2])
   tie(edit game.web, 8, 13, 5)
   expect span.all_in(game.web).map(span => span.strands.size) == [8, 5, 5]
+  game
+}
 
+test "a loop that hangs by one span falls when that's taken up, and gives nothing" {
+  var game = game_with_loop()
   pick_span(edit game, 0)
   warning = game.picked.map(span => span.warning(game.web.strands, game.web.anchors))
   expect warning == span.Warning { falling: game.web.strands[8..] }
@@ -386,13 +391,19 @@ test "if a tear leaves her ring hanging by the span, she takes it up from its ot
   expect game.web.casting_points() == [perch, 39]
 }
 
-test "a span whose rings have drawn apart by the time she gets there isn't tightened" {
+// The second span is slack now, but won't be by the time that she has walked to it.
+fn game_with_dropping_junction() -> Game {
   // The last of these strands snaps at once, which leaves a slack junction at 23 to drop.
   var game = game_with_room()
   lay(edit game.web, perch, point(720.0, 235.0))
   bends = List.filled_by(3, i => point(720.0, 245.0 + 10.0 * F64(i)))
   _ = game.web.spin(20, bends, :twig(point(720.0, 400.0)))
   tie(edit game.web, 20, 23, 3)
+  game
+}
+
+test "a span whose rings have drawn apart by the time she gets there isn't tightened" {
+  var game = game_with_dropping_junction()
   pick_span(edit game, 1)
   expect game.start_job(:tighten).is_empty() and game.job is not none
   expect run(edit game, 2) == [:cannot_tighten(false)]
@@ -447,4 +458,110 @@ test "however soon and however fast a drooping span is tightened, it doesn't sna
   }
 
   expect run(edit game, 3).is_empty() and game.web.strands.size == 26 and game.spool.left == 88
+}
+
+// Returns on the tick that the job ends.
+fn do_job(edit game: Game, place: Size, chore: Chore) {
+  pick_span(edit game, place)
+  expect game.start_job(chore).is_empty()
+  while game.job is not none { _ = game.tick() }
+}
+
+fn expect_undo_ignored(edit game: Game) {
+  before = copy game
+  expect game.undo().is_empty() and game.web == before.web and game.spool == before.spool
+  expect game.spider == before.spider and game.picked == before.picked and game.job == before.job
+}
+
+test "undoing brings back a loop that fell, just as it hung, and the wind carries on" {
+  var game = game_with_loop()
+  _ = run(edit game, 1)
+
+  // The job is done on the next tick, after the web has moved.
+  var left_alone = copy game
+  _ = left_alone.tick()
+  do_job(edit game, 0, :take_up)
+  _ = run(edit game, 1)
+  expect game.web.strands.is_empty() and game.spool.left == 64
+
+  wind = game.wind()
+  expect game.undo() == [:undone(point(320.0, 235.0))] and game.wind() == wind
+  expect game.web.strands.size == 18 and game.web == left_alone.web and game.spool.left == 62
+  expect game.picked?.strands.size == 8 and not game.has_job_to_undo()
+  expect run(edit game, 2).is_empty()
+}
+
+test "undoing puts her back on the job's ring at once, even from the middle of a walk" {
+  var game = game_with_triangle()
+  do_job(edit game, 2, :tighten)
+  expect game.walk_to(perch)
+  for _ in 0..20 { _ = game.tick() }
+  game.toggle_reworking()
+  expect_undo_ignored(edit game)
+  pick_span(edit game, 0)
+
+  expect game.undo() is [:undone(_)] and game.picked?.strands.size == 14
+  expect game.spider.has_arrived() and game.spider.goal == 17
+  expect game.spider.position == point(650.0, 235.0)
+}
+
+test "undoing is ignored during a job, and if a tear drops that, it undoes the last and the tear" {
+  var game = game_with_triangle()
+  strands = copy game.web.strands
+  do_job(edit game, 1, :take_up)
+  pick_span(edit game, 1)
+  expect game.start_job(:take_up).is_empty()
+  expect_undo_ignored(edit game)
+  expect tear_at(edit game, 46).has(:job_dropped)
+
+  expect game.undo() is [:undone(_)] and game.web.strands == strands
+  expect game.spool.left == 62 and game.spool.removed == 0 and game.picked?.strands.size == 22
+}
+
+test "a job that she refuses when she gets there doesn't count as the last" {
+  var game = game_with_dropping_junction()
+  lay(edit game.web, perch, point(320.0, 400.0))
+  do_job(edit game, 3, :take_up)
+  do_job(edit game, 1, :tighten)
+  expect game.spool.removed == 9 and game.spider.goal == 20
+  expect game.undo() is [:undone(_)] and game.spool.removed == 0 and game.spider.goal == perch
+}
+
+// The span of 17 strands has given 4 lengths, and she has then cast with `left` on the spool.
+fn game_with_cast_after_job(left: Size, aim: Aim) -> Game {
+  var game = game_with_triangle()
+  while game.spool.left + 4 > left { expect game.spool.pay_out(1) }
+  do_job(edit game, 0, :take_up)
+  game.toggle_reworking()
+  expect game.spool.left == left and game.cast(aim)
+  game.toggle_reworking()
+  expect_undo_ignored(edit game)
+  game
+}
+
+test "after a miss she can still undo, and the miss stays paid for" {
+  var game = game_with_cast_after_job(10, Aim { degrees: 48.0, lengths: 6 })
+  expect run(edit game, 4) is [:missed(6, _)]
+  expect game.undo() is [:undone(_)] and game.spool.left == 0 and game.web.strands.size == 53
+  expect run(edit game, 1).is_empty() and game.phase == :afternoon
+}
+
+test "she can't undo once she has spent any of the job's lengths" {
+  var game = game_with_cast_after_job(10, Aim { degrees: 48.0, lengths: 7 })
+  expect run(edit game, 4) is [:missed(7, _)] and not game.has_job_to_undo()
+  expect_undo_ignored(edit game)
+}
+
+test "she can't undo once a thread has stuck" {
+  var game = game_with_cast_after_job(60, Aim { degrees: 90.0, lengths: 6 })
+  expect run(edit game, 4) is [:stuck(_, _)] and not game.has_job_to_undo()
+  expect_undo_ignored(edit game)
+}
+
+test "a job that brings dusk as it ends can't be undone" {
+  var game = game_with_triangle()
+  pick_span(edit game, 2)
+  expect game.start_job(:take_up).is_empty() and game.wait_for_dusk().is_empty()
+  while game.job is not none { _ = game.tick() }
+  expect game.phase == :dusk and game.spool.removed == 14 and not game.has_job_to_undo()
 }

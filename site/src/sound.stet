@@ -21,6 +21,7 @@ pub fn play(happening: Event) {
   match happening {
     :stuck(spot, _) => pluck(note_at(spot), 1.4)
     :reworked(_, spot, _) => pluck(note_at(spot), 0.5, slide: 1.5)
+    :undone(spot) => pluck(1.5 * note_at(spot), 0.5, slide: 1.0 / 1.5)
     :eaten(_, spot) => pluck(2.0 * note_at(spot), 0.7)
     :missed(_, _) => pluck(220.0, 0.6, slide: 0.7)
     :torn(_, _) => pluck(1400.0, 0.15, slide: 0.1)

@@ -80,3 +80,15 @@ pub fn Spool.reel_in(edit self, strands: Size) {
   @recovered += gain
   @removed += strands
 }
+
+// Whether this spool could have paid for all that `later` has spent.
+pub fn Spool.covers(self, later: Spool) -> Bool { later.spent <= @spent + @left }
+
+// Takes back what has been reeled in since `earlier`. What has been spent since stays spent.
+pub fn Spool.go_back_to(edit self, earlier: Spool) {
+  proved require earlier.covers(self) and earlier.spent <= @spent and earlier.capacity == @capacity
+  claim @spent == old @spent and @left == earlier.left - (@spent - earlier.spent)
+  claim @removed == earlier.removed and @regained == earlier.regained
+
+  self = Spool { ..earlier, left: earlier.left - (@spent - earlier.spent), spent: @spent }
+}

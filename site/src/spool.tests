@@ -28,3 +28,17 @@ test "every four strands make a length, odd ones are kept, and a length that doe
   spool.reel_in(1)
   expect spool.left == 6
 }
+
+test "going back takes off what was reeled in, and doesn't give back what was spent" {
+  var spool = Spool(10)
+  expect spool.pay_out(6)
+  spool.reel_in(1)
+  earlier = copy spool
+  spool.reel_in(9)
+  expect spool.pay_out(4) and earlier.covers(spool)
+
+  var overspent = copy spool
+  expect overspent.pay_out(1) and not earlier.covers(overspent)
+  spool.go_back_to(earlier)
+  expect (spool.left, spool.spent, spool.odd_strands()) == (0, 10, 1)
+}
