@@ -35,6 +35,11 @@ pub fn Air.show(edit self, happening: Event) {
       @add(:ripple, spot)
       for piece in fallen { @add(:scrap([piece.from, piece.to]), geometry.zero) }
     }
+    :undone(spot) => {
+      // Silk that's back in the web mustn't be seen falling too.
+      @wisps.retain(wisp => wisp.shape is not :scrap(_))
+      @add(:ripple, spot)
+    }
     :eaten(species, spot) => @add(:morsel(species.supper), spot)
     else => return
   }

@@ -44,11 +44,13 @@ test "the help explains reworking, and lists its keys" {
   tab = open_tab("/")
   tab.click("How to play")
   expect tab.has_text(css("dialog"), "every four strands put a length on the spool")
+  expect tab.has_text(css("dialog"), "“Undo” takes back her last job")
   for job in [
     "Turn reworking on or off",
     "Pick the next span",
     "Take up the span",
     "Tighten the span",
+    "Undo her last job",
   ] {
     expect tab.has_text(css("dl.shortcuts"), job)
   }

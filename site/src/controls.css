@@ -4,6 +4,7 @@ fieldset { display: flex; flex-flow: row wrap; align-items: center; gap: 0.6rem 
 .sliders, .jobs { flex: 99 1 22rem; display: flex; align-items: center; min-height: 2.75rem; }
 .sliders { gap: 1.5rem; }
 .jobs { gap: 0.5rem; }
+.jobs button { padding-inline: 0.45rem; }
 
 label { flex: 1; gap: 0; font-size: 0.85rem; color: #9aa9bf; }
 b { color: var(--silk); font-variant-numeric: tabular-nums; }
@@ -16,7 +17,8 @@ button[aria-pressed="true"] { background: var(--lit); color: #0d141e; }
 @media (max-width: 54rem) and (orientation: portrait) {
   fieldset { display: grid; grid-template: minmax(5.5rem, 1fr) minmax(6rem, 1.3fr) / minmax(0, 1fr); gap: 0.5rem; max-height: 24rem; }
   .sliders, .jobs { align-self: stretch; }
-  .jobs { display: grid; grid-template: 2.25rem 1fr / repeat(3, 1fr); }
+  .jobs { display: grid; grid-template: 2.25rem 1fr / repeat(4, 1fr); }
+  .jobs button { white-space: normal; }
   .jobs :global(.summary) { grid-column: 1 / -1; text-align: center; font-size: 0.9rem; }
   .buttons { display: grid; grid-template-columns: 1fr 1fr; align-self: stretch; }
   button { height: 100%; min-height: 2.75rem; font-size: 1rem; }

@@ -15,6 +15,7 @@ pub type Order =
   | rework
   | next_span
   | job(Chore)
+  | undo
   | wait_for_dusk
 
 // A held key would cast again as soon as each thread had stuck, tighten a span again and again, or
@@ -33,6 +34,7 @@ pub const commands: List<Command<Order>> = [
   Command { id: :next_span, label: "Pick the next span", keys: "s" },
   Command { id: :job(:take_up), label: "Take up the span", keys: "u" },
   Command { id: :job(:tighten), label: "Tighten the span", keys: "t" },
+  Command { id: :undo, label: "Undo her last job", keys: "z" },
   Command { id: :wait_for_dusk, label: "Wait for dusk", keys: "shift+d" },
 ]
 
@@ -48,6 +50,7 @@ pub fn obey(order: Order) {
     }
     :next_span => play.pick_next()
     :job(chore) => play.start_job(chore)
+    :undo => play.undo()
     :wait_for_dusk => play.wait_for_dusk()
   }
 }
@@ -76,6 +79,7 @@ view Reworking() {
     <button on.click={obey(:next_span)}>"Next span"</button>
     <button disabled={@has_no_pick} on.click={obey(:job(:take_up))}>"Take up"</button>
     <button disabled={@has_no_pick} on.click={obey(:job(:tighten))}>"Tighten"</button>
+    <button disabled={not play.current.has_job_to_undo()} on.click={obey(:undo)}>"Undo"</button>
   </div>
 }
 

@@ -59,6 +59,12 @@ view Steps() {
       "four strands put a length on the spool, if it fits."
     </p>
     <p>
+      <b>"Undo"</b>
+      "While reworking, “Undo” takes back her last job, once. The silk returns, and its lengths "
+      "come off the spool. It's too late if she has spent those, another thread has stuck, or dusk "
+      "has come."
+    </p>
+    <p>
       <b>"Eat"</b>
       "At dusk the insects fly through the dotted circles. Overnight she makes {silk_per_night} "
       "lengths of silk, and {silk_per_bite} more for each point of supper, up to a full spool. The "

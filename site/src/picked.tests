@@ -136,7 +136,9 @@ test "nor does it in the morning, whether or not silk is cut off" {
   )
 }
 
-const buttons = ["Rework", "Next span", "Take up", "Tighten", "Cast", "Next ring", "Wait for dusk"]
+const buttons = [
+  "Rework", "Next span", "Take up", "Tighten", "Undo", "Cast", "Next ring", "Wait for dusk",
+]
 
 test "every button shows without scrolling, and a tap on the middle of a span picks it" {
   set_time_limit(120s)

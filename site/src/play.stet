@@ -55,6 +55,8 @@ pub fn pick_next() { @current.pick(span.next(@current.web, @current.picked)) }
 
 pub fn start_job(chore: Chore) { announce(@current.start_job(chore)) }
 
+pub fn undo() { announce(@current.undo()) }
+
 pub fn wait_for_dusk() { announce(@current.wait_for_dusk()) }
 
 pub fn sleep_until_morning() {

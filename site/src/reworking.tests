@@ -227,7 +227,7 @@ test "the keys still work after reworking has disabled the button that had the f
   expect text_of(tab, ".silk-left") == "88"
 }
 
-test "silk that would fall is marked and counted, and then falls and gives nothing" {
+test "silk that would fall is marked and counted, falls and gives nothing, and is back on an undo" {
   // Two threads from the perch make two junctions on a slack bridge.
   tab = open_game()
   for (degrees, lengths) in [(2, 18), (-22, 8), (-8, 12)] { cast(tab, degrees, lengths) }
@@ -249,4 +249,8 @@ test "silk that would fall is marked and counted, and then falls and gives nothi
   do_job(tab, "Take up")
   expect strands_shown(tab) == 0 and tab.count(css(".lost")) == falling
   expect numbers_in(tab, ".silk-left") == [left]
+
+  tab.click("Undo")
+  expect strands_shown(tab) == picked + falling and tab.count(css(".lost")) == 0
+  expect pieces_in(tab, ".falling") == falling
 }
