@@ -1,5 +1,5 @@
-// Whole stays of random throws and jobs, with a referee who works out the rules again from what can
-// be seen. It calls none of the game's own searches, and has its own copy of each figure.
+// Whole stays of random throws, jobs and undos, with a referee who works out the rules again from
+// what can be seen. It calls none of the game's own searches, and has its own copy of each figure.
 import random
 import ./clearing { Clearing }
 import ./event { Event }
@@ -15,7 +15,10 @@ import ./web { Web }
 // A throw is aimed `turn` away from the beetles, so small numbers make webs that get torn.
 data Throw { ring: u8, turn: i8, lengths: Lengths }
 
-type Move = throw(Throw) | rework(place: u8, chore: Chore)
+type Move = throw(Throw) | rework(place: u8, chore: Chore) | undo(pause: u8)
+
+// The referee's note of a job. `silk` is from the start of its tick, and lost `torn` strands first.
+data Done { silk: Web, torn: Int, post: KnotId, its: List<Strand>, strands: Int, lengths: Int }
 
 // How many threads stuck after the web had torn, and how many of those won back cut-off silk. The
 // rest count what came of her jobs.
@@ -27,6 +30,7 @@ data Mending {
   loose_ends: Int = 0,
   cut_off: Int = 0,
   fell: Int = 0,
+  undone: Int = 0,
 }
 
 // For each knot, whether silk leads to it from one of `starts`.
@@ -100,7 +104,8 @@ fn refereed_tick(edit stay: Game) -> List<Event> {
   events
 }
 
-fn make_throw(edit stay: Game, throw: Throw, is_torn: Bool, edit mending: Mending) {
+// Returns whether the thread stuck.
+fn make_throw(edit stay: Game, throw: Throw, is_torn: Bool, edit mending: Mending) -> Bool {
   (rings, left) = (stay.web.casting_points(), stay.spool.left)
   was_hers = flood(stay.web, [0])
   ring = rings[Int(throw.ring) % rings.size]
@@ -116,11 +121,13 @@ fn make_throw(edit stay: Game, throw: Throw, is_torn: Bool, edit mending: Mendin
   expect stay.thread is none
   expect stay.spool.left == if is_cast { left - throw.lengths } else { left }
 
-  if not is_torn or not events.any(happening => happening is :stuck(_, _)) { return }
+  has_stuck = events.any(happening => happening is :stuck(_, _))
+  if not is_torn or not has_stuck { return has_stuck }
   if ring != 0 { mending.from_torn_web += 1 }
   if events.any(happening => happening is :stuck(_, false)) { mending.onto_torn_web += 1 }
   is_hers = flood(stay.web, [0])
   if any knot, was in was_hers { is_hers[knot] and not was } { mending.won_back += 1 }
+  true
 }
 
 fn is_ring(silk: Web, knot: KnotId) -> Bool { silk.knots[knot].role != :bend }
@@ -188,7 +195,14 @@ fn inspect_job(before: Web, stay: Game, chore: Chore, its: [Strand], edit mendin
 }
 
 // `removed` is the referee's own count of the strands that she has removed in this stay.
-fn rework(edit stay: Game, place: u8, chore: Chore, edit removed: Int, edit mending: Mending) {
+fn rework(
+  edit stay: Game,
+  place: u8,
+  chore: Chore,
+  edit removed: Int,
+  edit last: Done?,
+  edit mending: Mending,
+) {
   inspect_spans(stay.web)
   stay.toggle_reworking()
   for _ in 0..=place % 16 { stay.pick(span.next(stay.web, stay.picked)) }
@@ -206,6 +220,14 @@ fn rework(edit stay: Game, place: u8, chore: Chore, edit removed: Int, edit mend
     }
 
     removed += haul.strands
+    last = Done {
+      silk: before,
+      torn: events.filter(it => it is :torn(_, _)).sum(strands_lost_in),
+      post: stay.spider.goal,
+      its,
+      strands: haul.strands,
+      lengths: stay.spool.left - left,
+    }
   }
 
   expect stay.job is none
@@ -213,14 +235,40 @@ fn rework(edit stay: Game, place: u8, chore: Chore, edit removed: Int, edit mend
   stay.toggle_reworking()
 }
 
+fn undo(edit stay: Game, last: Done?, edit removed: Int, edit mending: Mending) {
+  (left, strands, seconds) = (stay.spool.left, copy stay.web.strands, stay.seconds)
+  stay.toggle_reworking()
+  events = stay.undo()
+  if last is some(job) and stay.phase == :afternoon and job.lengths <= left {
+    expect events is [:undone(_)] and stay.spool.left == left - job.lengths
+    expect stay.web.strands.size == job.silk.strands.size - job.torn
+    expect stay.web.strands.all(strand => job.silk.strands.has(strand))
+    expect job.torn > 0 or stay.web.casting_points() == job.silk.casting_points()
+    expect stay.spider.position == stay.web.position(job.post) and stay.picked?.strands == job.its
+    removed -= job.strands
+    mending.undone += 1
+  } else {
+    expect events.is_empty() and stay.spool.left == left and stay.web.strands == strands
+  }
+
+  expect stay.spool.odd_strands() == removed % 4 and stay.seconds == seconds
+  inspect(stay)
+  stay.toggle_reworking()
+}
+
 fn play_stay(place: Clearing, seed: Int, afternoons: [List<Move>], edit mending: Mending) {
   var stay = Game(place, seed), is_torn = false, removed = 0
   for moves in afternoons {
     expect stay.spider.goal == 0
+    var last: Done? = none
     for move in moves {
       match move {
-        :throw(throw) => make_throw(edit stay, throw, is_torn, edit mending)
-        :rework(at, chore) => rework(edit stay, at, chore, edit removed, edit mending)
+        :throw(throw) => if make_throw(edit stay, throw, is_torn, edit mending) { last = none }
+        :rework(at, chore) => rework(edit stay, at, chore, edit removed, edit last, edit mending)
+        :undo(pause) => {
+          for _ in 0..Int(pause) { _ = refereed_tick(edit stay) }
+          undo(edit stay, last.take(), edit removed, edit mending)
+        }
       }
     }
 
@@ -276,9 +324,10 @@ test "throws from and onto a torn web keep the rules, and some win back cut-off 
 }
 
 // Throws and jobs are mixed. Little is taken up on the first day, so that there's a web to tear.
-fn reworked_stay(seed: Int, edit mending: Mending) {
+fn reworked_stay(seed: Int, edit mending: Mending, has_undos: Bool = false) {
   var rng = random.new(seed)
   afternoons = List.filled_by(3, day => List.filled_by(24, _ => {
+    if has_undos and rng.below(4) == 0 { return Move.undo(u8(rng.below(3) * 60)) }
     if rng.below(2) == 0 { return likely_throw(edit rng) }
     is_taken_up = rng.below(if day == 0 { 12 } else { 3 }) == 0
     Move.rework(u8(rng.below(256)), if is_taken_up { :take_up } else { :tighten })
@@ -301,4 +350,11 @@ test "random jobs tighten spans, take up torn ends, cut silk off and make it fal
     and mending.loose_ends > 0
     and mending.cut_off > 0
     and mending.fell > 0
+}
+
+test "whatever has come between, an undo takes back just her last job, or does nothing" {
+  set_time_limit(300s)
+  var mending = Mending {}
+  for seed in 0..60 { reworked_stay(seed, edit mending, has_undos: true) }
+  expect mending.undone > 100
 }
