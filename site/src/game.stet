@@ -85,6 +85,13 @@ pub type Game {
       old @job is some(was) and job.chore == was.chore and job.span.strands == was.span.strands
     }
   }
+  // Undoing: the chance doesn't outlast the afternoon, and picking, walking and tears don't end it.
+  claim if @before_last_job is some(before) {
+    @phase == :afternoon and before.is_sound() and before.leads_to(@web, @spool)
+  }
+  claim every method except [undo, wait_for_dusk, tick, float_thread, make_fast, finish_job] {
+    identical(@before_last_job, old @before_last_job)
+  }
   // Anchors: the perch is at the tip of its bough, the others are on wood too, and all stay put.
   claim identical(@web.position(perch), @clearing.perch())
   claim every anchor in @web.anchors {
@@ -119,7 +126,7 @@ pub fn Game.new(clearing: Clearing, seed: Int) -> Game {
   claim result.clearing == clearing and result.spool.left == clearing.silk
   claim result.evening == 1 and result.is_ready() and result.web.strands.is_empty()
   claim supper_of(result) == 0 and not result.is_dusk_due and not result.is_reworking
-  claim result.spool.removed == 0
+  claim result.spool.removed == 0 and result.before_last_job is none
 
   silk = Web(clearing.perch(), bounds: geometry.in_sight)
   Game {
@@ -233,10 +240,33 @@ fn refusal(job: Job, silk: Web) -> Event? {
 
 // If she has spent the lengths that the job gave, undoing it would make silk.
 pub fn Game.has_job_to_undo(self) -> Bool {
+  claim result
+    == (@before_last_job is some(before)
+      and @spool.recovered - before.spool.recovered <= @spool.left)
+
   @before_last_job is some(before) and before.spool.covers(@spool)
 }
 
 pub fn Game.undo(edit self) -> List<Event> {
+  spec is_done = is_free(old self) and old @is_reworking and old @has_job_to_undo()
+  claim if not is_done { identical(self, old self) }
+  claim if is_done and old @before_last_job is some(before) {
+    identical(self, Game {
+      ..old self,
+      web: before.web,
+      spool: @spool,
+      spider: before.spider,
+      picked: before.span,
+      before_last_job: none,
+    })
+      and @spool.left == old @spool.left - (old @spool.recovered - before.spool.recovered)
+      and @spool.removed == before.spool.removed
+  }
+
+  // It never gives her silk or refunds a cast, and never leaves her a smaller web.
+  claim @spool.left <= old @spool.left and @spool.spent == old @spool.spent
+  claim @web.strands.size >= old @web.strands.size and @web.anchors == old @web.anchors
+
   if not @is_ready() or not @is_reworking or not @has_job_to_undo() { return [] }
   before = @before_last_job.take() else panic("she has a job to undo")
   @web = before.web
@@ -299,6 +329,15 @@ pub fn Game.tick(edit self) -> List<Event> {
   claim @job is none or not @spider.has_arrived()
   claim @spool == old @spool or (old @job is not none and @job is none)
   claim @spool.spent == old @spool.spent and @spool.regained == old @spool.regained
+
+  // Only a job that removes silk becomes the last, and only dusk or a thread ends the chance.
+  claim if @phase == :afternoon and @spool.removed != old @spool.removed {
+    @has_job_to_undo() and @before_last_job?.spool == old @spool
+  }
+
+  claim if @phase == :afternoon and @spool.removed == old @spool.removed and old @thread is none {
+    identical(@before_last_job, old @before_last_job)
+  }
 
   var events = List<Event>()
   @seconds += tick_seconds
@@ -401,6 +440,9 @@ fn Game.float_thread(edit self, edit events: List<Event>) {
     (@thread is none) == (was.age + 1.0 / 120.0 >= 2.8)
   }
 
+  claim old @thread is not none or identical(self, old self)
+  claim if Game.make_fast never called { identical(@before_last_job, old @before_last_job) }
+
   var floating = @thread else return
   floating.drift(@origin(), @wind())
   found = floating.feel_for_hold(@origin(), @clearing.limbs(), @web)
@@ -425,6 +467,7 @@ fn Game.make_fast(edit self, hold: Hold, edit events: List<Event>) {
   claim before Web.spin(_, from, _, to) { from == old @spider.goal and identical(to, hold) }
   claim Web.spin.calls.size == if old @thread is none { 0 } else { 1 }
   claim @thread is none
+  claim old @thread is none or @before_last_job is none
   claim if @web.is_reachable(old @spider.goal) and @web.is_reachable(old @spider.footing) {
     @spider.goal == old @spider.goal
   } else {
@@ -453,6 +496,7 @@ fn Game.make_fast(edit self, hold: Hold, edit events: List<Event>) {
 fn Game.finish_job(edit self, edit events: List<Event>) {
   // She only works where she's standing, and is still there afterward.
   proved require @spider.has_arrived()
+  proved require @job is none or identical(@spider.position, @web.position(@spider.goal))
   claim @job is none and identical(@spider, old @spider) and identical(@thread, old @thread)
   claim old @job is not none or identical(self, old self)
 
@@ -485,6 +529,17 @@ fn Game.finish_job(edit self, edit events: List<Event>) {
   claim @spool.left == old @spool.left + (old @spool).gain_from(removed)
   claim @spool.spent == old @spool.spent and @spool.regained == old @spool.regained
 
+  // If she does the job, it's the one to undo.
+  claim if removed > 0 and old @job is some(job) {
+    @before_last_job is some(before)
+      and identical(before.web, old @web)
+      and identical(before.spider, old @spider)
+      and before.spool == old @spool
+      and before.span == job.span
+  } else {
+    identical(@before_last_job, old @before_last_job)
+  }
+
   job = @job else return
   @job = none
 
@@ -508,6 +563,34 @@ fn Game.finish_job(edit self, edit events: List<Event>) {
   @spool.reel_in(strands)
   haul = Haul { chore: job.chore, strands, lengths, lost, odd_strands: @spool.odd_strands() }
   events.push(:reworked(haul, @spider.position, scraps(@web, fallen)))
+}
+
+// The web and the spool are just as they were, so the same holds however often that's repeated.
+pub proof fn undoing_at_once_changes_nothing(stay: Game) {
+  claim if stay.is_reworking
+      and stay.spider.has_arrived()
+      and identical(stay.spider.position, stay.web.position(stay.spider.goal))
+      and with_job_finished(stay) returns done
+      and done.spool.removed != stay.spool.removed
+      and with_job_undone(done) returns after {
+    identical(after.web, stay.web) and after.spool == stay.spool
+  }
+}
+
+// A claim can't call a method that edits, so the one above goes through these two.
+fn with_job_finished(stay: Game) -> Game {
+  proved require stay.spider.has_arrived()
+  proved require identical(stay.spider.position, stay.web.position(stay.spider.goal))
+
+  var after = copy stay, events = List<Event>()
+  after.finish_job(edit events)
+  after
+}
+
+fn with_job_undone(stay: Game) -> Game {
+  var after = copy stay
+  _ = after.undo()
+  after
 }
 
 fn tear(silk: Web, damage: Damage) -> Event {
