@@ -88,30 +88,40 @@ The ticket left these open, and the owner hasn't settled them.
 
 ## The rules, and what's proved
 
-| Rule | What's proved | Where the proof stops |
+Below, she's *free* when it's afternoon and she has no thread or job. A *knot* is the end of a strand, and an *anchor* is the perch or a spot where a thread has stuck to wood. The names in parentheses are the files that have the claims.
+
+| Rule | What's proved | What's only tested |
 |-|-|-|
-| Silk is spent in whole lengths, even on a miss (spool, game) | A cast is accepted just when it's afternoon, she has no thread or job, reworking is off and she has enough. It takes exactly its lengths at once, and only casting, sleeping, the end of a job and undoing it change the spool. Dusk comes unasked just when the spool is empty, no silk is at her perch and she has no thread or job. | How much of a stuck thread's spare silk is kept is only tested, and so is what the line says of an empty spool. |
-| Silk comes back once a night (spool, game) | Sleeping after the first or second evening gives 10 lengths and 2 for each point of that evening's supper, up to a full spool, and starts the next day. At any other time it does nothing. The figure that's promised beforehand is the same. | That the count shows that figure is only tested. |
-| Dusk waits its turn (game) | Asking in the afternoon brings dusk at once if she has no thread or job. Otherwise the request is kept, and dusk falls on the first tick that ends with neither. Asking changes no thread, job, spool or web, and asking again while it's kept, or after the afternoon, changes nothing. Only asking makes a request, and none outlasts its afternoon or is in a new stay. | That the thread goes on to fly just as it would have, and what the line says, are only tested. |
-| She casts only from a point connected to her perch (strands, spider, game) | The knot that she casts from is always connected to the perch by silk. A thread only floats while she stands there. It sets out from her, and is spun into the web from that knot to the first hold that it finds. It only misses after floating for 2.8 seconds. | Its direction, its drift and finding a hold are only tested, and so is her return to the perch after hunting. |
-| She walks to rings (web, spider, game) | The rings are just the anchors and junctions that are connected to the perch, and a junction is made just where a thread sticks to silk that has no ring. When she's free, a walk is accepted just if it's to a ring, and she heads there along the strands. A tear sends her home when it cuts off her or her goal. Otherwise she keeps that goal, or makes for another ring of her job's span. | Her pace, and that she gets there, are only tested. |
-| A strand snaps when its tension passes the limit (web) | No web has a strand that's past the limit, which is a stretch of 12%, to within 0.005%. As the web moves or gains a thread, just those that pass it snap. A new thread is one chain of strands from its origin to its hold. | How the knots move is only tested. That includes their staying finite, which matters, since a length that isn't a number wouldn't count as past the limit. |
-| A piece without an anchor falls (strands, springs, web, dusk, game) | Every strand is connected to an anchor. As the web moves or gains a thread, just the strands that a snap leaves without one fall, and the others stay. No catch is left where there's no silk. The anchors are the perch and the spots where threads have stuck to wood, and none ever moves or comes loose. A new one's ring never overlaps that of an anchor with silk that the thread was long enough to reach. | Working out whether a spot is on wood is only tested. |
-| The web stays in sight (geometry, springs, web, thread, spider, game) | No knot is ever within 9.5 units of an edge of the picture or beyond it, so no strand is, and no ring is cut off. The spider's position is never outside the picture, even as she walks. The rows above hold on the floor as anywhere else, so it holds up no piece that has no anchor. | A position that isn't a number wouldn't count as outside. That there's none is only tested, and so are how silk lies on the floor, that a web clear of the edges moves as if there were none, that a tip floats on and can stick to silk there, and that a ring at an edge can be picked. |
-| Picking costs nothing (span, game) | Reworking is never on outside the afternoon, or in a new stay. Turning it on or off, and picking, change nothing else. What's picked is always a whole span that's connected to her perch. The warning is just the silk that would fall, and just the silk that she could no longer reach. | Finding the spans is only tested: that none is missed, which is nearest or next, and that a pick outlasts a tightening or a tear elsewhere. So is what's lit and marked. |
-| Reworking never makes silk (spool, game) | The strands in the web, in the air and removed by her are never more than were paid for. Just the strands that a job removes are counted, unless it's undone, and the count is kept overnight and starts at 0. Each fourth one puts a length on the spool if it fits, so a stay returns at most one for every four. | That the page shows and says those figures is only tested. |
-| A job removes only its span, and never cuts her off (span, slack, web, job, game) | Taking up removes the span, and of the rest just what's left without an anchor. Tightening takes two strands, or else one, just if the span has no loose end and the rest would reach with 2% of stretch. It leaves every other strand, moves only that span's bends and cuts off no ring. After either she's still connected to her perch, nothing hangs without an anchor and the web is in sight. | That no strand is past the limit after tightening is checked on every call. How a tightened span lies is only tested. |
-| She walks to a job (web, game) | A job is accepted just when she's free, a span is picked, and it has a strand to spare if it's to be tightened. She heads for one of its rings, and the job ends on the tick that she gets there. Until then casts, walks and other jobs change nothing. It's dropped, with nothing gained, if a tear sends her home or its span is no longer whole, and never without a tear. | That her ring is the nearest, or the older in a tie, is only tested, and so is that any other tear leaves her the job. |
-| An undo takes back just her last job (checkpoint, spool, game) | It works just when she's free, reworking is on, there's a job to undo and the spool still holds its lengths. Otherwise it changes nothing. The web and she are then just as they were before the job, its span is picked, its lengths and strands are off the spool, and there's nothing more to undo. Nothing else changes. So a job that's undone straight away leaves the same web and spool. An undo never adds to the spool, refunds a cast or leaves fewer strands, and the rows above hold after it, so she's connected to her perch, no strand is past the limit and nothing hangs without an anchor. Only a job that removes silk becomes the last. Picking, walking, turning reworking on or off and tears keep the chance. Dusk and a thread that sticks end it, and a new stay has none. | That she can still undo after a miss is only tested, and so are the button, the key and what the line says. |
-| Only a connected catch is supper, and it counts once (dusk, game) | An insect is only eaten when it's tired, and stuck on the knot where she stands, which is connected to the perch. One that has flown, dropped or been eaten stays so. Supper is 1, 3 or 5 for each that was eaten, and sleeping leaves the total as it was. Until she sleeps, a catch that isn't eaten stays as long as its silk does, unless it's a fighting beetle and a strand snaps. Night doesn't fall on a catch that she could reach. | Which insects are caught, when they tire and which beetle breaks free are only tested, and so is that she gets round to each and the evening ends. |
+| Silk is spent in whole lengths, even on a miss (spool, game) | She can cast just when she's free, reworking is off and she has enough silk. A cast takes exactly its lengths, at once. Only a cast, a night's sleep, a job or an undo changes the spool. | How much of a stuck thread's spare silk is kept. |
+| Silk comes back once a night (spool, game) | After the first and second evenings she gains 10 lengths, and 2 for each point of that evening's supper, up to a full spool. That's the figure that is promised beforehand. | |
+| Dusk waits its turn (game) | When dusk is asked for, it falls at once if she's free, and otherwise as soon as she is. Asking costs her nothing, asking twice is the same as once, and no request carries over to another day or stay. Dusk comes unasked just when she's free, the spool is empty and no silk is at her perch. | That a thread flies on just as it would have. |
+| She casts only from a point connected to her perch (strands, spider, game) | Silk always joins the point that she casts from to her perch. A thread sets out from her, floats only while she stands there, and is tied to the first hold that it finds. It only misses after 2.8 seconds. | Its direction, its drift and finding a hold. That she goes home after hunting. |
+| She walks to rings (web, spider, game) | The rings are the anchors and junctions that are connected to her perch. A junction is made just where a thread sticks to silk that has no ring. When she's free she can set out for any ring, and nowhere else, and she keeps to the silk. A tear sends her home just if it cuts off her or her ring. | Her pace, and that she gets there. |
+| A strand snaps when its tension passes the limit (web) | No strand is ever stretched past 12%, to within 0.005%. As the web moves or gains a thread, just the strands that pass that limit snap. A new thread is one chain of strands from her ring to its hold. | How the web moves. |
+| A piece without an anchor falls (strands, springs, web, dusk, game) | Every strand is connected to an anchor. After a snap, just the silk that's left without one falls, and no catch is left in the air. Anchors are on wood, and never move or come loose. | Whether a spot is on wood. |
+| A thread that lands on wood shares a ring that its own would overlap (thread) | A new anchor's ring never overlaps that of an anchor with silk, if the thread could reach it. This doesn't cover a junction's ring, and there the rule is broken: see REVIEWS.md. | That the thread is then tied to the old ring. |
+| The web stays in sight (geometry, springs, web, thread, spider, game) | Every knot stays at least 9.5 units inside the picture, so all of the web and its rings show. She never leaves the picture. The floor isn't an anchor. | How silk lies on the floor, and that a tip can stick to it there. That the edges affect nothing else. |
+| Picking costs nothing (span, game) | Reworking is only on in the afternoon, and is off in a new stay. Turning it on or off, and picking, change nothing else. What's picked is connected to her perch. The warning lists just the silk that would fall or be cut off. | Which span is nearest or next, and that a pick outlasts a tightening or a tear elsewhere. |
+| Reworking never makes silk (spool, game) | The silk in the web, in the air and removed by her is never more than she paid for. Every fourth strand that her jobs remove puts a length on the spool, if it fits. That count starts at 0 and is kept overnight, and it leaves out silk that falls and jobs that are undone. | |
+| A job removes only its span, and never cuts her off (span, slack, web, job, game) | Taking up removes the span, and whatever that leaves without an anchor. Tightening takes out two strands, or else one, just if the span has no loose end and the rest would reach with 2% of stretch. It moves no other silk, and cuts off no ring. After either job she's still connected to her perch. | How a tightened span lies. |
+| She walks to a job (web, game) | She takes a job just when she's free and a span is picked, which for tightening must have a strand to spare. She heads for one of its rings, and the job ends as she gets there. Meanwhile casts, walks and other jobs are ignored. A tear that sends her home or breaks the span drops the job, with nothing gained. | That she goes to the nearer ring, or the older in a tie. That other tears leave her the job. |
+| An undo takes back just her last job (checkpoint, spool, game) | It works just when she's free, reworking is on, there's a job to undo and the spool still holds that job's lengths. She and the web go back to how they were, the span is picked, and the job's lengths and strands come off the spool. Nothing else changes, and the other rules still hold. So a job that's undone straight away leaves the same web and spool. An undo never adds to the spool, refunds a cast or leaves fewer strands. | |
+| She has one chance to undo (game) | Only a job that removes silk can be undone, and only once. Picking, walking, turning reworking on or off and tears keep the chance. Dusk or a thread that sticks ends it, and a new stay has none. | That she keeps it after a miss. |
+| Only a connected catch is supper, and it counts once (dusk, game) | She only eats a tired insect that's stuck where she stands. Each is worth 1, 3 or 5, and counts once. Until she sleeps, a catch that isn't eaten stays as long as its silk does, unless it's a fighting beetle and a strand snaps. Her hunt doesn't end while there's a catch that she could reach. | Which insects are caught, when they tire and which beetle breaks free. That she gets round to each, and the evening ends. |
 
-The proofs are about calls that return, so they don't rule out a panic or an endless loop. Some also assume that looking up a knot's position, a strand's tension, or a span's knots, spare strands or the rest of its web returns. No proof says what the page draws, or what a press asks the game to do.
+Several rules share these gaps.
 
-**Checked at run time:** an index or a sum that the compiler can't show to be safe, that a clearing's perch is in the picture, that a route can always take its next step, that a span's nearest knot is a ring, and that tightening overloads no strand. Each panics if it fails.
+- **The steps are proved one at a time.** Many times a second, the game moves the web, the spider, her thread and the insects. How those steps are put together is only partly proved. So it's only tested that nothing else loses her a thread or a job, sends her home, or brings night while there's a catch to eat.
+- **What counts as a span is only tested.** That includes its being whole, whether it has a loose end, and that none is missed. The proofs take the code's word for these.
+- **The page is only tested.** No proof says what it draws or says, or what a press asks the game to do. That covers the forecast, the figures, the line under the picture, the stars and the records.
+- **That positions stay numbers is only tested.** One that wasn't a number wouldn't count as past the limit, or as outside the picture.
+- **No proof rules out a panic or an endless loop.** Some also assume that the helpers that their claims call, such as looking up a knot, return.
 
-**Only tested:** the last column above, the forecast, the stars and records, the controls, that the line keeps advice on casting back, and the figures and strands that the page shows. A slack thread is compared with a catenary, and its breaking load with one worked out by hand. Random throws, jobs and undos are played through all three evenings, on torn webs too, under a referee that works out the rules for itself (random_play.tests). A robot plays each clearing as a rough check of its difficulty.
+**Checked on every call,** with a panic if it fails: that tightening stretches no strand past the limit, that a clearing's perch is in the picture, that a route can take its next step, that a span's nearest knot is a ring, and any index or sum that the compiler can't show to be safe.
 
-**Neither:** the scenery was only looked at, and nobody has listened to the sound.
+**The tests** compare a slack thread with a catenary, and its breaking load with one worked out by hand. They play random throws, jobs and undos through all three evenings, on torn webs too, under a referee that works out the rules for itself (random_play.tests). A robot plays each clearing as a rough check of its difficulty.
+
+**Neither proved nor tested:** the scenery was only looked at, and nobody has listened to the sound.
 
 ## The code
 
