@@ -1,5 +1,47 @@
 # Reviews
 
+## 2027-01-08, a second look, mostly at the pointer
+
+Two bugs were found, and each spends silk that the player didn't mean to spend. Both were seen on the built page in Chromium, at 1280 by 800 unless a phone is named. The bug and the questions in the review below are still open.
+
+### Bug 1: with the mouse at rest, a click doesn't do what the picture shows
+
+**Input.** Each of these starts a fresh stay, and lets each thread come down. Positions are in the picture's units, of 1100 by 660. Don't move the mouse between pointing and clicking.
+
+- **A.** In Pine Ridge, cast at 20° with 24, and then at -10° with 10, which makes a junction that sways. Point at the junction, so that its ring lights up. Wait a second and a half, and click.
+- **B.** Make the same web, and click the junction to walk there. Point at (870, 410), the tip of the middle bough opposite. Wait 2 seconds, and click.
+- **C.** In Hazel Gap, cast at 2° with 14. Point at (330, 90), on the bough above the perch. Press N, let her get to the far ring, and click.
+
+**The right answer.** A click on a lit ring walks there, for free. Any other click makes the cast that the dotted line shows, for the lengths that it shows. README says to walk by picking a ring, and that the line "turns green when the cast would stick in the present wind". The help says the same, so holding still to wait for the wind is ordinary play.
+
+**What it did.**
+
+- **A.** The ring swayed away but stayed lit, with the hand for a cursor and no dotted line. The click cast a thread, for 8 or 9 lengths. That happened in 6 runs of 10, which were those where the ring had moved 25 units or more.
+- **B.** In 8 runs of 20, the cast was 12° to 18° off the aim that was shown. In 4 it cost a length more or less than was shown.
+- **C.** The line went straight up from her, was green, and said "4 (1 spare)". The click cast 14 lengths back across the clearing, and missed. The spool went from 96 to 82.
+
+### Bug 2: a double click on "Cast" can cast twice
+
+**Input.** In a fresh stay in Hazel Gap, set Aim to 90° and Pay out to 14. Double-click "Cast", with a quarter of a second between the clicks.
+
+**The right answer.** One thread is cast, and 96 lengths are left. README says "The second half of a double click doesn't cast", and that the buttons do the same as the pointer. A double click on the picture does cast just once.
+
+**What it did.** It cast two threads to the same spot, and left 82. It did so at each gap that was tried from 0.2 to 0.4 seconds, and for a double tap on a phone of 390 by 800. It takes a thread that sticks between the two clicks: at 2°, which is a longer flight, only one was cast.
+
+### For the owner to decide
+
+- **Should the game work in a light high-contrast theme?** With forced colors on and a light scheme, as Chromium emulates them, the sky is white. The silk and the moths' circle are nearly white too, and can hardly be seen. A dark high-contrast theme is fine. Neither SPEC.md nor README promises either.
+
+### What else was tried, with no fault found
+
+- **On the page:** casting and asking for dusk by key behind both dialogs, C with a slider in focus, Enter twice on "Next day", and the sliders after an empty spool was topped up. Also a tap 14 pixels from a ring on a phone, whole stays on a phone on its side, reduced motion, and refusing twice to leave a stay.
+- **Records in two tabs:** neither tab lost the other's record, and a worse score didn't replace a better one.
+- **Sound:** a whole stay with it on started 30 notes, and raised no error. Nobody listened.
+- **A larger web:** at 297 strands, the page's code took 3 ms a frame, or 10 ms when each frame picked a new span.
+- **On the rules:** 300 stays and 400 more afternoons, in which only green forecasts were cast and spans were tightened over and over. They had 8,984 jobs, and nothing panicked or hung. In the stays, every dusk ended within 23 seconds, and she always got home.
+
+Not tried: other browsers, and a tear during a job. Even all that tightening tore nothing during a job or just after one, so a player will seldom meet it.
+
 ## 2027-01-08, after "Let me undo her last job"
 
 One bug was found, and it's a small one. Undo did what its ticket asks in everything that was tried.
