@@ -2,7 +2,7 @@
 
 A spider has one spool of silk and a breezy gap between two trees. Cast threads across it, build out from the junctions, and see what the web makes of the moths and beetles at dusk. There are three clearings, and a web has to last three evenings in each.
 
-It's a page of HTML and SVG, written in Stet. Stet's pages are experimental, and this one has only been tried in Chromium.
+It's a page of HTML and SVG, written in Stet. Stet's pages are experimental, and this one has only been tried in Chromium. A light high-contrast theme isn't promised: the sky is white there, and the silk can hardly be seen.
 
     stet run --watch    # serves the page, and needs Node 22.15 or later
     stet prove          # proves the claims
@@ -80,10 +80,13 @@ These always hold.
 - After an undo she's connected to her perch, no strand is past the limit, and nothing hangs without an anchor.
 - An undo never gives back what a cast cost, and never removes a thread that she has cast.
 
-The ticket left these open, and the owner hasn't settled them.
+The owner has settled these too.
 
 - A thread that sticks after the job ends the chance, since putting the web back would wipe that thread out.
 - A cast that misses or is lost stays paid for, and leaves her the chance so long as the spool still holds the lengths that the job gave. If it doesn't, undoing would make silk, so the chance is gone.
+
+This one is about to change.
+
 - If a job leaves her with an empty spool and no silk at her perch, dusk still falls at once, so that job can't be undone.
 
 ## The rules, and what's proved
