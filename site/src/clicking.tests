@@ -1,0 +1,109 @@
+// A click does what the picture shows at that moment, however long the mouse has been at rest.
+import test_tabs { BrowserTab, css, wait }
+import ./geometry { Point, degrees_of, distance }
+import ./page_helpers {
+  cast, click_at, numbers_in, open_game, point_to, points_in, position_of, text_of,
+}
+
+with test_tabs
+
+fn silk_left(tab: BrowserTab) -> Int { numbers_in(tab, ".silk-left")[0] }
+
+fn lit_ring(tab: BrowserTab) -> Int? {
+  for place in 1..=tab.count(css(".ring")) {
+    if tab.count(css(".ready :nth-child({place} of .ring).hovered")) == 1 { return place }
+  }
+
+  none
+}
+
+fn ring_at(tab: BrowserTab, place: Int) -> Point {
+  position_of(tab, ":nth-child({place} of .ring)")
+}
+
+fn click(tab: BrowserTab) {
+  tab.pointer_down()
+  tab.pointer_up()
+}
+
+type Outcome = walked | cast | nothing
+
+// Reads the picture, clicks, and expects just what it showed. She mustn't be walking.
+fn click_as_shown(tab: BrowserTab) -> Outcome {
+  (left, lit) = (silk_left(tab), lit_ring(tab))
+  if tab.count(css(".forecast")) == 0 {
+    click(tab)
+    expect silk_left(tab) == left
+    place = lit else return :nothing
+    wait(3s)
+    expect distance(position_of(tab, ".spider"), ring_at(tab, place)) < 0.2
+    return :walked
+  }
+
+  (lengths, course) = (numbers_in(tab, ".forecast text")[0], points_in(tab, ".course"))
+  degrees = text_of(tab, ".degrees").replace("°", "").to_float() else panic("it shows an angle")
+  click(tab)
+  expect lit is none and silk_left(tab) == left - lengths
+
+  // In one frame, the wind can turn even the shortest thread by no more than 4°.
+  wait(100ms)
+  if tab.count(css(".floating")) == 1 {
+    flown = degrees_of(position_of(tab, ".floating + .glue") - course[0])
+    expect ((flown - degrees + 180.0).floor_mod(360.0) - 180.0).abs() < 4.0
+  }
+
+  :cast
+}
+
+test "after a key has walked her to another ring, a click makes the cast that shows from there" {
+  tab = open_game()
+  cast(tab, 2, 14)
+  point_to(tab, 330.0, 90.0)
+  tab.press("n")
+  wait(2s)
+  expect click_as_shown(tab) == :cast
+}
+
+test "after keys have changed the lengths, a click spends those" {
+  tab = open_game()
+  point_to(tab, 860.0, 235.0)
+  expect numbers_in(tab, ".forecast text")[0] == 14
+  for _ in 0..2 { tab.press("down") }
+  expect numbers_in(tab, ".forecast text")[0] == 12
+  expect click_as_shown(tab) == :cast and silk_left(tab) == 98
+}
+
+// The second ring is a junction, which sways a long way.
+fn open_swaying_web(pause: Duration) -> BrowserTab {
+  tab = open_game()
+  tab.click("Clearings")
+  tab.click("Pine Ridge")
+  wait(pause)
+  cast(tab, 20, 24)
+  cast(tab, -10, 10)
+  expect silk_left(tab) == 76 and tab.count(css(".ring")) == 3
+  tab
+}
+
+test "a click walks to a lit ring that has swayed away, and casts from it as shown" {
+  set_time_limit(120s)
+  tab = open_swaying_web(1s * each(0, 3, 6, 9))
+  junction = ring_at(tab, 2)
+  point_to(tab, junction.x, junction.y)
+  wait(1.5s)
+  expect click_as_shown(tab) == :walked and silk_left(tab) == 76
+
+  point_to(tab, 870.0, 410.0)
+  wait(2s)
+  expect click_as_shown(tab) == :cast
+}
+
+test "a ring that has been clicked stays lit, and a second click there doesn't cast" {
+  tab = open_game()
+  cast(tab, 2, 14)
+  far = ring_at(tab, 2)
+  click_at(tab, far.x, far.y)
+  wait(3s)
+  expect tab.count(css(".forecast")) == 0
+  expect click_as_shown(tab) == :walked and silk_left(tab) == 96
+}
