@@ -1,4 +1,5 @@
 // A click does what the picture shows at that moment, however long the mouse has been at rest.
+import random
 import test_tabs { BrowserTab, css, wait }
 import ./geometry { Point, degrees_of, distance }
 import ./page_helpers {
@@ -106,4 +107,40 @@ test "a ring that has been clicked stays lit, and a second click there doesn't c
   wait(3s)
   expect tab.count(css(".forecast")) == 0
   expect click_as_shown(tab) == :walked and silk_left(tab) == 96
+}
+
+// Whatever a player might do between two clicks.
+fn fidget(tab: BrowserTab, edit rng: random.Rng) {
+  match rng.below(8) {
+    0 => point_to(tab, 20.0 + 1060.0 * rng.float(), 20.0 + 620.0 * rng.float())
+    1 | 2 => {
+      ring = ring_at(tab, 1 + rng.below(tab.count(css(".ring"))))
+      point_to(tab, ring.x, ring.y)
+    }
+    3 | 4 => tab.press(["left", "right", "up", "down"][rng.below(4)])
+    5 => tab.press(["n", "p", "escape"][rng.below(3)])
+    6 => for _ in 0..2 { tab.press("r") }
+    else => wait(100ms * rng.below(20))
+  }
+}
+
+test "whatever the pointer, the keys and the wind have done, a click does what's shown" {
+  set_time_limit(300s)
+  var rng = random.new(1), outcomes = List<Outcome>()
+  for _ in 0..6 {
+    tab = open_swaying_web(100ms * rng.below(100))
+    tab.focus("Cast")
+    point_to(tab, 600.0, 300.0)
+    for _ in 0..8 {
+      if silk_left(tab) == 0 { break }
+      for _ in 0..rng.below(4) { fidget(tab, edit rng) }
+      wait(3s)
+      outcomes.push(click_as_shown(tab))
+      wait(if outcomes.last() == :cast { 3s } else { 0s })
+    }
+
+    tab.close()
+  }
+
+  expect outcomes.count(it => it == :walked) >= 8 and outcomes.count(it => it == :cast) >= 8
 }
