@@ -34,6 +34,16 @@ The owner has settled these.
 - A stay isn't saved. Asking before leaving is enough.
 - The web goes on moving while the evening's count is shown, and a tear then is added to it.
 
+## Clicks
+
+- A click does what the picture shows at that moment, also after keys have changed the aim. It walks to the lit ring for free, or else makes the dotted line's cast. If neither shows, as when a tear has cut off the lit ring, it does nothing.
+- The picture doesn't follow a pointer that's at rest. So a lit ring stays lit as it sways away, and after it has been clicked. Moving the pointer or changing the aim puts it out, and so do C, R and Escape.
+- A mouse that slips by less than 4 pixels while its button is down has clicked, and not dragged. A finger or a pen aims where it lands.
+
+This always holds.
+
+- A click never spends silk except on the cast that the picture showed.
+
 ## The edges, and waiting for dusk
 
 - A tip only sticks where its whole ring would be in the picture. Elsewhere it floats on, and may drift back in. A ring on silk goes on a knot, so a tip that has dipped just under the floor still sticks to the silk on it.

@@ -1,6 +1,6 @@
 // A click does what the picture shows at that moment, however long the mouse has been at rest.
 import random
-import test_tabs { BrowserTab, css, wait }
+import test_tabs { BrowserTab, becomes_true, css, wait }
 import ./geometry { Point, degrees_of, distance }
 import ./page_helpers {
   cast, click_at, numbers_in, open_game, point_to, points_in, position_of, text_of,
@@ -36,7 +36,7 @@ fn click_as_shown(tab: BrowserTab) -> Outcome {
     click(tab)
     expect silk_left(tab) == left
     place = lit else return :nothing
-    wait(3s)
+    wait(2s)
     expect distance(position_of(tab, ".spider"), ring_at(tab, place)) < 0.2
     return :walked
   }
@@ -109,17 +109,44 @@ test "a ring that has been clicked stays lit, and a second click there doesn't c
   expect click_as_shown(tab) == :walked and silk_left(tab) == 96
 }
 
+test "a mouse that slips as it's clicked casts what showed, and one that's dragged aims afresh" {
+  (slips, expected) =
+    each(([0.0, 0.0], 98), ([2.0, -3.0], 98), ([2.0, 12.0], 96), ([12.0, 1.0], 96))
+  tab = open_game()
+  point_to(tab, 860.0, 235.0)
+  for _ in 0..2 { tab.press("down") }
+  point_to(tab, 860.0, 235.0)
+  tab.pointer_down()
+  for slip in slips { point_to(tab, 860.0 + slip, 235.0) }
+  tab.pointer_up()
+  expect silk_left(tab) == expected
+}
+
+test "a finger aims where it lands, whatever was lit, and leaves no ring lit" {
+  tab = open_game()
+  for (x, expected, is_lit) in [(320.0, 110, true), (500.0, 105, false)] {
+    point_to(tab, 321.0, 235.0)
+    tab.finger_down(css(".board"), x, 235.0)
+    expect (lit_ring(tab) is not none) == is_lit
+    tab.finger_up()
+    expect silk_left(tab) == expected and tab.count(css(".hovered")) == 0
+  }
+}
+
 // Whatever a player might do between two clicks.
 fn fidget(tab: BrowserTab, edit rng: random.Rng) {
-  match rng.below(8) {
+  match rng.below(10) {
     0 => point_to(tab, 20.0 + 1060.0 * rng.float(), 20.0 + 620.0 * rng.float())
-    1 | 2 => {
+    1..=4 => {
       ring = ring_at(tab, 1 + rng.below(tab.count(css(".ring"))))
       point_to(tab, ring.x, ring.y)
     }
-    3 | 4 => tab.press(["left", "right", "up", "down"][rng.below(4)])
-    5 => tab.press(["n", "p", "escape"][rng.below(3)])
-    6 => for _ in 0..2 { tab.press("r") }
+    5 | 6 => tab.press(["left", "right", "up", "down"][rng.below(4)])
+    7 => {
+      tab.press(["n", "p", "escape"][rng.below(3)])
+      wait(2s)
+    }
+    8 => for _ in 0..2 { tab.press("r") }
     else => wait(100ms * rng.below(20))
   }
 }
@@ -127,16 +154,18 @@ fn fidget(tab: BrowserTab, edit rng: random.Rng) {
 test "whatever the pointer, the keys and the wind have done, a click does what's shown" {
   set_time_limit(300s)
   var rng = random.new(1), outcomes = List<Outcome>()
-  for _ in 0..6 {
+  for _ in 0..5 {
     tab = open_swaying_web(100ms * rng.below(100))
     tab.focus("Cast")
     point_to(tab, 600.0, 300.0)
     for _ in 0..8 {
       if silk_left(tab) == 0 { break }
       for _ in 0..rng.below(4) { fidget(tab, edit rng) }
-      wait(3s)
+
+      // Any sooner would make a double click.
+      wait(600ms)
       outcomes.push(click_as_shown(tab))
-      wait(if outcomes.last() == :cast { 3s } else { 0s })
+      expect becomes_true(3s, () => tab.count(css(".floating")) == 0)
     }
 
     tab.close()
