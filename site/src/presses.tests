@@ -1,5 +1,8 @@
-import test_tabs { BrowserTab, css, role, wait }
-import ./page_helpers { cast, click_at, open_game, point_to, sit_out_dusk, text_of }
+import test_tabs { BrowserTab, css, open_tab, role, wait }
+import ./page_helpers {
+  cast, click_at, open_game, pick_first_span, pieces_in, point_to, sit_out_dusk, strands_shown,
+  text_of,
+}
 
 with test_tabs
 
@@ -90,4 +93,35 @@ test "a double tap on Next day doesn't press Cast, which takes its place on a ph
 
   expect button.y + button.height - 5.0 > tab.bounding_box("Cast").y
   expect text_of(tab, ".evening") == "2 of 3" and text_of(tab, ".silk-left") == "110"
+}
+
+// Presses `x` pixels from the left edge of "Cast".
+fn press_cast(tab: BrowserTab, x: F64, is_touch: Bool) {
+  if is_touch {
+    tab.finger_down("Cast", x, 15.0)
+    tab.finger_up()
+  } else {
+    tab.point_at("Cast", x, 15.0)
+    tab.pointer_down()
+    tab.pointer_up()
+  }
+}
+
+test "two presses on Cast a quarter of a second apart cast once, and a second apart cast twice" {
+  set_time_limit(120s)
+  (is_touch, (pause, silk_left)) = (each(false, true), each((250ms, "96"), (1s, "82")))
+  tab = open_tab("/")
+  if is_touch { tab.resize(390, 800) }
+  tab.type("Aim", "90")
+  for _ in 0..2 {
+    press_cast(tab, 25.0, is_touch)
+    wait(pause)
+  }
+
+  expect text_of(tab, ".silk-left") == silk_left and tab.count(css(".floating")) == 0
+
+  // With just one span, the next is the same again.
+  pick_first_span(tab)
+  tab.press("s")
+  if silk_left == "96" { expect pieces_in(tab, ".picked") == strands_shown(tab) > 0 }
 }
