@@ -1,4 +1,5 @@
 import test_tabs { BrowserTab, css, open_tab, role, wait }
+import ./geometry { Point, point }
 import ./page_helpers {
   cast, click_at, open_game, pick_first_span, pieces_in, point_to, sit_out_dusk, strands_shown,
   text_of,
@@ -124,4 +125,47 @@ test "two presses on Cast a quarter of a second apart cast once, and a second ap
   pick_first_span(tab)
   tab.press("s")
   if silk_left == "96" { expect pieces_in(tab, ".picked") == strands_shown(tab) > 0 }
+}
+
+// Presses a spot in the window, whatever is there.
+fn press_at(tab: BrowserTab, spot: Point, is_touch: Bool) {
+  if is_touch {
+    tab.finger_down(css("html"), spot.x, spot.y)
+    tab.finger_up()
+  } else {
+    tab.point_at(css("html"), spot.x, spot.y)
+    tab.pointer_down()
+    tab.pointer_up()
+  }
+}
+
+test "no double click casts twice, on the picture or any control, however slow or unsteady" {
+  set_time_limit(300s)
+  ((width, height), is_touch) = each(((1280, 800), false), ((390, 800), true))
+  tab = open_game()
+  tab.resize(width, height)
+
+  // Each pair is where the two halves land. On the picture, that's the bough above the perch.
+  board = tab.bounding_box(css(".board"))
+  bough = point(board.x + 0.3 * board.width, board.y + 0.1 * board.height)
+  var pairs: List<(Point, Point)> = [(bough, bough + point(5.0, 0.0))], casting = 0
+  for box in tab.bounding_boxes(css("fieldset button, fieldset input")) {
+    left = point(box.x + 5.0, box.y + box.height / 2.0)
+    pairs.push((left, left + point(box.width - 10.0, 0.0)))
+  }
+
+  for (first, second) in pairs {
+    for pause in [300ms, 450ms] {
+      tab.reload()
+      tab.type("Aim", "90")
+      press_at(tab, first, is_touch)
+      left = text_of(tab, ".silk-left")
+      wait(pause)
+      press_at(tab, second, is_touch)
+      expect text_of(tab, ".silk-left") == left
+      if left != "110" { casting += 1 }
+    }
+  }
+
+  expect casting == 4
 }
