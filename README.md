@@ -11,7 +11,7 @@ It's a page of HTML and SVG, written in Stet. Stet's pages are experimental, and
 
 ## How to play
 
-- **Cast** by pointing and clicking, or by dragging and letting go. The further you point, the more silk goes out. The dotted line turns green when the cast would stick in the present wind. The second half of a double click doesn't cast, and a held key's repeat doesn't cast, ask for dusk, do or undo a job, or turn reworking on or off.
+- **Cast** by pointing and clicking, or by dragging and letting go. The further you point, the more silk goes out. The dotted line turns green when the cast would stick in the present wind. A held key's repeat doesn't cast, ask for dusk, do or undo a job, or turn reworking on or off.
 - **Walk** by picking a ring, and cast from there.
 - **Rework** the web by turning on "Rework" and picking a span, which is the silk from a ring to the next ring or to a loose end. "Take up" removes it, and "Tighten" takes out up to two strands. Every four strands put a length back on the spool. "Undo" takes back her last job.
 - **Cover the dotted circles,** where the insects will fly through. Dusk comes when you ask for it, or when the spool is empty and no silk is connected to her perch. Either way, it waits for any thread or job.
@@ -39,10 +39,11 @@ The owner has settled these.
 - A click does what the picture shows at that moment, also after keys have changed the aim. It walks to the lit ring for free, or else makes the dotted line's cast. If neither shows, as when a tear has cut off the lit ring, it does nothing.
 - The picture doesn't follow a pointer that's at rest. So a lit ring stays lit as it sways away, and after it has been clicked. Moving the pointer or changing the aim puts it out, and so do C, R and Escape.
 - A mouse that slips by less than 4 pixels while its button is down has clicked, and not dragged. A finger or a pen aims where it lands.
+- The second half of a double click or tap doesn't cast, on the picture or on "Cast". That's a press within half a second of the last, and within 24 pixels of it or on "Cast" again. The other buttons take both halves.
 
 This always holds.
 
-- A click never spends silk except on the cast that the picture showed.
+- A click never spends silk except on the cast that the picture showed, and a double click never casts twice.
 
 ## The edges, and waiting for dusk
 

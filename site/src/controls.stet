@@ -5,6 +5,7 @@ import ./aiming
 import ./job { Chore }
 import ./picked
 import ./play
+import ./presses
 import ./spool { longest_cast }
 
 pub type Order =
@@ -61,7 +62,7 @@ pub view Controls() {
   <fieldset aria-label="Controls" disabled={play.current.phase != :afternoon}>
     if @is_reworking { <Reworking/> } else { <Sliders/> }
     <div class="buttons">
-      <button class="primary" disabled={@is_reworking} on.click={obey(:cast)}>"Cast"</button>
+      <CastButton/>
       <button on.click={obey(:walk(1))}><Icon name={icons.footprints}/>"Next ring"</button>
       <button aria-pressed={@is_reworking} on.click={obey(:rework)}>
         <Icon name={icons.scissors}/>"Rework"
@@ -69,6 +70,20 @@ pub view Controls() {
       <button on.click={obey(:wait_for_dusk)}><Icon name={icons.moon}/>"Wait for dusk"</button>
     </div>
   </fieldset>
+}
+
+view CastButton() {
+  var is_second_press = false
+
+  // A click that comes from a key has no count.
+  <button
+    class="primary"
+    disabled={play.current.is_reworking}
+    on.pointerdown={@is_second_press = presses.is_second_on_button(event)}
+    on.click={if event.click_count == 0 or not @is_second_press { obey(:cast) }}
+  >
+    "Cast"
+  </button>
 }
 
 view Reworking() {

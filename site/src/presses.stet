@@ -1,6 +1,6 @@
-// Spots the second half of a double click or tap, which lands on whatever the first has uncovered.
-// Stet keeps that from buttons, but not from the picture, which follows the pointer for itself.
-import ./geometry { Point, distance, point }
+// Spots the second half of a double click or tap, which mustn't cast. Stet only drops one that
+// lands on a control that the first half has uncovered, which leaves the picture and "Cast" to us.
+import ./geometry { Bounds, Point, distance, point }
 
 const double_click_ms = 500.0
 
@@ -18,7 +18,19 @@ pub fn note_release(event: PointerEvent) {
 
 // The browser counts clicks too, but doesn't give its count as a pointer goes down.
 pub fn is_second(event: PointerEvent) -> Bool {
-  first = @last_release else return false
-  event.time_stamp - first.time_ms < double_click_ms
-    and distance(first.spot, point(event.client_x, event.client_y)) < double_click_pixels
+  first = release_just_before(event) else return false
+  distance(first, point(event.client_x, event.client_y)) < double_click_pixels
+}
+
+// A button does the same wherever it's pressed, so the two halves may be anywhere on it.
+pub fn is_second_on_button(event: PointerEvent) -> Bool {
+  first = release_just_before(event) else return false
+  top_left = point(event.client_x - event.x, event.client_y - event.y)
+  button = Bounds { top_left, bottom_right: top_left + point(event.width, event.height) }
+  is_second(event) or not button.excludes(first)
+}
+
+fn release_just_before(event: PointerEvent) -> Point? {
+  last = try @last_release
+  if event.time_stamp - last.time_ms < double_click_ms { last.spot } else { none }
 }

@@ -127,6 +127,19 @@ test "two presses on Cast a quarter of a second apart cast once, and a second ap
   if silk_left == "96" { expect pieces_in(tab, ".picked") == strands_shown(tab) > 0 }
 }
 
+test "Enter still casts just after a double click on Cast, and other buttons take both halves" {
+  tab = open_game()
+  tab.type("Aim", "90")
+  tab.double_click("Cast")
+  wait(400ms)
+  tab.press("enter")
+  expect text_of(tab, ".silk-left") == "82"
+
+  wait(1s)
+  tab.double_click("Rework")
+  expect tab.attribute("Rework", "aria-pressed") == "false"
+}
+
 // Presses a spot in the window, whatever is there.
 fn press_at(tab: BrowserTab, spot: Point, is_touch: Bool) {
   if is_touch {
