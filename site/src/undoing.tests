@@ -165,3 +165,44 @@ test "the keys still work after Undo has disabled itself" {
   tab.press("z")
   expect strands_shown(tab) == 27
 }
+
+const undo_or_wait = "The spool is empty. Undo her last job, or wait for dusk."
+
+test "dusk waits while the job that took her last silk can be undone, unless it's asked for" {
+  set_time_limit(120s)
+  tab = open_game()
+  cast(tab, -158, 1)
+  do_job(tab, "Next ring")
+  cast(tab, 2, 15)
+  do_job(tab, "Next ring")
+  do_job(tab, "Next ring")
+  wait(2s)
+  for lengths in [24, 24, 24, 22] { cast(tab, 48, lengths) }
+  pick_first_span(tab)
+  do_job(tab, "Take up")
+  for _ in 0..2 {
+    expect text_of(tab, ".message")
+      == "Took up 2 strands: 0 lengths back, and 2 strands over. {undo_or_wait}"
+    wait(30s)
+  }
+
+  tab.click("Undo")
+  expect tab.count(css(".ring")) == 3 and pieces_in(tab, ".silk.cut_off") == 0
+  expect text_of(tab, ".silk-left") == "0"
+  do_job(tab, "Take up")
+  tab.click("Wait for dusk")
+  expect text_of(tab, ".message") == "The light is going, and here they come."
+}
+
+test "dusk waits if a miss then empties the spool, and leaves her the job to undo" {
+  set_time_limit(120s)
+  tab = open_game()
+  cast(tab, -158, 1)
+  pick_first_span(tab)
+  do_job(tab, "Take up")
+  tab.click("Rework")
+  for lengths in [24, 24, 24, 24, 13] { cast(tab, 48, lengths) }
+  expect text_of(tab, ".message") == undo_or_wait
+  for key in ["r", "z"] { tab.press(key) }
+  expect strands_and_silk(tab) == (2, "0")
+}
