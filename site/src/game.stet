@@ -57,6 +57,10 @@ pub type Game {
   claim every method except [tick, finish_job, undo] { @spool.removed == old @spool.removed }
   // Only sleep brings a new day.
   claim every method except [sleep] { @evening == old @evening and Int(@phase) >= Int(old @phase) }
+  // Only asking, or a tick, ends the afternoon.
+  claim every method except [wait_for_dusk, tick] {
+    old @phase != :afternoon or @phase == :afternoon
+  }
   // A request for dusk is only made by asking, and lasts just until the afternoon ends.
   claim every method except [wait_for_dusk] { old @is_dusk_due or not @is_dusk_due }
   claim every method {
@@ -323,6 +327,11 @@ pub fn Game.tick(edit self) -> List<Event> {
   claim if old @phase == :afternoon {
     has_none = @spool.left == 0 and not any strand in @web.strands { strand.touches(perch) }
     (@phase != :afternoon) == ((old @is_dusk_due or has_none) and @thread is none and @job is none)
+  }
+
+  // Dusk never takes an undo from her unasked, whether the job is an old one or has just ended.
+  claim if old @phase == :afternoon and not old @is_dusk_due and @phase != :afternoon {
+    @spool.removed == old @spool.removed and (not old @has_job_to_undo() or Game.make_fast called)
   }
 
   // A job is done as soon as she gets there, and the spool only changes as one ends.
