@@ -14,7 +14,7 @@ It's a page of HTML and SVG, written in Stet. Stet's pages are experimental, and
 - **Cast** by pointing and clicking, or by dragging and letting go. The further you point, the more silk goes out. The dotted line turns green when the cast would stick in the present wind. A held key's repeat doesn't cast, ask for dusk, do or undo a job, or turn reworking on or off.
 - **Walk** by picking a ring, and cast from there.
 - **Rework** the web by turning on "Rework" and picking a span, which is the silk from a ring to the next ring or to a loose end. "Take up" removes it, and "Tighten" takes out up to two strands. Every four strands put a length back on the spool. "Undo" takes back her last job.
-- **Cover the dotted circles,** where the insects will fly through. Dusk comes when you ask for it, or when the spool is empty and no silk is connected to her perch. Either way, it waits for any thread or job.
+- **Cover the dotted circles,** where the insects will fly through. Dusk comes when you ask for it, or when the spool is empty, no silk is connected to her perch and there's no job to undo. Either way, it waits for any thread or job.
 - A moth is worth 1, a luna moth 3 and a beetle 5. A stay earns stars at 20, 50 and 80.
 
 The sliders and buttons do the same, and so do the keys that "How to play" lists. The browser keeps your best score in each clearing, but not a stay that's under way. It asks before you leave one, though a phone that closes a tab in the background won't.
@@ -83,6 +83,7 @@ The owner has settled these too.
 - The web hangs as it did just before the job, with any silk that has fallen or snapped since. She's on the ring where she did the job, and its span is picked. The wind carries on.
 - The lengths that the job put on the spool come off again, and its strands no longer count toward the next length.
 - Picking, walking, and turning reworking off and on don't lose the chance. Dusk ends it, and so does a new stay.
+- With an empty spool and no silk at her perch, the afternoon goes on so long as there's a job to undo. The line then says "The spool is empty. Undo her last job, or wait for dusk." Dusk that's asked for doesn't wait for an undo, even if it's asked for during the job.
 - It only works while reworking is on, and is ignored while she has a thread or a job. With nothing to undo, the button is disabled.
 
 These always hold.
@@ -90,15 +91,12 @@ These always hold.
 - A job that's undone straight away leaves the same strands, rings, lengths and odd strands as before it, however often that's repeated.
 - After an undo she's connected to her perch, no strand is past the limit, and nothing hangs without an anchor.
 - An undo never gives back what a cast cost, and never removes a thread that she has cast.
+- Dusk never comes unasked while she has a job to undo.
 
 The owner has settled these too.
 
 - A thread that sticks after the job ends the chance, since putting the web back would wipe that thread out.
 - A cast that misses or is lost stays paid for, and leaves her the chance so long as the spool still holds the lengths that the job gave. If it doesn't, undoing would make silk, so the chance is gone.
-
-This one is about to change.
-
-- If a job leaves her with an empty spool and no silk at her perch, dusk still falls at once, so that job can't be undone.
 
 ## The rules, and what's proved
 
@@ -108,7 +106,7 @@ Below, she's *free* when it's afternoon and she has no thread or job. A *knot* i
 |-|-|-|
 | Silk is spent in whole lengths, even on a miss (spool, game) | She can cast just when she's free, reworking is off and she has enough silk. A cast takes exactly its lengths, at once. Only a cast, a night's sleep, a job or an undo changes the spool. | How much of a stuck thread's spare silk is kept. |
 | Silk comes back once a night (spool, game) | After the first and second evenings she gains 10 lengths, and 2 for each point of that evening's supper, up to a full spool. That's the figure that is promised beforehand. | |
-| Dusk waits its turn (game) | When dusk is asked for, it falls at once if she's free, and otherwise as soon as she is. Asking costs her nothing, asking twice is the same as once, and no request carries over to another day or stay. Dusk comes unasked just when she's free, the spool is empty and no silk is at her perch. | That a thread flies on just as it would have. |
+| Dusk waits its turn (game) | When dusk is asked for, it falls at once if she's free, and otherwise as soon as she is. Asking costs her nothing, asking twice is the same as once, and no request carries over to another day or stay. Dusk comes unasked just when she's free, the spool is empty, no silk is at her perch and there's no job to undo. | That a thread flies on just as it would have. |
 | She casts only from a point connected to her perch (strands, spider, game) | Silk always joins the point that she casts from to her perch. A thread sets out from her, floats only while she stands there, and is tied to the first hold that it finds. It only misses after 2.8 seconds. | Its direction, its drift and finding a hold. That she goes home after hunting. |
 | She walks to rings (web, spider, game) | The rings are the anchors and junctions that are connected to her perch. A junction is made just where a thread sticks to silk that has no ring. When she's free she can set out for any ring, and nowhere else, and she keeps to the silk. A tear sends her home just if it cuts off her or her ring. | Her pace, and that she gets there. |
 | A strand snaps when its tension passes the limit (web) | No strand is ever stretched past 12%, to within 0.005%. As the web moves or gains a thread, just the strands that pass that limit snap. A new thread is one chain of strands from her ring to its hold. | How the web moves. |

@@ -27,7 +27,9 @@ pub const dusk_is_due = "Dusk will fall when this thread is down."
 
 pub const dusk_after_job = "Dusk will fall when she has finished."
 
-const spool_is_empty = "The spool is empty. Take up some silk, or wait for dusk."
+const take_up_or_wait = "The spool is empty. Take up some silk, or wait for dusk."
+
+const undo_or_wait = "The spool is empty. Undo her last job, or wait for dusk."
 
 pub fn counted(count: Size, species: Species) -> Text {
   match species {
@@ -49,7 +51,8 @@ pub fn news_of(happenings: [Event]) -> Text? {
 }
 
 // With an empty spool, that's all that is said of her last thread. Other news comes before it.
-pub fn with_empty_spool(news: Str, happenings: [Event]) -> Text {
+pub fn with_empty_spool(news: Str, happenings: [Event], can_only_undo: Bool) -> Text {
+  spool_is_empty = if can_only_undo { undo_or_wait } else { take_up_or_wait }
   if happenings.last() is some(:stuck(_, _) | :missed(_, _)) { return spool_is_empty }
   "{news} {spool_is_empty}"
 }

@@ -149,6 +149,9 @@ pub fn Game.origin(self) -> Point { @web.position(@spider.goal) }
 // Whether the spider is free to walk, to cast or to start a job.
 pub fn Game.is_ready(self) -> Bool { @phase == :afternoon and @thread is none and @job is none }
 
+// Whether she has nothing to cast, and nothing to take up.
+pub fn Game.is_out_of_silk(self) -> Bool { @spool.left == 0 and not @web.has_silk_at(perch) }
+
 pub fn Game.is_over(self) -> Bool { @phase == :night and @evening == last_evening }
 
 pub fn Game.supper(self) -> Size {
@@ -323,10 +326,11 @@ pub fn Game.sleep(edit self) {
 
 pub fn Game.tick(edit self) -> List<Event> {
   // The afternoon ends just when she has no thread or job, and has either asked for dusk or has no
-  // silk left on her spool or at her perch.
+  // silk left on her spool or at her perch, and no job to undo.
   claim if old @phase == :afternoon {
     has_none = @spool.left == 0 and not any strand in @web.strands { strand.touches(perch) }
-    (@phase != :afternoon) == ((old @is_dusk_due or has_none) and @thread is none and @job is none)
+    is_due = old @is_dusk_due or (has_none and not @has_job_to_undo())
+    (@phase != :afternoon) == (is_due and @thread is none and @job is none)
   }
 
   // Dusk never takes an undo from her unasked, whether the job is an old one or has just ended.
@@ -356,8 +360,8 @@ pub fn Game.tick(edit self) -> List<Event> {
   if edit @thread is some(floating) { floating.wait_at(origin) }
   if @spider.has_arrived() { @float_thread(edit events) }
   if @spider.has_arrived() { @finish_job(edit events) }
-  has_no_silk = @spool.left == 0 and not @web.has_silk_at(perch)
-  if @is_ready() and (@is_dusk_due or has_no_silk) { events += @wait_for_dusk() }
+  has_no_move = @is_out_of_silk() and not @has_job_to_undo()
+  if @is_ready() and (@is_dusk_due or has_no_move) { events += @wait_for_dusk() }
   if @phase == :dusk { @hunt(edit events) }
   events
 }

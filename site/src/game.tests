@@ -427,20 +427,43 @@ test "odd strands count toward the next length overnight" {
   }
 }
 
-test "with an empty spool, dusk falls when a tear cuts off the last silk, or she takes it up" {
-  is_torn = each(true, false)
+// Her spool is empty, and one thread leads right from the perch to `x`.
+fn game_with_last_thread(x: F64) -> Game {
   var game = game_with_room()
   for lengths in [24, 24, 14] { expect game.spool.pay_out(lengths) }
-  lay(edit game.web, perch, point(if is_torn { 720.0 } else { 375.0 }, 235.0))
+  lay(edit game.web, perch, point(x, 235.0))
   expect game.tick().is_empty() and game.is_ready()
+  game
+}
 
-  pick_span(edit game, 0)
-  if is_torn {
-    expect tear_at(edit game, 1).last() == :dusk_fell and game.web.has_cut_off_silk()
-  } else {
-    // Three strands don't make a length.
-    expect game.start_job(:take_up).is_empty() and game.tick() is [:reworked(_, _, _), :dusk_fell]
+test "with an empty spool, dusk falls when a tear cuts off the last silk, unless she can undo" {
+  has_job = each(true, false)
+  var game = game_with_last_thread(720.0)
+  if has_job {
+    lay(edit game.web, perch, point(320.0, 290.0))
+    do_job(edit game, 1, :take_up)
   }
+
+  expect (tear_at(edit game, 1).last() == :dusk_fell) != has_job and game.web.has_cut_off_silk()
+  expect game.spool.left == 0 and game.has_job_to_undo() == has_job
+}
+
+test "when she takes up her last silk, dusk only falls if it's asked for" {
+  is_asked = each(true, false)
+  var game = game_with_last_thread(375.0)
+  pick_span(edit game, 0)
+  expect game.start_job(:take_up).is_empty()
+  if is_asked { expect game.wait_for_dusk().is_empty() }
+
+  // Three strands don't make a length.
+  events = game.tick()
+  expect if is_asked {
+    events is [:reworked(_, _, _), :dusk_fell]
+  } else {
+    events is [:reworked(_, _, _)]
+  }
+
+  expect run(edit game, 2).is_empty() and game.has_job_to_undo() != is_asked
 }
 
 test "however soon and however fast a drooping span is tightened, it doesn't snap" (

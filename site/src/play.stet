@@ -98,7 +98,7 @@ fn announce(happenings: [Event]) {
   news = commentary.news_of(happenings) else return
   is_spent = @current.is_ready() and @current.spool.left == 0
   @line = if is_spent {
-    Line { news: commentary.with_empty_spool(news, happenings) }
+    Line { news: commentary.with_empty_spool(news, happenings, @current.is_out_of_silk()) }
   } else {
     Line { news, advice: commentary.advice_after(happenings) }
   }

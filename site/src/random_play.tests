@@ -105,11 +105,18 @@ fn refereed_tick(edit stay: Game) -> List<Event> {
 }
 
 // Returns whether the thread stuck.
-fn make_throw(edit stay: Game, throw: Throw, is_torn: Bool, edit mending: Mending) -> Bool {
+fn make_throw(
+  edit stay: Game,
+  throw: Throw,
+  last: Done?,
+  is_torn: Bool,
+  edit mending: Mending,
+) -> Bool {
   (rings, left) = (stay.web.casting_points(), stay.spool.left)
   was_hers = flood(stay.web, [0])
   ring = rings[Int(throw.ring) % rings.size]
-  expect stay.walk_to(ring) == (left > 0 or stay.web.strands.any(strand => was_hers[strand.to]))
+  has_silk = left > 0 or stay.web.strands.any(strand => was_hers[strand.to])
+  expect stay.walk_to(ring) == (has_silk or last is some(job) and job.lengths == 0)
   beetles = stay.clearing.swarms(stay.evening).last() else panic("each evening has beetles")
   degrees = degrees_of(beetles.center - stay.origin()) + F64(throw.turn) * 1.41
   is_cast = stay.cast(Aim { degrees, lengths: throw.lengths })
@@ -239,7 +246,7 @@ fn undo(edit stay: Game, last: Done?, edit removed: Int, edit mending: Mending) 
   (left, strands, seconds) = (stay.spool.left, copy stay.web.strands, stay.seconds)
   stay.toggle_reworking()
   events = stay.undo()
-  if last is some(job) and stay.phase == :afternoon and job.lengths <= left {
+  if last is some(job) and job.lengths <= left {
     expect events is [:undone(_)] and stay.spool.left == left - job.lengths
     expect stay.web.strands.size == job.silk.strands.size - job.torn
     expect stay.web.strands.all(strand => job.silk.strands.has(strand))
@@ -263,7 +270,9 @@ fn play_stay(place: Clearing, seed: Int, afternoons: [List<Move>], edit mending:
     var last: Done? = none
     for move in moves {
       match move {
-        :throw(throw) => if make_throw(edit stay, throw, is_torn, edit mending) { last = none }
+        :throw(throw) => if make_throw(edit stay, throw, last, is_torn, edit mending) {
+          last = none
+        }
         :rework(at, chore) => rework(edit stay, at, chore, edit removed, edit last, edit mending)
         :undo(pause) => {
           for _ in 0..Int(pause) { _ = refereed_tick(edit stay) }
