@@ -2,7 +2,7 @@
 import test_tabs { BrowserTab, css, wait }
 import ./page_helpers {
   cast, click_at, do_job, launch, open_game, pick_first_span, pieces_in, point_to, points_in,
-  position_of, sit_out_dusk, text_of,
+  position_of, sit_out_dusk, strands_shown, text_of,
 }
 
 with test_tabs
@@ -167,4 +167,26 @@ test "every button shows without scrolling, and a tap on the middle of a span pi
     expect boxes.all(box => box.width >= 44.0 and box.height >= 44.0)
     expect boxes.any(box => box.y + box.height > F64(down) - 20.0)
   }
+}
+
+test "a thread that lands on wood behind a junction is tied to it, so nothing would be cut off" {
+  set_time_limit(120s)
+  tab = open_game()
+  wait(1s * each(0, 3, 7))
+  cast(tab, 124, 9)
+  cast(tab, 180, 2)
+  tab.press("p")
+  wait(2s)
+  cast(tab, -70, 6)
+  expect text_of(tab, ".silk-left") == "93" and tab.count(css(".ring")) == 3
+
+  tab.click("Rework")
+  var strands = 0
+  for _ in 0..4 {
+    tab.click("Next span")
+    strands += pieces_in(tab, ".picked")
+    expect tab.count(css(".caution")) == 0
+  }
+
+  expect strands == strands_shown(tab)
 }
