@@ -104,6 +104,16 @@ fn refereed_tick(edit stay: Game) -> List<Event> {
   events
 }
 
+// The newest knot is where a thread from `origin` has just stuck to wood.
+fn inspect_new_anchor(silk: Web, origin: KnotId, lengths: Lengths) {
+  newest = silk.knots.size - 1
+  for knot in silk.strands.flat_map(strand => [strand.from, strand.to]) {
+    if knot == newest or not is_ring(silk, knot) { continue }
+    expect distance(silk.position(knot), silk.position(newest)) >= 16.0
+      or distance(silk.position(knot), silk.position(origin)) > 44.0 * F64(lengths)
+  }
+}
+
 // Returns whether the thread stuck.
 fn make_throw(
   edit stay: Game,
@@ -127,6 +137,8 @@ fn make_throw(
   while stay.thread is not none and stay.seconds < deadline { events += refereed_tick(edit stay) }
   expect stay.thread is none
   expect stay.spool.left == if is_cast { left - throw.lengths } else { left }
+
+  if events.last() is some(:stuck(_, true)) { inspect_new_anchor(stay.web, ring, throw.lengths) }
 
   has_stuck = events.any(happening => happening is :stuck(_, _))
   if not is_torn or not has_stuck { return has_stuck }

@@ -90,6 +90,16 @@ pub fn is_on_wood(limbs: [Limb], spot: Point) -> Bool {
   limbs.any(wood => wood.is_within(sticking_reach, spot))
 }
 
+// Whether `knot` has a ring that one at the tip would overlap, and the thread could be tied there.
+// A ring is drawn 16 across, and a length of 40 can stretch by a tenth.
+spec fn Thread.could_share(self, origin: Point, silk: Web, knot: KnotId) -> Bool {
+  knot < silk.knots.size
+    and silk.knots[knot].role != :bend
+    and silk.has_silk_at(knot)
+    and distance(@tip, silk.position(knot)) < 16.0
+    and distance(origin, silk.position(knot)) <= 40.0 * F64(@lengths) * 1.1
+}
+
 // What the tip has stuck to, if anything.
 pub fn Thread.feel_for_hold(edit self, origin: Point, limbs: [Limb], silk: Web) -> Hold? {
   claim @lengths == old @lengths
@@ -97,13 +107,20 @@ pub fn Thread.feel_for_hold(edit self, origin: Point, limbs: [Limb], silk: Web) 
   claim if result is some(:twig(spot)) { not silk.bounds.excludes(spot) }
   claim if result is some(:silk(knot)) { silk.has_silk_at(knot) }
 
-  // Threads that look joined on wood are joined. A ring is drawn 16 across, and a new one never
-  // overlaps one that the thread was long enough to be tied to.
-  claim if result is some(:twig(spot)) {
-    not any anchor in silk.anchors {
-      silk.has_silk_at(anchor)
-        and distance(spot, silk.position(anchor)) < 16.0
-        and distance(origin, silk.position(anchor)) <= 40.0 * F64(@lengths)
+  // Threads that look joined on wood are joined: a new ring never overlaps one that the thread
+  // could have been tied to.
+  claim if result is some(:twig(_)) {
+    not any ring in 0..silk.knots.size { @could_share(origin, silk, ring) }
+  }
+
+  // Nor does it slip past such a ring. It's tied to the one that's nearest to its tip.
+  claim if is_on_wood(limbs, @tip) and distance(origin, @tip) >= 30.0 {
+    every ring in 0..silk.knots.size {
+      if @could_share(origin, silk, ring) {
+        result is some(:silk(tied))
+          and @could_share(origin, silk, tied)
+          and distance(@tip, silk.position(tied)) <= distance(@tip, silk.position(ring))
+      }
     }
   }
 
