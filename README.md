@@ -27,7 +27,7 @@ The owner has settled these.
 - "Connected to the perch" means by silk. The spider doesn't walk on bark, and can't eat a catch that's cut off. If she's cut off herself, she goes back to the perch.
 - She casts from the perch or from where a thread has stuck, even if that thread has since gone. A cast that's made while she's walking is paid for at once, and sets out when she gets there. It's lost if a tear sends her home from that ring.
 - Only a thread's tip is sticky, and not within three quarters of a length of her. Until it has reached open air, it slips past silk that's within 30° of its course.
-- A thread that lands on wood shares any ring that its own would overlap, if it can stretch that far.
+- A thread that lands on wood shares any ring that its own would overlap, whether an anchor's or a junction's, if it can stretch that far. Of several, it takes the one nearest its tip. A ring that's cut off counts too, and rings that only sway together later stay apart.
 - When a thread sticks with silk to spare, at least half of that is lost in the knot, and the rest sags.
 - A thread is a chain of strands, two to a length, and each snaps by itself.
 - A snap frees the fighting beetle that's nearest along the silk, unless there's an anchor between them.
@@ -111,7 +111,7 @@ Below, she's *free* when it's afternoon and she has no thread or job. A *knot* i
 | She walks to rings (web, spider, game) | The rings are the anchors and junctions that are connected to her perch. A junction is made just where a thread sticks to silk that has no ring. When she's free she can set out for any ring, and nowhere else, and she keeps to the silk. A tear sends her home just if it cuts off her or her ring. | Her pace, and that she gets there. |
 | A strand snaps when its tension passes the limit (web) | No strand is ever stretched past 12%, to within 0.005%. As the web moves or gains a thread, just the strands that pass that limit snap. A new thread is one chain of strands from her ring to its hold. | How the web moves. |
 | A piece without an anchor falls (strands, springs, web, dusk, game) | Every strand is connected to an anchor. After a snap, just the silk that's left without one falls, and no catch is left in the air. Anchors are on wood, and never move or come loose. | Whether a spot is on wood. |
-| A thread that lands on wood shares a ring that its own would overlap (thread) | A new anchor's ring never overlaps that of an anchor with silk, if the thread could reach it. This doesn't cover a junction's ring, and there the rule is broken: see REVIEWS.md. | That the thread is then tied to the old ring. |
+| A thread that lands on wood shares a ring that its own would overlap (thread, game) | A thread never makes a ring on wood that overlaps an anchor's or a junction's, if that one has silk and the thread could reach it by stretching a tenth. It's tied to the one of those that's nearest its tip. | Whether a spot is on wood. That the thread stays whole. |
 | The web stays in sight (geometry, springs, web, thread, spider, game) | Every knot stays at least 9.5 units inside the picture, so all of the web and its rings show. She never leaves the picture. The floor isn't an anchor. | How silk lies on the floor, and that a tip can stick to it there. That the edges affect nothing else. |
 | Picking costs nothing (span, game) | Reworking is only on in the afternoon, and is off in a new stay. Turning it on or off, and picking, change nothing else. What's picked is connected to her perch. The warning lists just the silk that would fall or be cut off. | Which span is nearest or next, and that a pick outlasts a tightening or a tear elsewhere. |
 | Reworking never makes silk (spool, game) | The silk in the web, in the air and removed by her is never more than she paid for. Every fourth strand that her jobs remove puts a length on the spool, if it fits. That count starts at 0 and is kept overnight, and it leaves out silk that falls and jobs that are undone. | |

@@ -86,6 +86,19 @@ test "a thread that lands on the perch's ring is a second way home" {
   expect at_home == [perch] and game.web.strands.count(strand => strand.touches(perch)) == 2
 }
 
+test "whatever the wind, a thread that lands on wood behind a junction is tied to it" {
+  var game = Game(:hazel, 1)
+  _ = run(edit game, each(0..30))
+  for (degrees, lengths) in [(124.0, 9), (180.0, 2)] {
+    expect game.cast(Aim { degrees, lengths })
+    _ = run(edit game, 4)
+  }
+
+  expect game.walk_to(game.web.anchors[1]) and game.cast(Aim { degrees: -70.0, lengths: 6 })
+  _ = run(edit game, 4)
+  expect game.web.casting_points().size == 3 and span.all_in(game.web).size == 4
+}
+
 test "dusk falls when the spool is empty, but not until the last thread is down" {
   var game = Game(:hazel, 1)
   for _ in 0..5 {

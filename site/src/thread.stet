@@ -127,7 +127,7 @@ pub fn Thread.feel_for_hold(edit self, origin: Point, limbs: [Limb], silk: Web) 
   @is_in_the_open = @is_in_the_open or silk.strand_near(@tip, open_air) is none
   if distance(origin, @tip) < clearance { return none }
   if is_on_wood(limbs, @tip) {
-    if @anchor_at_tip(origin, silk) is some(anchor) { return :silk(anchor) }
+    if @ring_at_tip(origin, silk) is some(ring) { return :silk(ring) }
     if not silk.bounds.excludes(@tip) { return :twig(@tip) }
   }
 
@@ -141,15 +141,31 @@ pub fn Thread.feel_for_hold(edit self, origin: Point, limbs: [Limb], silk: Web) 
   if @can_span(origin, silk.position(knot)) { :silk(knot) } else { none }
 }
 
-fn Thread.anchor_at_tip(self, origin: Point, silk: Web) -> KnotId? {
-  silk.anchors
-    .filter(anchor => {
-      spot = silk.position(anchor)
-      distance(@tip, spot) < 2.0 * ring_radius
-        and silk.has_silk_at(anchor)
-        and @can_span(origin, spot)
-    })
-    .min_by(anchor => distance(@tip, silk.position(anchor)))
+// A ring that's cut off counts too, since it shows again once it's won back.
+fn Thread.ring_at_tip(self, origin: Point, silk: Web) -> KnotId? {
+  var nearest: KnotId? = none, least_gap = 2.0 * ring_radius
+  for id, knot in silk.knots {
+    invariant if nearest is some(ring) {
+      @could_share(origin, silk, ring) and least_gap == distance(@tip, silk.position(ring))
+    } else {
+      least_gap == 16.0
+    }
+
+    invariant every ring in 0..id {
+      if @could_share(origin, silk, ring) { least_gap <= distance(@tip, silk.position(ring)) }
+    }
+
+    gap = distance(@tip, knot.position)
+    if gap < least_gap
+        and not silk.is_bend(id)
+        and silk.has_silk_at(id)
+        and @can_span(origin, knot.position) {
+      nearest = id
+      least_gap = gap
+    }
+  }
+
+  nearest
 }
 
 fn Thread.is_crossing(self, from: Point, to: Point) -> Bool {

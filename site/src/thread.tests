@@ -1,6 +1,6 @@
 import random
 import ./geometry { zero }
-import ./web_helpers { bridge, floor_at, lay, one_thread }
+import ./web_helpers { bridge, floor_at, lay, one_thread, tie }
 
 const post = Limb(2.0, [(300.0, -400.0), (300.0, 400.0)], tip_radius: 2.0)
 
@@ -193,6 +193,20 @@ test "a thread shares a ring on wood only if theirs would overlap, and it can st
     silk = one_thread(point(x, 42.0), point(x, 142.0))
     hold = land(Aim { degrees: -90.0, lengths }, [bough], silk)
     expect if is_shared { hold == some(:silk(0)) } else { hold is some(:twig(_)) }
+  }
+}
+
+test "on wood, a thread takes the ring that's nearest its tip, be it an anchor or a junction" {
+  // Knot 0 is an anchor at (0, 0), and knot 1 is a junction at (20, 0). Knot 2 is only a bend.
+  var silk = bridge(20)
+  tie(edit silk, 0, 1, 1)
+  bough = Limb(20.0, [(-100.0, 0.0), (100.0, 0.0)], tip_radius: 20.0)
+  for (x, lengths, ring) in [
+    (9.0, 3, some(0)), (11.0, 3, some(1)), (35.0, 3, some(1)), (37.0, 3, none), (11.0, 2, none),
+  ] {
+    var thread = Thread { lengths, tip: point(x, -1.0), velocity: zero }
+    hold = thread.feel_for_hold(point(x, -89.0), [bough], silk)
+    expect hold == if ring is some(knot) { Hold.silk(knot) } else { Hold.twig(thread.tip) }
   }
 }
 
