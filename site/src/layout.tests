@@ -1,0 +1,52 @@
+// In the afternoon, all that it takes to play shows together, without scrolling.
+import test_tabs { BoundingBox, BrowserTab, css, wait }
+import ./page_helpers { cast, do_job, open_game, pick_first_span }
+
+with test_tabs
+
+fn expect_all_in_view(tab: BrowserTab, width: Int, height: Int) {
+  tab.resize(width, height)
+  picture = tab.bounding_box(css(".board"))
+  expect (picture.width / picture.height).is_near(1100.0 / 660.0, 0.01)
+  expect picture.width >= F64(width) / 2.0
+
+  parts = tab.bounding_boxes(
+    css(".board, h1, .gauges > div, .message, .summary > *, button, fieldset label")
+  )
+
+  for place, part in parts {
+    expect part.x >= 0.0 and part.x + part.width <= F64(width)
+    expect part.y >= 0.0 and part.y + part.height <= F64(height)
+    expect not parts[..place].any(other => other.overlaps(part))
+  }
+
+  expect tab.bounding_box(css("main")).height <= F64(height)
+  for box in ["html", "fieldset", "header", ".gauges"] {
+    expect not tab.overflows_horizontally(css(box))
+  }
+}
+
+// She's reworking, and the picked span has a warning.
+fn pick_with_warning(tab: BrowserTab) {
+  cast(tab, 2, 14)
+  do_job(tab, "Next ring")
+  cast(tab, 90, 4)
+  pick_first_span(tab)
+  expect tab.is_visible(css(".caution"))
+}
+
+test "a phone on its side shows the picture, the silk, the line and the controls together" {
+  set_time_limit(120s)
+  (width, height) = each((800, 390), (667, 375))
+  tab = open_game()
+  expect_all_in_view(tab, width, height)
+  for label in ["Aim", "Pay out", "Cast", "Next ring", "Rework", "Wait for dusk"] {
+    expect tab.is_visible(label)
+  }
+
+  pick_with_warning(tab)
+  expect_all_in_view(tab, width, height)
+  for label in ["Rework", "Next span", "Take up", "Tighten", "Undo"] {
+    expect tab.is_visible(label)
+  }
+}
