@@ -1,6 +1,6 @@
 // In the afternoon, all that it takes to play shows together, without scrolling.
-import test_tabs { BoundingBox, BrowserTab, css, wait }
-import ./page_helpers { cast, do_job, open_game, pick_first_span }
+import test_tabs { BrowserTab, css }
+import ./page_helpers { cast, do_job, open_game, pick_first_span, text_of }
 
 with test_tabs
 
@@ -48,5 +48,32 @@ test "a phone on its side shows the picture, the silk, the line and the controls
   expect_all_in_view(tab, width, height)
   for label in ["Rework", "Next span", "Take up", "Tighten", "Undo"] {
     expect tab.is_visible(label)
+  }
+}
+
+test "it all shows in any window from a small phone's up, even with a long line and a warning" {
+  set_time_limit(300s)
+  tab = open_game()
+  pick_with_warning(tab)
+  tab.press("r")
+  do_job(tab, "Next ring")
+  do_job(tab, "Next ring")
+  for lengths in [24, 24, 24, 20] { cast(tab, 48, lengths) }
+  pick_first_span(tab)
+  do_job(tab, "Tighten")
+  expect text_of(tab, ".message").size > 110 and tab.is_visible(css(".caution"))
+
+  for _ in 0..2 {
+    for width in [568, 640, 740, 844, 932] {
+      for height in [320, 360, 430, 560, 600] {
+        if height < width { expect_all_in_view(tab, width, height) }
+      }
+    }
+
+    for (width, height) in [(390, 800), (360, 640), (768, 1024), (1024, 768), (1280, 800)] {
+      expect_all_in_view(tab, width, height)
+    }
+
+    tab.press("r")
   }
 }
