@@ -45,6 +45,11 @@ This always holds.
 
 - A click never spends silk except on the cast that the picture showed, and a double click never casts twice.
 
+## Small windows
+
+- In the afternoon, the whole picture, the silk that's left, the line and the controls show together without scrolling. The picture keeps its shape, and nothing covers it.
+- On a phone on its side, the line is under the picture, and the figures and the controls are beside it. The picture has at least half of the window's width, unless the window is about three times as wide as it's high. The evening's count goes above the controls, and may need scrolling.
+
 ## The edges, and waiting for dusk
 
 - A tip only sticks where its whole ring would be in the picture. Elsewhere it floats on, and may drift back in. A ring on silk goes on a knot, so a tip that has dipped just under the floor still sticks to the silk on it.
@@ -74,7 +79,7 @@ The owner has settled these too.
 - Whether a span has a strand to spare is asked twice: at once, so that she doesn't walk for nothing, and again when she gets there.
 - A pick ends when reworking is turned off, when a click is near no span, and when the span is taken up, broken, cut off or divided by a new junction. Picking another span, or turning reworking off, doesn't stop a job.
 - While reworking is on, its buttons take the sliders' place. "Next ring" and its keys still walk.
-- The evening's count goes beside the picture in a wide window, where the picture moves over and may shrink a little, and under it in a narrow one.
+- The evening's count goes beside the picture in a wide window, where the picture moves over and may shrink a little, and under it in a narrow one that isn't a phone on its side.
 - When the spool is empty no forecast shows, and news of a job or a tear comes before the line's sentence about the spool. What a job brought is still said if dusk falls as it ends.
 
 ## Undoing a job
@@ -125,15 +130,15 @@ Several rules share these gaps.
 
 - **The steps are proved one at a time.** Many times a second, the game moves the web, the spider, her thread and the insects. How those steps are put together is only partly proved. So it's only tested that nothing else loses her a thread or a job, sends her home, or brings night while there's a catch to eat.
 - **What counts as a span is only tested.** That includes its being whole, whether it has a loose end, and that none is missed. The proofs take the code's word for these.
-- **The page is only tested.** No proof says what it draws or says, or what a press asks the game to do. That covers the forecast, the figures, the line under the picture, the stars and the records.
+- **The page is only tested.** No proof says what it draws or says, or what a press asks the game to do. That covers clicks and double clicks, the layout, the forecast, the figures, the line under the picture, the stars and the records.
 - **That positions stay numbers is only tested.** One that wasn't a number wouldn't count as past the limit, or as outside the picture.
 - **No proof rules out a panic or an endless loop.** Some also assume that the helpers that their claims call, such as looking up a knot, return.
 
 **Checked on every call,** with a panic if it fails: that tightening stretches no strand past the limit, that a clearing's perch is in the picture, that a route can take its next step, that a span's nearest knot is a ring, and any index or sum that the compiler can't show to be safe.
 
-**The tests** compare a slack thread with a catenary, and its breaking load with one worked out by hand. They play random throws, jobs and undos through all three evenings, on torn webs too, under a referee that works out the rules for itself (random_play.tests). A robot plays each clearing as a rough check of its difficulty.
+**The tests** compare a slack thread with a catenary, and its breaking load with one worked out by hand. They play random throws, jobs and undos through all three evenings, on torn webs too, under a referee that works out the rules for itself (random_play.tests). On the page, they check each click against the picture after random moves, keys and waits (clicking.tests), and measure the layout in windows from 568 by 320 up (layout.tests). A robot plays each clearing as a rough check of its difficulty.
 
-**Neither proved nor tested:** the scenery was only looked at, and nobody has listened to the sound.
+**Neither proved nor tested:** the scenery was only looked at, nobody has listened to the sound, and no pen has been tried.
 
 ## The code
 

@@ -24,3 +24,16 @@ button[aria-pressed="true"] { background: var(--lit); color: #0d141e; }
   button { height: 100%; min-height: 2.75rem; font-size: 1rem; }
   input { height: 2.75rem; }
 }
+
+/* On a phone on its side, they fill what's left beside the picture. */
+@media (max-height: 36rem) and (orientation: landscape) {
+  fieldset { grid-area: controls; display: grid; grid-template: minmax(5.5rem, 1fr) minmax(5rem, 1fr) / minmax(0, 1fr); gap: 0.4rem; max-height: 18rem; }
+  .sliders, .jobs, .buttons { align-self: stretch; }
+  .sliders { gap: 0.75rem; }
+  .jobs { display: grid; grid-template: 2.25rem 1fr / repeat(4, 1fr); gap: 0.4rem; }
+  .jobs button { padding-inline: 0.2rem; white-space: normal; }
+  .jobs :global(.summary) { grid-column: 1 / -1; text-align: center; }
+  .buttons { display: grid; grid-template-columns: 1fr 1fr; gap: 0.4rem; }
+  button { height: 100%; padding-inline: 0.45rem; }
+  input { height: 2.75rem; }
+}

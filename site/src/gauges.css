@@ -28,3 +28,12 @@ dd {
 .wind { width: 5rem; }
 .vane { display: flex; color: var(--gold); }
 .supper { color: var(--gold); }
+
+/* On a phone on its side, they share a narrow column with the controls. */
+@media (max-height: 36rem) and (orientation: landscape) {
+  dl { gap: 0.4rem; }
+  dt { letter-spacing: 0.04em; }
+  dd { font-size: 1rem; }
+  .spool { width: 2rem; }
+  .wind { width: 4.25rem; }
+}

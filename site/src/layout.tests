@@ -1,6 +1,6 @@
 // In the afternoon, all that it takes to play shows together, without scrolling.
 import test_tabs { BrowserTab, css }
-import ./page_helpers { cast, do_job, open_game, pick_first_span, text_of }
+import ./page_helpers { cast, do_job, open_game, pick_first_span, sit_out_dusk, text_of }
 
 with test_tabs
 
@@ -76,4 +76,15 @@ test "it all shows in any window from a small phone's up, even with a long line 
 
     tab.press("r")
   }
+}
+
+test "on a phone on its side the count covers none of the picture, and the next day all shows" {
+  set_time_limit(120s)
+  tab = open_game()
+  tab.resize(667, 375)
+  sit_out_dusk(tab)
+  expect not tab.bounding_box(css(".report")).overlaps(tab.bounding_box(css(".board")))
+  expect not tab.overflows_horizontally(css("html"))
+  tab.click("Next day")
+  expect_all_in_view(tab, 667, 375)
 }
