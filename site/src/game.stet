@@ -443,6 +443,13 @@ fn Game.float_thread(edit self, edit events: List<Event>) {
     identical(some(drifting), old @thread) and identical(origin, old @spider.position)
   }
 
+  // It feels for the rings that are there now, from where she's standing.
+  claim before Thread.feel_for_hold(_, origin, limbs, silk) {
+    identical(origin, old @spider.position)
+      and identical(limbs, (old @clearing).limbs())
+      and identical(silk, old @web)
+  }
+
   // It's tied to the first hold that it finds, and is only lost once it has floated for 2.8
   // seconds.
   claim after Thread.feel_for_hold(_, _, _, _) returned some(hold) {
