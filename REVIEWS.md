@@ -1,5 +1,7 @@
 # Reviews
 
+The bugs below have since been fixed, and the owner has answered the questions. README has the rules as they stand.
+
 ## 2027-01-08, a second look, mostly at the pointer
 
 Two bugs were found, and each spends silk that the player didn't mean to spend. Both were seen on the built page in Chromium, at 1280 by 800 unless a phone is named. The bug and the questions in the review below are still open.
