@@ -38,6 +38,7 @@ The owner has settled these.
 
 - A click does what the picture shows at that moment, also after keys have changed the aim. It walks to the lit ring for free, or else makes the dotted line's cast. If neither shows, as when a tear has cut off the lit ring, it does nothing.
 - The picture doesn't follow a pointer that's at rest. So a lit ring stays lit as it sways away, and after it has been clicked. Moving the pointer or changing the aim puts it out, and so do C, R and Escape.
+- C casts the aim that the sliders show, even while a ring is lit and no dotted line shows.
 - A mouse that slips by less than 4 pixels while its button is down has clicked, and not dragged. A finger or a pen aims where it lands.
 - The second half of a double click or tap doesn't cast, on the picture or on "Cast". That's a press within half a second of the last, and within 24 pixels of it or on "Cast" again. The other buttons take both halves.
 
