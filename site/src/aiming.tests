@@ -1,5 +1,7 @@
 import test_tabs { css, wait }
-import ./page_helpers { click_at, open_game, pieces_in, point_to, position_of, text_of }
+import ./page_helpers {
+  click_at, far_ring, open_game, pieces_in, point_to, position_of, silk_left, text_of,
+}
 
 with test_tabs
 
@@ -11,14 +13,14 @@ test "the forecast shows what a click will cost, and a miss costs it all the sam
   expect text_of(tab, ".forecast text") == "5" and pieces_in(tab, ".beads") == 5
 
   click_at(tab, 500.0, 235.0)
-  expect text_of(tab, ".silk-left") == "105" and tab.count(css(".floating")) == 1
+  expect silk_left(tab) == 105 and tab.count(css(".floating")) == 1
 
   // A second click, while the thread is in the air, is free.
   click_at(tab, 500.0, 235.0)
   wait(4s)
   expect text_of(tab, ".message") == "Missed. The wind took 5 lengths of silk."
   expect tab.count(css(".lost")) == 1
-  expect text_of(tab, ".silk-left") == "105" and pieces_in(tab, ".silk.easy") == 0
+  expect silk_left(tab) == 105 and pieces_in(tab, ".silk.easy") == 0
 }
 
 test "a click on a ring walks there, and a drag from one walks and casts" {
@@ -27,10 +29,10 @@ test "a click on a ring walks there, and a drag from one walks and casts" {
   wait(3s)
   expect pieces_in(tab, ".silk.easy") == 27 and tab.count(css(".ring")) == 2
 
-  far = position_of(tab, ".ring + .ring")
+  far = far_ring(tab)
   click_at(tab, far.x + 5.0, far.y)
   wait(2s)
-  expect position_of(tab, ".spider") == far and text_of(tab, ".silk-left") == "96"
+  expect position_of(tab, ".spider") == far and silk_left(tab) == 96
 
   point_to(tab, 320.0, 235.0)
   tab.pointer_down()
@@ -38,7 +40,7 @@ test "a click on a ring walks there, and a drag from one walks and casts" {
   tab.pointer_up()
   wait(3s)
   expect position_of(tab, ".spider") == point(320.0, 235.0)
-  expect text_of(tab, ".silk-left") == "91" and tab.count(css(".ring")) == 3
+  expect silk_left(tab) == 91 and tab.count(css(".ring")) == 3
 }
 
 test "a cast is called off by Escape, or by letting go on the spider or outside the picture" {
@@ -53,7 +55,7 @@ test "a cast is called off by Escape, or by letting go on the spider or outside 
     }
 
     tab.pointer_up()
-    expect text_of(tab, ".silk-left") == "110"
+    expect silk_left(tab) == 110
   }
 }
 
@@ -65,7 +67,7 @@ test "an interrupted touch costs nothing, and a second finger doesn't take over 
   tab.finger_down(css(".board"), near.x, near.y)
   tab.finger_down(css(".board"), far.x, far.y, finger: 2)
   tab.finger_up(finger: 2)
-  expect text_of(tab, ".silk-left") == "110"
+  expect silk_left(tab) == 110
   tab.finger_up()
-  expect text_of(tab, ".silk-left") == "107"
+  expect silk_left(tab) == 107
 }

@@ -1,6 +1,8 @@
 // "Wait for dusk" while a thread is out, as the page shows it.
-import test_tabs { BrowserTab, becomes_true, css, wait }
-import ./page_helpers { cast, launch, open_game, position_of, text_of }
+import test_tabs { BrowserTab, css, wait }
+import ./page_helpers {
+  cast, choose_clearing, launch, open_game, position_of, silk_left, text_of, wait_for_count,
+}
 
 with test_tabs
 
@@ -18,10 +20,10 @@ test "dusk that's asked for while a thread floats falls once it has stuck, and o
   expect text_of(tab, ".message") == promise and is_afternoon(tab)
 
   wait(2s)
-  expect tab.count(css(".ring")) == 2 and text_of(tab, ".silk-left") == "96"
+  expect tab.count(css(".ring")) == 2 and silk_left(tab) == 96
   expect text_of(tab, ".message") == dusk_falls and not is_afternoon(tab)
 
-  expect becomes_true(40s, () => tab.count(css(".report")) == 1)
+  wait_for_count(tab)
   tab.click("Next day")
   wait(30s)
   expect is_afternoon(tab) and text_of(tab, ".evening") == "2 of 3"
@@ -37,7 +39,7 @@ test "a second request changes nothing, and a cast while the thread is out isn't
   }
 
   wait(3s)
-  expect text_of(tab, ".silk-left") == "86" and tab.count(css(".lost")) == 1
+  expect silk_left(tab) == 86 and tab.count(css(".lost")) == 1
   expect text_of(tab, ".message") == dusk_falls and not is_afternoon(tab)
 }
 
@@ -55,7 +57,7 @@ test "dusk waits for a thread that's waiting for her to reach its ring" {
     wait(100ms)
   }
 
-  expect position_of(tab, ".spider").x > 750.0 and text_of(tab, ".silk-left") == "93"
+  expect position_of(tab, ".spider").x > 750.0 and silk_left(tab) == 93
   expect text_of(tab, ".message") == dusk_falls and not is_afternoon(tab)
 }
 
@@ -64,14 +66,13 @@ test "a request for dusk doesn't follow her to a new stay" {
   launch(tab, 48, 24)
   tab.click("Wait for dusk")
   expect text_of(tab, ".message") == promise
-  tab.click("Clearings")
-  tab.click("Birch Ride")
+  choose_clearing(tab, "Birch Ride")
   expect text_of(tab, ".message") != promise
 
   cast(tab, 90, 5)
   wait(6s)
   expect is_afternoon(tab) and text_of(tab, ".evening") == "1 of 3"
-  expect text_of(tab, ".silk-left") == "115"
+  expect silk_left(tab) == 115
 }
 
 test "her last thread promises dusk only if it's asked for, and then there's still just one" {
@@ -84,17 +85,17 @@ test "her last thread promises dusk only if it's asked for, and then there's sti
   tab.press_in("Pay out", "shift+d")
   expect text_of(tab, ".message") == promise
 
-  expect becomes_true(40s, () => tab.count(css(".report")) == 1)
+  wait_for_count(tab)
   tab.click("Next day")
   wait(2s)
-  expect is_afternoon(tab) and text_of(tab, ".silk-left") == "10"
+  expect is_afternoon(tab) and silk_left(tab) == 10
 }
 
 test "Shift+D that's held down is one request, and doesn't end the next day too" {
   set_time_limit(120s)
   tab = open_game()
   for key in ["shift", "d"] { tab.key_down(key) }
-  expect becomes_true(40s, () => tab.count(css(".report")) == 1)
+  wait_for_count(tab)
   tab.click("Next day")
   tab.key_repeat("d")
   expect is_afternoon(tab) and text_of(tab, ".evening") == "2 of 3"

@@ -1,6 +1,9 @@
-import test_tabs { css, open_blank_tab, role, wait }
+import test_tabs { css, role, wait }
 import ./geometry { point }
-import ./page_helpers { cast, numbers_in, open_game, pieces_in, position_of, sit_out_dusk, text_of }
+import ./page_helpers {
+  cast, choose_clearing, numbers_in, open_game, pieces_in, position_of, silk_left, sit_out_dusk,
+  text_of,
+}
 
 with test_tabs
 
@@ -10,13 +13,12 @@ test "closing the chooser keeps the web, and choosing a clearing in mid-dusk sta
   tab.click("Clearings")
   tab.press("c")
   tab.click("Stay here")
-  expect text_of(tab, ".silk-left") == "96" and pieces_in(tab, ".silk.easy") == 27
+  expect silk_left(tab) == 96 and pieces_in(tab, ".silk.easy") == 27
 
   tab.click("Wait for dusk")
   wait(4s)
-  tab.click("Clearings")
-  tab.click("Birch Ride")
-  expect text_of(tab, ".silk-left") == "120" and pieces_in(tab, ".silk.easy") == 0
+  choose_clearing(tab, "Birch Ride")
+  expect silk_left(tab) == 120 and pieces_in(tab, ".silk.easy") == 0
   expect tab.count(css(".visitor")) == 0 and position_of(tab, ".spider") == point(260.0, 150.0)
   expect text_of(tab, ".wind") == "Fresh"
 }
@@ -46,8 +48,7 @@ test "a finished stay is recorded if it's the best so far, and the record outlas
 test "a stay is only recorded once it's over, and only for its own clearing" {
   set_time_limit(180s)
   tab = open_game()
-  tab.click("Clearings")
-  tab.click("Birch Ride")
+  choose_clearing(tab, "Birch Ride")
   for evening in 1..=3 {
     sit_out_dusk(tab)
     tab.click("Clearings")

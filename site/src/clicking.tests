@@ -3,28 +3,18 @@ import random
 import test_tabs { BrowserTab, becomes_true, css, wait }
 import ./geometry { Point, degrees_of, distance }
 import ./page_helpers {
-  cast, click_at, numbers_in, open_game, point_to, points_in, position_of, text_of,
+  cast, choose_clearing, click, click_at, far_ring, numbers_in, open_game, point_to, points_in,
+  position_of, ring_at, silk_left, text_of,
 }
 
 with test_tabs
 
-fn silk_left(tab: BrowserTab) -> Int { numbers_in(tab, ".silk-left")[0] }
-
 fn lit_ring(tab: BrowserTab) -> Int? {
-  for place in 1..=tab.count(css(".ring")) {
-    if tab.count(css(".ready :nth-child({place} of .ring).hovered")) == 1 { return place }
+  for place in 0..tab.count(css(".ring")) {
+    if tab.count(css(".ready :nth-child({place + 1} of .ring).hovered")) == 1 { return place }
   }
 
   none
-}
-
-fn ring_at(tab: BrowserTab, place: Int) -> Point {
-  position_of(tab, ":nth-child({place} of .ring)")
-}
-
-fn click(tab: BrowserTab) {
-  tab.pointer_down()
-  tab.pointer_up()
 }
 
 type Outcome = walked | cast | nothing
@@ -77,8 +67,7 @@ test "after keys have changed the lengths, a click spends those" {
 // The second ring is a junction, which sways a long way.
 fn open_swaying_web(pause: Duration) -> BrowserTab {
   tab = open_game()
-  tab.click("Clearings")
-  tab.click("Pine Ridge")
+  choose_clearing(tab, "Pine Ridge")
   wait(pause)
   cast(tab, 20, 24)
   cast(tab, -10, 10)
@@ -89,7 +78,7 @@ fn open_swaying_web(pause: Duration) -> BrowserTab {
 test "a click walks to a lit ring that has swayed away, and casts from it as shown" {
   set_time_limit(120s)
   tab = open_swaying_web(1s * each(0, 3, 6, 9))
-  junction = ring_at(tab, 2)
+  junction = ring_at(tab, 1)
   point_to(tab, junction.x, junction.y)
   wait(1.5s)
   expect click_as_shown(tab) == :walked and silk_left(tab) == 76
@@ -102,7 +91,7 @@ test "a click walks to a lit ring that has swayed away, and casts from it as sho
 test "a ring that has been clicked stays lit, and a second click there doesn't cast" {
   tab = open_game()
   cast(tab, 2, 14)
-  far = ring_at(tab, 2)
+  far = far_ring(tab)
   click_at(tab, far.x, far.y)
   wait(3s)
   expect tab.count(css(".forecast")) == 0
@@ -138,7 +127,7 @@ fn fidget(tab: BrowserTab, edit rng: random.Rng) {
   match rng.below(10) {
     0 => point_to(tab, 20.0 + 1060.0 * rng.float(), 20.0 + 620.0 * rng.float())
     1..=4 => {
-      ring = ring_at(tab, 1 + rng.below(tab.count(css(".ring"))))
+      ring = ring_at(tab, rng.below(tab.count(css(".ring"))))
       point_to(tab, ring.x, ring.y)
     }
     5 | 6 => tab.press(["left", "right", "up", "down"][rng.below(4)])

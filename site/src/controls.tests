@@ -1,6 +1,8 @@
 import test_tabs { css, wait }
 import ./geometry { point }
-import ./page_helpers { cast, open_game, pieces_in, position_of, text_of }
+import ./page_helpers {
+  cast, choose_clearing, far_ring, open_game, pieces_in, position_of, ring_at, silk_left, text_of,
+}
 
 with test_tabs
 
@@ -12,11 +14,11 @@ test "the keys aim, cast and walk" {
   tab.press("c")
   tab.press("c")
   wait(4s)
-  expect text_of(tab, ".silk-left") == "95" and pieces_in(tab, ".silk.easy") == 27
+  expect silk_left(tab) == 95 and pieces_in(tab, ".silk.easy") == 27
 
   tab.press("n")
   wait(2s)
-  expect position_of(tab, ".spider") == position_of(tab, ".ring + .ring")
+  expect position_of(tab, ".spider") == far_ring(tab)
   tab.press("p")
   wait(2s)
   expect position_of(tab, ".spider") == point(320.0, 235.0)
@@ -29,7 +31,7 @@ test "with three rings, next and previous go opposite ways round" {
   tab.focus("Cast")
   tab.press("p")
   wait(2s)
-  expect position_of(tab, ".spider") == position_of(tab, ".ring + .ring + .ring")
+  expect tab.count(css(".ring")) == 3 and position_of(tab, ".spider") == ring_at(tab, 2)
   tab.press("n")
   wait(2s)
   expect position_of(tab, ".spider") == point(320.0, 235.0)
@@ -54,12 +56,12 @@ test "an arrow key on one slider leaves the other alone" {
 test "she can't pay out more than she has, and the last length brings dusk" {
   tab = open_game()
   for _ in 0..4 { cast(tab, 48, 24) }
-  expect text_of(tab, ".silk-left") == "14" and text_of(tab, ".lengths") == "14 lengths"
+  expect silk_left(tab) == 14 and text_of(tab, ".lengths") == "14 lengths"
   expect tab.value("Pay out") == "14"
 
   tab.click("Cast")
   wait(3s)
-  expect text_of(tab, ".silk-left") == "0" and tab.is_disabled("Cast")
+  expect silk_left(tab) == 0 and tab.is_disabled("Cast")
   expect text_of(tab, ".message") == "The light is going, and here they come."
 }
 
@@ -78,7 +80,7 @@ test "holding C casts one thread" {
   tab.key_down("c")
   wait(3s)
   tab.key_repeat("c")
-  expect text_of(tab, ".silk-left") == "96"
+  expect silk_left(tab) == 96
 }
 
 test "whichever key is held, its repeats may move the aim but spend no silk or afternoon" {
@@ -89,13 +91,12 @@ test "whichever key is held, its repeats may move the aim but spend no silk or a
   tab.key_down(key)
   wait(3s)
 
-  (silk_left, aim) = (text_of(tab, ".silk-left"), text_of(tab, ".sliders b"))
+  (left, aim) = (silk_left(tab), text_of(tab, ".sliders b"))
   tab.key_repeat(key)
-  expect text_of(tab, ".silk-left") == silk_left
+  expect silk_left(tab) == left
   expect (text_of(tab, ".sliders b") != aim) == (command.id is :turn(_) | :pay_out(_))
 
-  tab.click("Clearings")
-  tab.click("Birch Ride")
+  choose_clearing(tab, "Birch Ride")
   tab.key_repeat(key)
-  expect text_of(tab, ".silk-left") == "120" and not tab.is_disabled("Cast")
+  expect silk_left(tab) == 120 and not tab.is_disabled("Cast")
 }

@@ -2,7 +2,8 @@
 import test_tabs { BrowserTab, css, wait }
 import ./geometry { Point }
 import ./page_helpers {
-  cast, click_at, open_game, pieces_in, point_to, points_in, position_of, text_of,
+  cast, choose_clearing, click_at, far_ring, open_game, pieces_in, point_to, points_in, position_of,
+  ring_at, rings_of, silk_left, text_of,
 }
 
 with test_tabs
@@ -24,47 +25,45 @@ test "a cast at wood that's above or below the picture is forecast to miss, and 
 
   cast(tab, degrees, 24)
   expect text_of(tab, ".message") == "Missed. The wind took 24 lengths of silk."
-  expect text_of(tab, ".silk-left") == "86" and tab.count(css(".ring")) == 1
+  expect silk_left(tab) == 86 and tab.count(css(".ring")) == 1
 }
 
 test "a tip that drifts back into the picture sticks at its top, where the ring can be picked" {
   tab = open_game()
   cast(tab, 24, 18)
-  ring = position_of(tab, ".ring + .ring")
+  ring = far_ring(tab)
   expect shows_whole(ring) and ring.y < 11.0
 
   click_at(tab, ring.x, 2.0)
   wait(2s)
-  expect position_of(tab, ".spider") == ring and text_of(tab, ".silk-left") == "92"
+  expect position_of(tab, ".spider") == ring and silk_left(tab) == 92
 }
 
 test "a slack thread lies on the floor, where another sticks to it and she walks to their ring" {
   set_time_limit(120s)
   tab = open_game()
-  tab.click("Clearings")
-  tab.click("Pine Ridge")
+  choose_clearing(tab, "Pine Ridge")
   cast(tab, -10, 20)
   wait(5s)
-  expect position_of(tab, ".ring + .ring").x > 750.0
+  expect far_ring(tab).x > 750.0
   expect lowest_silk(tab) == 650.0
 
   cast(tab, -40, 14)
   expect text_of(tab, ".message") == "Stuck to the silk. That junction is a place to cast from."
-  expect text_of(tab, ".silk-left") == "76" and tab.count(css(".ring")) == 3
+  expect silk_left(tab) == 76 and tab.count(css(".ring")) == 3
 
   wait(4s)
-  rings = [1, 2, 3].map(n => ":nth-child({n} of .ring)")
-  expect rings.all(ring => shows_whole(position_of(tab, ring)))
+  expect rings_of(tab).map(shows_whole) == [true, true, true]
 
-  junction = position_of(tab, rings[1])
+  junction = ring_at(tab, 1)
   click_at(tab, junction.x, junction.y)
   for _ in 0..20 {
     wait(100ms)
     expect shows_whole(position_of(tab, ".spider"))
   }
 
-  expect position_of(tab, ".spider") == position_of(tab, rings[1])
-  expect position_of(tab, ".spider").y > 600.0 and text_of(tab, ".silk-left") == "76"
+  expect position_of(tab, ".spider") == ring_at(tab, 1)
+  expect position_of(tab, ".spider").y > 600.0 and silk_left(tab) == 76
 }
 
 test "undergrowth is drawn right across the picture, with its bank where the silk lies" {

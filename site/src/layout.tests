@@ -1,6 +1,8 @@
 // In the afternoon, all that it takes to play shows together, without scrolling.
 import test_tabs { BrowserTab, css }
-import ./page_helpers { cast, do_job, open_game, pick_first_span, sit_out_dusk, text_of }
+import ./page_helpers {
+  cast, do_job, open_game, pick_first_span, sit_out_dusk, text_of, walk_to_next_ring,
+}
 
 with test_tabs
 
@@ -29,7 +31,7 @@ fn expect_all_in_view(tab: BrowserTab, width: Int, height: Int) {
 // She's reworking, and the picked span has a warning.
 fn pick_with_warning(tab: BrowserTab) {
   cast(tab, 2, 14)
-  do_job(tab, "Next ring")
+  walk_to_next_ring(tab)
   cast(tab, 90, 4)
   pick_first_span(tab)
   expect tab.is_visible(css(".caution"))
@@ -56,8 +58,8 @@ test "it all shows in any window from a small phone's up, even with a long line 
   tab = open_game()
   pick_with_warning(tab)
   tab.press("r")
-  do_job(tab, "Next ring")
-  do_job(tab, "Next ring")
+  walk_to_next_ring(tab)
+  walk_to_next_ring(tab)
   for lengths in [24, 24, 24, 20] { cast(tab, 48, lengths) }
   pick_first_span(tab)
   do_job(tab, "Tighten")

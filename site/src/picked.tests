@@ -1,13 +1,11 @@
 // Picking a span, as the page shows it. The perch is at (320, 235).
 import test_tabs { BrowserTab, css, wait }
 import ./page_helpers {
-  cast, click_at, do_job, launch, open_game, pick_first_span, pieces_in, point_to, points_in,
-  position_of, sit_out_dusk, strands_shown, text_of,
+  cast, choose_clearing, click_at, do_job, is_reworking, launch, open_game, pick_first_span,
+  pieces_in, point_to, points_in, position_of, silk_left, sit_out_dusk, strands_shown, text_of,
 }
 
 with test_tabs
-
-fn is_reworking(tab: BrowserTab) -> Bool { tab.attribute("Rework", "aria-pressed") == "true" }
 
 test "while reworking is on nothing is cast and no forecast shows, and picking costs nothing" {
   tab = open_game()
@@ -30,7 +28,7 @@ test "while reworking is on nothing is cast and no forecast shows, and picking c
 
   tab.press("r")
   expect tab.count(css(".picked")) == 0 and tab.count(css(".forecast")) == 1
-  expect text_of(tab, ".silk-left") == "90"
+  expect silk_left(tab) == 90
 }
 
 test "a click picks the nearest span within reach, and neither walks nor casts" {
@@ -47,7 +45,7 @@ test "a click picks the nearest span within reach, and neither walks nor casts" 
     expect text_of(tab, ".gain") == label
   }
 
-  expect text_of(tab, ".silk-left") == "90" and position_of(tab, ".spider").x == 320.0
+  expect silk_left(tab) == 90 and position_of(tab, ".spider").x == 320.0
 }
 
 test "a cast that's being dragged is called off by reworking, even if that's turned off again" {
@@ -56,7 +54,7 @@ test "a cast that's being dragged is called off by reworking, even if that's tur
   tab.pointer_down()
   for _ in 0..2 { tab.press("r") }
   tab.pointer_up()
-  expect text_of(tab, ".silk-left") == "110"
+  expect silk_left(tab) == 110
 }
 
 test "dusk and a new stay turn reworking off, and a held R turns it on just once" {
@@ -72,8 +70,7 @@ test "dusk and a new stay turn reworking off, and a held R turns it on just once
   expect not is_reworking(tab)
 
   for _ in 0..2 {
-    tab.click("Clearings")
-    tab.click("Birch Ride")
+    choose_clearing(tab, "Birch Ride")
     expect not is_reworking(tab)
     tab.click("Rework")
     expect is_reworking(tab)
@@ -155,7 +152,7 @@ test "every button shows without scrolling, and a tap on the middle of a span pi
   middle = points_in(tab, ".silk.easy")[27]
   tab.finger_down(css(".board"), middle.x, middle.y + 12.0 / scale)
   tab.finger_up()
-  expect pieces_in(tab, ".picked") == 27 and text_of(tab, ".silk-left") == "96"
+  expect pieces_in(tab, ".picked") == 27 and silk_left(tab) == 96
 
   expect tab.bounding_box(css("main")).height <= F64(down)
   expect not tab.overflows_horizontally(css("html"))
@@ -178,7 +175,7 @@ test "a thread that lands on wood behind a junction is tied to it, so nothing wo
   tab.press("p")
   wait(2s)
   cast(tab, -70, 6)
-  expect text_of(tab, ".silk-left") == "93" and tab.count(css(".ring")) == 3
+  expect silk_left(tab) == 93 and tab.count(css(".ring")) == 3
 
   tab.click("Rework")
   var strands = 0

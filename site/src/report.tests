@@ -1,10 +1,11 @@
-import test_tabs { becomes_true, css, role, wait }
+import test_tabs { css, role }
 import ./geometry { distance, point }
-import ./page_helpers { cast, numbers_in, open_game, pieces_in, position_of, sit_out_dusk, text_of }
+import ./page_helpers {
+  cast, choose_clearing, numbers_in, open_game, pieces_in, position_of, silk_left, sit_out_dusk,
+  strands_shown, text_of,
+}
 
 with test_tabs
-
-const looks = [".silk.easy", ".silk.taut", ".silk.straining", ".silk.cut_off"]
 
 test "a stay with no web ends hungry after three evenings, and can be played again" {
   set_time_limit(120s)
@@ -17,7 +18,7 @@ test "a stay with no web ends hungry after three evenings, and can be played aga
   expect text_of(tab, ".catch dt") == "Moths, 0 of 26|Beetles, 0 of 2|Supper tonight"
   expect text_of(tab, ".overnight") == "Overnight she makes 10 lengths of silk."
   tab.click("Next day")
-  expect text_of(tab, ".evening") == "2 of 3" and text_of(tab, ".silk-left") == "107"
+  expect text_of(tab, ".evening") == "2 of 3" and silk_left(tab) == 107
   expect text_of(tab, ".swarm-label") == "26 moths|3 luna moths|3 beetles"
 
   sit_out_dusk(tab)
@@ -38,7 +39,7 @@ test "the count adds up, agrees with the picture, and becomes the next day's sil
     cast(tab, degrees, lengths)
   }
 
-  strands_before = looks.sum(look => pieces_in(tab, look))
+  strands_before = strands_shown(tab)
   sit_out_dusk(tab)
 
   [moths, 26, beetles, 2] = numbers_in(tab, ".catch dt") else panic("the rows have changed")
@@ -47,51 +48,48 @@ test "the count adds up, agrees with the picture, and becomes the next day's sil
   expect numbers_in(tab, ".supper") == [supper]
 
   [snapped, fallen, stranded] = numbers_in(tab, ".damage dd") else panic("the rows have changed")
-  expect looks.sum(look => pieces_in(tab, look)) == strands_before - snapped - fallen
+  expect strands_shown(tab) == strands_before - snapped - fallen
   expect tab.count(css(".visitor.stuck")) == stranded
 
   tab.click("Next day")
-  expect numbers_in(tab, ".silk-left") == [29 + 10 + 2 * supper]
+  expect silk_left(tab) == 29 + 10 + 2 * supper
   expect numbers_in(tab, ".supper") == [supper] and tab.count(css(".visitor")) == 0
 }
 
 test "a web that's torn by beetles is counted as it's drawn" {
   set_time_limit(120s)
   tab = open_game()
-  tab.click("Clearings")
-  tab.click("Birch Ride")
+  choose_clearing(tab, "Birch Ride")
   for degrees in [-8, -14, -20] { cast(tab, degrees, 21) }
 
-  strands_before = looks.sum(look => pieces_in(tab, look))
+  strands_before = strands_shown(tab)
   sit_out_dusk(tab)
   [snapped, fallen, stranded] = numbers_in(tab, ".damage dd") else panic("the rows have changed")
   expect snapped > 0
-  expect looks.sum(look => pieces_in(tab, look)) == strands_before - snapped - fallen
+  expect strands_shown(tab) == strands_before - snapped - fallen
   expect tab.count(css(".visitor.stuck")) == stranded
 }
 
 test "a piece that falls is counted apart from the strands that snapped" {
   set_time_limit(120s)
   tab = open_game()
-  tab.click("Clearings")
-  tab.click("Birch Ride")
+  choose_clearing(tab, "Birch Ride")
   cast(tab, -17, 21)
   sit_out_dusk(tab)
   tab.click("Next day")
 
   // The second evening's beetles cross this thread.
-  strands_before = looks.sum(look => pieces_in(tab, look))
+  strands_before = strands_shown(tab)
   sit_out_dusk(tab)
   [snapped, fallen, _] = numbers_in(tab, ".damage dd") else panic("the rows have changed")
   expect snapped >= 2 and fallen > 0
-  expect looks.sum(look => pieces_in(tab, look)) == strands_before - snapped - fallen
+  expect strands_shown(tab) == strands_before - snapped - fallen
 }
 
 test "a beetle cuts her only bridge, and the morning says how to win the far end back" {
   set_time_limit(120s)
   tab = open_game()
-  tab.click("Clearings")
-  tab.click("Birch Ride")
+  choose_clearing(tab, "Birch Ride")
   cast(tab, -8, 21)
   sit_out_dusk(tab)
   tab.click("Next day")

@@ -1,9 +1,10 @@
 // The jobs, as the page shows them.
-import test_tabs { BrowserTab, becomes_true, css, wait }
-import ./geometry { Point, distance, point }
+import test_tabs { BrowserTab, css, wait }
+import ./geometry { distance, point }
 import ./page_helpers {
-  cast, click_at, do_job, numbers_in, open_game, pick_first_span, pieces_in, points_in, position_of,
-  sit_out_dusk, strands_shown, text_of,
+  cast, choose_clearing, click_at, do_job, far_ring, numbers_in, open_game, pick_first_span,
+  pieces_in, points_in, position_of, rings_of, silk_left, sit_out_dusk, strands_shown, text_of,
+  wait_for_count,
 }
 
 with test_tabs
@@ -11,21 +12,21 @@ with test_tabs
 test "taking up a span gives what it showed, and its odd strands count toward the next" {
   tab = open_game()
   cast(tab, 2, 14)
-  expect text_of(tab, ".silk-left") == "96" and strands_shown(tab) == 27
+  expect silk_left(tab) == 96 and strands_shown(tab) == 27
   pick_first_span(tab)
   expect text_of(tab, ".gain") == "6 lengths"
   do_job(tab, "Take up")
-  expect text_of(tab, ".silk-left") == "102" and strands_shown(tab) == 0
+  expect silk_left(tab) == 102 and strands_shown(tab) == 0
   expect text_of(tab, ".message") == "Took up 27 strands: 6 lengths back, and 3 strands over."
   expect tab.count(css(".picked")) == 0 and tab.count(css(".ring")) == 1
 
   tab.click("Rework")
   cast(tab, 90, 6)
-  expect text_of(tab, ".silk-left") == "96" and strands_shown(tab) == 9
+  expect silk_left(tab) == 96 and strands_shown(tab) == 9
   pick_first_span(tab)
   expect text_of(tab, ".gain") == "3 lengths"
   do_job(tab, "Take up")
-  expect text_of(tab, ".silk-left") == "99"
+  expect silk_left(tab) == 99
   expect text_of(tab, ".message") == "Took up 9 strands: 3 lengths back."
 }
 
@@ -34,8 +35,7 @@ test "odd strands don't follow her to a new stay" {
   cast(tab, 2, 14)
   pick_first_span(tab)
   do_job(tab, "Take up")
-  tab.click("Clearings")
-  tab.click("Hazel Gap")
+  choose_clearing(tab, "Hazel Gap")
   cast(tab, 90, 6)
   pick_first_span(tab)
   expect text_of(tab, ".summary") == "9 strands, 2 lengths"
@@ -47,16 +47,12 @@ fn nears_moths(tab: BrowserTab, radius: F64) -> Bool {
   points_in(tab, ".picked").any(knot => distance(knot, point(530.0, 310.0)) < radius)
 }
 
-fn rings_of(tab: BrowserTab) -> List<Point> {
-  [1, 2].map(n => position_of(tab, ":nth-child({n} of .ring)"))
-}
-
 test "tightening lifts a drooping span into the moths' circle, and moves and snaps nothing" {
   tab = open_game()
   cast(tab, 2, 24)
   wait(4s)
   pick_first_span(tab)
-  expect text_of(tab, ".silk-left") == "86" and strands_shown(tab) == 36
+  expect silk_left(tab) == 86 and strands_shown(tab) == 36
 
   // It passes under the circle, which it only brushes.
   expect not nears_moths(tab, 115.0) and points_in(tab, ".picked").any(knot => knot.y > 450.0)
@@ -69,7 +65,7 @@ test "tightening lifts a drooping span into the moths' circle, and moves and sna
 
   wait(10s)
   expect strands_shown(tab) == 26 and nears_moths(tab, 60.0) and rings_of(tab) == rings
-  expect text_of(tab, ".silk-left") == "88"
+  expect silk_left(tab) == 88
   expect text_of(tab, ".message") == "Tightened by 2 strands: 0 lengths back, and 2 strands over."
 }
 
@@ -78,25 +74,24 @@ test "a span that can spare one strand gives that, and then the line says that i
   cast(tab, 2, 14)
   pick_first_span(tab)
   do_job(tab, "Tighten")
-  expect strands_shown(tab) == 26 and text_of(tab, ".silk-left") == "96"
+  expect strands_shown(tab) == 26 and silk_left(tab) == 96
 
   // She doesn't walk to it for nothing.
   tab.click("Next ring")
   wait(2s)
   do_job(tab, "Tighten")
   expect text_of(tab, ".message") == "She can't tighten that span. It has no strand to spare."
-  expect pieces_in(tab, ".picked") == 26 and text_of(tab, ".silk-left") == "96"
-  expect position_of(tab, ".spider") == rings_of(tab)[1]
+  expect pieces_in(tab, ".picked") == 26 and silk_left(tab) == 96
+  expect position_of(tab, ".spider") == far_ring(tab)
 
   do_job(tab, "Take up")
-  expect text_of(tab, ".silk-left") == "102"
+  expect silk_left(tab) == 102
 }
 
 test "a torn end can't be tightened, but can be taken up" {
   set_time_limit(120s)
   tab = open_game()
-  tab.click("Clearings")
-  tab.click("Birch Ride")
+  choose_clearing(tab, "Birch Ride")
   cast(tab, -10, 21)
   sit_out_dusk(tab)
   tab.click("Next day")
@@ -118,7 +113,7 @@ test "dusk waits for a job and a cast doesn't, and what the job cuts off can't b
   wait(2s)
   cast(tab, 90, 4)
   pick_first_span(tab)
-  expect text_of(tab, ".silk-left") == "92"
+  expect silk_left(tab) == 92
   expect pieces_in(tab, ".stranded") == 7 and pieces_in(tab, ".falling") == 0
   expect text_of(tab, ".summary") == "27 strands, 6 lengths 7 strands would be cut off"
 
@@ -128,14 +123,14 @@ test "dusk waits for a job and a cast doesn't, and what the job cuts off can't b
   tab.press("c")
   tab.click("Wait for dusk")
   expect text_of(tab, ".message") == "Dusk will fall when she has finished."
-  expect tab.count(css(".floating")) == 0 and text_of(tab, ".silk-left") == "92"
+  expect tab.count(css(".floating")) == 0 and silk_left(tab) == 92
 
   wait(1s)
-  expect position_of(tab, ".spider") == point(320.0, 235.0) and text_of(tab, ".silk-left") == "98"
+  expect position_of(tab, ".spider") == point(320.0, 235.0) and silk_left(tab) == 98
   expect text_of(tab, ".message")
     == "Took up 27 strands: 6 lengths back, and 3 strands over. The light is going, and here they come."
 
-  expect becomes_true(40s, () => tab.count(css(".report")) == 1)
+  wait_for_count(tab)
   tab.click("Next day")
   pick_first_span(tab)
   faint = points_in(tab, ".silk.cut_off")[6]
@@ -152,9 +147,9 @@ test "with a full spool, a span shows no lengths and gives none" {
   sit_out_dusk(tab)
   tab.click("Next day")
   pick_first_span(tab)
-  expect text_of(tab, ".silk-left") == "110" and text_of(tab, ".gain") == "0 lengths"
+  expect silk_left(tab) == 110 and text_of(tab, ".gain") == "0 lengths"
   do_job(tab, "Take up")
-  expect text_of(tab, ".silk-left") == "110" and strands_shown(tab) == 0
+  expect silk_left(tab) == 110 and strands_shown(tab) == 0
   expect text_of(tab, ".message")
     == "Took up 9 strands: 0 lengths back, and 1 strand over. The spool had no room for 2 more."
 }
@@ -182,7 +177,7 @@ test "with an empty spool the afternoon goes on, until no silk is connected to h
   tab = open_game()
   cast(tab, 2, 14)
   for _ in 0..4 { cast(tab, 48, 24) }
-  expect text_of(tab, ".message") == spool_is_empty and text_of(tab, ".silk-left") == "0"
+  expect text_of(tab, ".message") == spool_is_empty and silk_left(tab) == 0
   tab.click("Cast")
   expect tab.count(css(".forecast, .floating")) == 0
   wait(30s)
@@ -190,7 +185,7 @@ test "with an empty spool the afternoon goes on, until no silk is connected to h
 
   pick_first_span(tab)
   do_job(tab, "Take up")
-  expect text_of(tab, ".silk-left") == "6" and not tab.is_disabled("Rework")
+  expect silk_left(tab) == 6 and not tab.is_disabled("Rework")
   expect text_of(tab, ".message") == "Took up 27 strands: 6 lengths back, and 3 strands over."
   tab.click("Rework")
   cast(tab, 48, 6)
@@ -224,7 +219,7 @@ test "the keys still work after reworking has disabled the button that had the f
   do_job(tab, "Take up")
   expect tab.is_disabled("Take up")
   for key in ["r", "c"] { tab.press(key) }
-  expect text_of(tab, ".silk-left") == "88"
+  expect silk_left(tab) == 88
 }
 
 test "silk that would fall is marked and counted, falls and gives nothing, and is back on an undo" {
@@ -245,10 +240,10 @@ test "silk that would fall is marked and counted, falls and gives nothing, and i
   expect falling > 0 and picked + falling == strands_shown(tab) and pieces_in(tab, ".stranded") == 0
   expect text_of(tab, ".summary").ends_with(" {falling} strands would fall")
 
-  left = numbers_in(tab, ".silk-left")[0] + numbers_in(tab, ".gain")[0]
+  left = silk_left(tab) + numbers_in(tab, ".gain")[0]
   do_job(tab, "Take up")
   expect strands_shown(tab) == 0 and tab.count(css(".lost")) == falling
-  expect numbers_in(tab, ".silk-left") == [left]
+  expect silk_left(tab) == left
 
   tab.click("Undo")
   expect strands_shown(tab) == picked + falling and tab.count(css(".lost")) == 0

@@ -1,6 +1,6 @@
 import test_tabs { becomes_true, css }
 import ./geometry { distance }
-import ./page_helpers { cast, click_at, open_game, position_of, text_of }
+import ./page_helpers { cast, click_at, open_game, position_of, silk_left, text_of }
 
 test "a moth is caught in its swarm's circle, and then shown as supper" with test_tabs {
   tab = open_game()
@@ -19,5 +19,5 @@ test "the swarms' labels are drawn over silk and rings, and a click goes through
 
   // "26 moths" is here, which is between five and six lengths from the perch.
   click_at(tab, 530.0, 178.0)
-  expect text_of(tab, ".silk-left") == "90"
+  expect silk_left(tab) == 90
 }
