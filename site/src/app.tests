@@ -22,17 +22,6 @@ test "sound is off until it's asked for" {
   expect tab.attribute("Sound", "aria-pressed") == "true"
 }
 
-test "the whole picture fits on the screen of a phone or a small laptop" {
-  tab = open_tab("/")
-  for (width, height) in [(340, 700), (844, 390), (1280, 640)] {
-    tab.resize(width, height)
-    expect not tab.overflows_horizontally(css("html"))
-    expect tab.bounding_box(css(".board")).height < F64(height)
-  }
-
-  expect tab.bounding_box(css("main")).height <= 640.0
-}
-
 test "random presses don't break the page" {
   set_time_limit(120s)
   tab = open_tab("/")

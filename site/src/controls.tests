@@ -53,7 +53,7 @@ test "an arrow key on one slider leaves the other alone" {
   expect text_of(tab, ".degrees") == "2°"
 }
 
-test "she can't pay out more than she has, and the last length brings dusk" {
+test "she can't pay out more than she has, and dusk falls if her last length leaves her nothing" {
   tab = open_game()
   for _ in 0..4 { cast(tab, 48, 24) }
   expect silk_left(tab) == 14 and text_of(tab, ".lengths") == "14 lengths"

@@ -99,7 +99,7 @@ test "whatever the wind, a thread that lands on wood behind a junction is tied t
   expect game.web.casting_points().size == 3 and span.all_in(game.web).size == 4
 }
 
-test "dusk falls when the spool is empty, but not until the last thread is down" {
+test "with no silk left anywhere and no job to undo, dusk falls once the last thread is down" {
   var game = Game(:hazel, 1)
   for _ in 0..5 {
     _ = run(edit game, 3)
@@ -594,7 +594,7 @@ test "she can't undo once a thread has stuck" {
   expect_undo_ignored(edit game)
 }
 
-test "a job that brings dusk as it ends can't be undone" {
+test "a job can't be undone if dusk was asked for while she walked to it" {
   var game = game_with_triangle()
   pick_span(edit game, 2)
   expect game.start_job(:take_up).is_empty() and game.wait_for_dusk().is_empty()

@@ -1,4 +1,4 @@
-// In the afternoon, all that it takes to play shows together, without scrolling.
+// Where things go in windows of each size. All that it takes to play shows without scrolling.
 import test_tabs { BrowserTab, css }
 import ./page_helpers {
   cast, do_job, open_game, pick_first_span, sit_out_dusk, text_of, walk_to_next_ring,
@@ -35,6 +35,37 @@ fn pick_with_warning(tab: BrowserTab) {
   cast(tab, 90, 4)
   pick_first_span(tab)
   expect tab.is_visible(css(".caution"))
+}
+
+test "a new game all shows on a narrow phone, a phone on its side and a small laptop" {
+  tab = open_game()
+  for (width, height) in [(340, 700), (844, 390), (1280, 640)] {
+    expect_all_in_view(tab, width, height)
+    expect tab.bounding_box(css(".board")).height < F64(height)
+  }
+}
+
+const buttons = [
+  "Rework", "Next span", "Take up", "Tighten", "Undo", "Cast", "Next ring", "Wait for dusk",
+]
+
+test "reworking doesn't move its own button, and every button shows without scrolling" {
+  set_time_limit(120s)
+  (width, height) = each((1280, 800), (390, 800), (1280, 640), (360, 640))
+  tab = open_game()
+  tab.resize(width, height)
+  cast(tab, 2, 14)
+  toggle = tab.bounding_box("Rework")
+  pick_first_span(tab)
+  expect tab.bounding_box("Rework") == toggle
+  expect_all_in_view(tab, width, height)
+
+  // On an upright phone they're finger-sized, and reach to the bottom of the screen.
+  boxes = buttons.map(label => tab.bounding_box(label))
+  if width < height {
+    expect boxes.all(box => box.width >= 44.0 and box.height >= 44.0)
+    expect boxes.any(box => box.y + box.height > F64(height) - 20.0)
+  }
 }
 
 test "a phone on its side shows the picture, the silk, the line and the controls together" {
@@ -77,6 +108,20 @@ test "it all shows in any window from a small phone's up, even with a long line 
     }
 
     tab.press("r")
+  }
+}
+
+test "the count covers none of the picture, and both show without scrolling" {
+  set_time_limit(120s)
+  tab = open_game()
+  sit_out_dusk(tab)
+  for (width, height) in [(1280, 800), (390, 800), (1920, 1080), (900, 640), (768, 1024)] {
+    tab.resize(width, height)
+    (count, picture) = (tab.bounding_box(css(".report")), tab.bounding_box(css(".board")))
+    expect not count.overlaps(picture) and not tab.overflows_horizontally(css("html"))
+    for box in [count, picture] {
+      expect box.x >= 0.0 and box.y >= 0.0 and box.y + box.height <= F64(height)
+    }
   }
 }
 

@@ -96,17 +96,3 @@ test "a beetle cuts her only bridge, and the morning says how to win the far end
   expect pieces_in(tab, ".silk.cut_off") > 0 and tab.count(css(".ring")) == 1
   expect text_of(tab, ".message").starts_with("The faint silk is cut off")
 }
-
-test "the count covers none of the picture, and both show without scrolling" {
-  set_time_limit(120s)
-  tab = open_game()
-  sit_out_dusk(tab)
-  for (width, height) in [(1280, 800), (390, 800), (1920, 1080), (900, 640), (768, 1024)] {
-    tab.resize(width, height)
-    (count, picture) = (tab.bounding_box(css(".report")), tab.bounding_box(css(".board")))
-    expect not count.overlaps(picture) and not tab.overflows_horizontally(css("html"))
-    for box in [count, picture] {
-      expect box.x >= 0.0 and box.y >= 0.0 and box.y + box.height <= F64(height)
-    }
-  }
-}

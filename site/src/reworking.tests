@@ -172,7 +172,7 @@ test "the keys do both jobs, but only while reworking, and a held key does one" 
 
 const spool_is_empty = "The spool is empty. Take up some silk, or wait for dusk."
 
-test "with an empty spool the afternoon goes on, until no silk is connected to her perch" {
+test "with an empty spool the afternoon goes on, until there's nothing to take up or undo" {
   set_time_limit(120s)
   tab = open_game()
   cast(tab, 2, 14)
