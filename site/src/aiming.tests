@@ -43,6 +43,34 @@ test "a click on a ring walks there, and a drag from one walks and casts" {
   expect silk_left(tab) == 91 and tab.count(css(".ring")) == 3
 }
 
+test "a drag to another ring doesn't light it, and casts at it" {
+  tab = open_game()
+  page_helpers.cast(tab, 2, 14)
+  far = far_ring(tab)
+  point_to(tab, 600.0, 450.0)
+  tab.pointer_down()
+  point_to(tab, far.x, far.y)
+  expect tab.count(css(".hovered")) == 0
+  tab.pointer_up()
+  wait(4s)
+  expect position_of(tab, ".spider") == point(320.0, 235.0) and silk_left(tab) == 82
+}
+
+test "a right click spends nothing, and nor does a press that's let go after leaving the tab" {
+  tab = open_game()
+  tab.right_click(css(".board"))
+  expect silk_left(tab) == 110
+
+  // Any sooner would make a double click, which wouldn't cast anyway.
+  wait(1s)
+  point_to(tab, 600.0, 300.0)
+  tab.pointer_down()
+  tab.hide()
+  tab.show()
+  tab.pointer_up()
+  expect silk_left(tab) == 110
+}
+
 test "a cast is called off by Escape, or by letting go on the spider or outside the picture" {
   tab = open_game()
   for way in ["escape", "spider", "outside"] {

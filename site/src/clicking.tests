@@ -1,10 +1,10 @@
 // A click does what the picture shows at that moment, however long the mouse has been at rest.
 import random
 import test_tabs { BrowserTab, becomes_true, css, wait }
-import ./geometry { Point, degrees_of, distance }
+import ./geometry { degrees_of, distance, point }
 import ./page_helpers {
-  cast, choose_clearing, click, click_at, far_ring, numbers_in, open_game, point_to, points_in,
-  position_of, ring_at, silk_left, text_of,
+  aim_shown, cast, choose_clearing, click, click_at, far_ring, numbers_in, open_game, point_to,
+  points_in, position_of, ring_at, set_sliders, silk_left,
 }
 
 with test_tabs
@@ -32,7 +32,7 @@ fn click_as_shown(tab: BrowserTab) -> Outcome {
   }
 
   (lengths, course) = (numbers_in(tab, ".forecast text")[0], points_in(tab, ".course"))
-  degrees = text_of(tab, ".degrees").replace("°", "").to_float() else panic("it shows an angle")
+  degrees = F64(aim_shown(tab).0)
   click(tab)
   expect lit is none and silk_left(tab) == left - lengths
 
@@ -120,6 +120,35 @@ test "a finger aims where it lands, whatever was lit, and leaves no ring lit" {
     tab.finger_up()
     expect silk_left(tab) == expected and tab.count(css(".hovered")) == 0
   }
+}
+
+test "C casts the sliders' aim while a ring is lit, and puts the ring out" {
+  tab = open_game()
+  cast(tab, 2, 14)
+  set_sliders(tab, 90, 6)
+  far = far_ring(tab)
+  point_to(tab, far.x, far.y)
+  expect lit_ring(tab) == 1 and tab.count(css(".forecast")) == 0
+
+  tab.press("c")
+  wait(4s)
+  expect lit_ring(tab) is none and position_of(tab, ".spider") == point(320.0, 235.0)
+  expect silk_left(tab) == 90 and tab.count(css(".ring")) == 3
+}
+
+test "Escape or a key that aims puts a lit ring out, and brings back the dotted line" {
+  (key, aim) = each(("escape", (-43, 10)), ("up", (-43, 11)), ("left", (-41, 10)))
+  tab = open_game()
+  cast(tab, 2, 14)
+  point_to(tab, 600.0, 500.0)
+  expect aim_shown(tab) == (-43, 10)
+  far = far_ring(tab)
+  point_to(tab, far.x, far.y)
+  expect lit_ring(tab) == 1 and tab.count(css(".forecast")) == 0
+
+  tab.press(key)
+  expect lit_ring(tab) is none and tab.count(css(".forecast")) == 1
+  expect aim_shown(tab) == aim and silk_left(tab) == 96
 }
 
 // Whatever a player might do between two clicks.

@@ -1,7 +1,8 @@
 import test_tabs { css, wait }
 import ./geometry { point }
 import ./page_helpers {
-  cast, choose_clearing, far_ring, open_game, pieces_in, position_of, ring_at, silk_left, text_of,
+  aim_shown, cast, choose_clearing, far_ring, open_game, pieces_in, position_of, ring_at,
+  set_sliders, silk_left, sit_out_dusk, text_of,
 }
 
 with test_tabs
@@ -63,6 +64,20 @@ test "she can't pay out more than she has, and dusk falls if her last length lea
   wait(3s)
   expect silk_left(tab) == 0 and tab.is_disabled("Cast")
   expect text_of(tab, ".message") == "The light is going, and here they come."
+}
+
+test "the sliders keep what she asked for, through a short spool and into a new stay" {
+  set_time_limit(120s)
+  tab = open_game()
+  for _ in 0..4 { cast(tab, 48, 24) }
+  expect aim_shown(tab) == (48, 14)
+  sit_out_dusk(tab)
+  tab.click("Next day")
+  expect silk_left(tab) == 24 and aim_shown(tab) == (48, 24) and tab.value("Pay out") == "24"
+
+  set_sliders(tab, 90, 6)
+  choose_clearing(tab, "Birch Ride")
+  expect silk_left(tab) == 120 and aim_shown(tab) == (90, 6)
 }
 
 test "the forecast says whether a cast will stick, and how much of it is spare" {

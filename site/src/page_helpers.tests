@@ -28,10 +28,14 @@ pub fn click_at(tab: BrowserTab, x: F64, y: F64) {
   click(tab)
 }
 
-// Casts, and returns while the thread is still out.
-pub fn launch(tab: BrowserTab, degrees: Int, lengths: Int) {
+pub fn set_sliders(tab: BrowserTab, degrees: Int, lengths: Int) {
   tab.type("Aim", "{degrees}")
   tab.type("Pay out", "{lengths}")
+}
+
+// Casts, and returns while the thread is still out.
+pub fn launch(tab: BrowserTab, degrees: Int, lengths: Int) {
+  set_sliders(tab, degrees, lengths)
   tab.click("Cast")
 }
 
@@ -109,6 +113,12 @@ pub fn points_in(tab: BrowserTab, selector: Str) -> List<Point> {
 
 pub fn silk_left(tab: BrowserTab) -> Int {
   text_of(tab, ".silk-left").to_int() else panic("it shows a whole number, and nothing else")
+}
+
+// The degrees and the lengths that the sliders show.
+pub fn aim_shown(tab: BrowserTab) -> (Int, Int) {
+  degrees = text_of(tab, ".degrees").replace("°", "").to_int() else panic("it shows an angle")
+  (degrees, numbers_in(tab, ".lengths")[0])
 }
 
 pub fn strands_shown(tab: BrowserTab) -> Int {

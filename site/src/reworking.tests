@@ -2,9 +2,9 @@
 import test_tabs { BrowserTab, css, wait }
 import ./geometry { distance, point }
 import ./page_helpers {
-  cast, choose_clearing, click_at, do_job, far_ring, numbers_in, open_game, pick_first_span,
-  pieces_in, points_in, position_of, rings_of, silk_left, sit_out_dusk, strands_shown, text_of,
-  wait_for_count,
+  cast, choose_clearing, click_at, do_job, far_ring, is_reworking, numbers_in, open_game,
+  pick_first_span, pieces_in, points_in, position_of, rings_of, silk_left, sit_out_dusk,
+  strands_shown, text_of, wait_for_count,
 }
 
 with test_tabs
@@ -191,6 +191,20 @@ test "with an empty spool the afternoon goes on, until there's nothing to take u
   cast(tab, 48, 6)
   expect text_of(tab, ".message") == "The light is going, and here they come."
   expect tab.is_disabled("Rework")
+}
+
+test "when the thread that empties the spool sticks, the line only speaks of the spool" {
+  set_time_limit(120s)
+  tab = open_game()
+  for (degrees, lengths) in [(2, 14), (48, 24), (48, 24), (48, 24), (48, 18), (90, 6)] {
+    cast(tab, degrees, lengths)
+  }
+
+  expect silk_left(tab) == 0 and tab.count(css(".ring")) == 3
+  for is_on in [false, true] {
+    expect is_reworking(tab) == is_on and text_of(tab, ".message") == spool_is_empty
+    tab.click("Rework")
+  }
 }
 
 test "with an empty spool the line still says how a job went, and dusk can be asked for" {
