@@ -20,17 +20,26 @@ type Move = throw(Throw) | rework(place: u8, chore: Chore) | undo(pause: u8)
 // The referee's note of a job. `silk` is from the start of its tick, and lost `torn` strands first.
 data Done { silk: Web, torn: Int, post: KnotId, its: List<Strand>, strands: Int, lengths: Int }
 
-// How many threads stuck after the web had torn, and how many of those won back cut-off silk. The
-// rest count what came of her jobs.
-data Mending {
+// How often each of the rarer things came up, so that a test can tell that it has tried them.
+data Tally {
+  // Threads that stuck after the web had torn.
   from_torn_web: Int = 0,
   onto_torn_web: Int = 0,
   won_back: Int = 0,
+  // Jobs, by what came of them.
   tightened: Int = 0,
   loose_ends: Int = 0,
   cut_off: Int = 0,
   fell: Int = 0,
   undone: Int = 0,
+}
+
+// The referee's own notes. The tally goes on from one stay to the next, and the rest start afresh.
+data Referee {
+  strands_removed: Int = 0,
+  last_job: Done? = none,
+  has_web_torn: Bool = false,
+  tally: Tally = Tally {},
 }
 
 // For each knot, whether silk leads to it from one of `starts`.
@@ -114,19 +123,12 @@ fn inspect_new_anchor(silk: Web, origin: KnotId, lengths: Lengths) {
   }
 }
 
-// Returns whether the thread stuck.
-fn make_throw(
-  edit stay: Game,
-  throw: Throw,
-  last: Done?,
-  is_torn: Bool,
-  edit mending: Mending,
-) -> Bool {
+fn Referee.make_throw(edit self, edit stay: Game, throw: Throw) {
   (rings, left) = (stay.web.casting_points(), stay.spool.left)
   was_hers = flood(stay.web, [0])
   ring = rings[Int(throw.ring) % rings.size]
   has_silk = left > 0 or stay.web.strands.any(strand => was_hers[strand.to])
-  expect stay.walk_to(ring) == (has_silk or last is some(job) and job.lengths == 0)
+  expect stay.walk_to(ring) == (has_silk or @last_job is some(job) and job.lengths == 0)
   beetles = stay.clearing.swarms(stay.evening).last() else panic("each evening has beetles")
   degrees = degrees_of(beetles.center - stay.origin()) + F64(throw.turn) * 1.41
   is_cast = stay.cast(Aim { degrees, lengths: throw.lengths })
@@ -140,13 +142,13 @@ fn make_throw(
 
   if events.last() is some(:stuck(_, true)) { inspect_new_anchor(stay.web, ring, throw.lengths) }
 
-  has_stuck = events.any(happening => happening is :stuck(_, _))
-  if not is_torn or not has_stuck { return has_stuck }
-  if ring != 0 { mending.from_torn_web += 1 }
-  if events.any(happening => happening is :stuck(_, false)) { mending.onto_torn_web += 1 }
+  if not events.any(happening => happening is :stuck(_, _)) { return }
+  @last_job = none
+  if not @has_web_torn { return }
+  if ring != 0 { @tally.from_torn_web += 1 }
+  if events.any(happening => happening is :stuck(_, false)) { @tally.onto_torn_web += 1 }
   is_hers = flood(stay.web, [0])
-  if any knot, was in was_hers { is_hers[knot] and not was } { mending.won_back += 1 }
-  true
+  if any knot, was in was_hers { is_hers[knot] and not was } { @tally.won_back += 1 }
 }
 
 fn is_ring(silk: Web, knot: KnotId) -> Bool { silk.knots[knot].role != :bend }
@@ -180,7 +182,7 @@ fn strands_from_perch(silk: Web, knot: KnotId) -> Int {
 }
 
 // `before` is the web at the start of the tick on which she did the job, and nothing snapped then.
-fn inspect_job(before: Web, stay: Game, chore: Chore, its: [Strand], edit mending: Mending) -> Int {
+fn Referee.inspect_job(edit self, before: Web, stay: Game, chore: Chore, its: [Strand]) -> Int {
   silk = stay.web
   ends = [its[0].from, its[its.size - 1].to]
   fewest = ends.filter(end => is_ring(silk, end)).map(end => strands_from_perch(before, end)).min()
@@ -197,9 +199,9 @@ fn inspect_job(before: Web, stay: Game, chore: Chore, its: [Strand], edit mendin
     expect silk.strands.size == others.count(strand => is_held[strand.to])
     expect others.all(strand => silk.strands.has(strand) == is_held[strand.to])
     (was_hers, is_hers) = (flood(before, [0]), flood(silk, [0]))
-    if silk.strands.size < others.size { mending.fell += 1 }
-    if silk.strands.any(it => was_hers[it.to] and not is_hers[it.to]) { mending.cut_off += 1 }
-    if not ends.all(end => is_ring(silk, end)) { mending.loose_ends += 1 }
+    if silk.strands.size < others.size { @tally.fell += 1 }
+    if silk.strands.any(it => was_hers[it.to] and not is_hers[it.to]) { @tally.cut_off += 1 }
+    if not ends.all(end => is_ring(silk, end)) { @tally.loose_ends += 1 }
     return its.size
   }
 
@@ -209,24 +211,16 @@ fn inspect_job(before: Web, stay: Game, chore: Chore, its: [Strand], edit mendin
   expect silk.strands.size == before.strands.size - taken and others.all(it => silk.strands.has(it))
   expect stay.picked?.strands.size == its.size - taken
   expect silk.casting_points() == before.casting_points()
-  mending.tightened += 1
+  @tally.tightened += 1
   taken
 }
 
-// `removed` is the referee's own count of the strands that she has removed in this stay.
-fn rework(
-  edit stay: Game,
-  place: u8,
-  chore: Chore,
-  edit removed: Int,
-  edit last: Done?,
-  edit mending: Mending,
-) {
+fn Referee.rework(edit self, edit stay: Game, place: u8, chore: Chore) {
   inspect_spans(stay.web)
   stay.toggle_reworking()
   for _ in 0..=place % 16 { stay.pick(span.next(stay.web, stay.picked)) }
   its = copy (stay.picked?.strands else [])
-  (left, removed_before) = (stay.spool.left, removed)
+  (left, removed_before) = (stay.spool.left, @strands_removed)
   _ = stay.start_job(chore)
 
   deadline = stay.seconds + 15.0
@@ -235,11 +229,11 @@ fn rework(
     events = refereed_tick(edit stay)
     some(:reworked(haul, _, _)) = events.first_where(it => it is :reworked(_, _, _)) else continue
     if events[0] is :reworked(_, _, _) {
-      expect haul.strands == inspect_job(before, stay, chore, its, edit mending)
+      expect haul.strands == @inspect_job(before, stay, chore, its)
     }
 
-    removed += haul.strands
-    last = Done {
+    @strands_removed += haul.strands
+    @last_job = Done {
       silk: before,
       torn: events.filter(it => it is :torn(_, _)).sum(strands_lost_in),
       post: stay.spider.goal,
@@ -250,11 +244,13 @@ fn rework(
   }
 
   expect stay.job is none
-  expect stay.spool.left == min(left + removed / 4 - removed_before / 4, stay.clearing.silk)
+  expect stay.spool.left
+    == min(left + @strands_removed / 4 - removed_before / 4, stay.clearing.silk)
   stay.toggle_reworking()
 }
 
-fn undo(edit stay: Game, last: Done?, edit removed: Int, edit mending: Mending) {
+fn Referee.undo(edit self, edit stay: Game) {
+  last = @last_job.take()
   (left, strands, seconds) = (stay.spool.left, copy stay.web.strands, stay.seconds)
   stay.toggle_reworking()
   events = stay.undo()
@@ -264,31 +260,30 @@ fn undo(edit stay: Game, last: Done?, edit removed: Int, edit mending: Mending) 
     expect stay.web.strands.all(strand => job.silk.strands.has(strand))
     expect job.torn > 0 or stay.web.casting_points() == job.silk.casting_points()
     expect stay.spider.position == stay.web.position(job.post) and stay.picked?.strands == job.its
-    removed -= job.strands
-    mending.undone += 1
+    @strands_removed -= job.strands
+    @tally.undone += 1
   } else {
     expect events.is_empty() and stay.spool.left == left and stay.web.strands == strands
   }
 
-  expect stay.spool.odd_strands() == removed % 4 and stay.seconds == seconds
+  expect stay.spool.odd_strands() == @strands_removed % 4 and stay.seconds == seconds
   inspect(stay)
   stay.toggle_reworking()
 }
 
-fn play_stay(place: Clearing, seed: Int, afternoons: [List<Move>], edit mending: Mending) {
-  var stay = Game(place, seed), is_torn = false, removed = 0
+fn Referee.play_stay(edit self, place: Clearing, seed: Int, afternoons: [List<Move>]) {
+  self = Referee { tally: @tally }
+  var stay = Game(place, seed)
   for moves in afternoons {
     expect stay.spider.goal == 0
-    var last: Done? = none
+    @last_job = none
     for move in moves {
       match move {
-        :throw(throw) => if make_throw(edit stay, throw, last, is_torn, edit mending) {
-          last = none
-        }
-        :rework(at, chore) => rework(edit stay, at, chore, edit removed, edit last, edit mending)
+        :throw(throw) => @make_throw(edit stay, throw)
+        :rework(at, chore) => @rework(edit stay, at, chore)
         :undo(pause) => {
           for _ in 0..Int(pause) { _ = refereed_tick(edit stay) }
-          undo(edit stay, last.take(), edit removed, edit mending)
+          @undo(edit stay)
         }
       }
     }
@@ -301,7 +296,7 @@ fn play_stay(place: Clearing, seed: Int, afternoons: [List<Move>], edit mending:
     // The web goes on moving while the count is read.
     for _ in 0..240 { events += refereed_tick(edit stay) }
     inspect(stay)
-    is_torn = is_torn or events.sum(strands_lost_in) > 0
+    @has_web_torn = @has_web_torn or events.sum(strands_lost_in) > 0
 
     earned = if stay.evening == 3 { 0 } else { 10 + 2 * events.sum(supper_in) }
     morning_silk = min(stay.spool.left + earned, place.silk)
@@ -319,9 +314,9 @@ test "however the web is thrown together, it keeps the rules, and each evening e
   afternoons: [[Throw; 8]; 3],
 ) {
   set_time_limit(300s)
-  var mending = Mending {}
+  var referee = Referee {}
   moves = afternoons.map(throws => throws[..].map(throw => Move.throw(throw)))
-  play_stay(place, seed, moves, edit mending)
+  referee.play_stay(place, seed, moves)
 }
 
 fn likely_throw(edit rng: random.Rng) -> Move {
@@ -335,17 +330,18 @@ fn likely_throw(edit rng: random.Rng) -> Move {
 // Generated throws are often too short to stick, so this makes sure that torn webs are tried.
 test "throws from and onto a torn web keep the rules, and some win back cut-off silk" {
   set_time_limit(300s)
-  var rng = random.new(1), mending = Mending {}
+  var rng = random.new(1), referee = Referee {}
   for seed in 0..30 {
     afternoons = List.filled_by(3, _ => List.filled_by(12, _ => likely_throw(edit rng)))
-    play_stay(Clearing.all[seed % 3], seed, afternoons, edit mending)
+    referee.play_stay(Clearing.all[seed % 3], seed, afternoons)
   }
 
-  expect mending.from_torn_web > 0 and mending.onto_torn_web > 0 and mending.won_back > 0
+  seen = referee.tally
+  expect seen.from_torn_web > 0 and seen.onto_torn_web > 0 and seen.won_back > 0
 }
 
 // Throws and jobs are mixed. Little is taken up on the first day, so that there's a web to tear.
-fn reworked_stay(seed: Int, edit mending: Mending, has_undos: Bool = false) {
+fn Referee.play_reworked_stay(edit self, seed: Int, has_undos: Bool = false) {
   var rng = random.new(seed)
   afternoons = List.filled_by(3, day => List.filled_by(24, _ => {
     if has_undos and rng.below(4) == 0 { return Move.undo(u8(rng.below(3) * 60)) }
@@ -354,28 +350,26 @@ fn reworked_stay(seed: Int, edit mending: Mending, has_undos: Bool = false) {
     Move.rework(u8(rng.below(256)), if is_taken_up { :take_up } else { :tighten })
   }))
 
-  play_stay(Clearing.all[seed.floor_mod(3)], seed, afternoons, edit mending)
+  @play_stay(Clearing.all[seed.floor_mod(3)], seed, afternoons)
 }
 
 test "however a web is reworked, each job does just what it should" (seed: Int) {
   set_time_limit(300s)
-  var mending = Mending {}
-  reworked_stay(seed, edit mending)
+  var referee = Referee {}
+  referee.play_reworked_stay(seed)
 }
 
 test "random jobs tighten spans, take up torn ends, cut silk off and make it fall" {
   set_time_limit(300s)
-  var mending = Mending {}
-  for seed in 0..30 { reworked_stay(seed, edit mending) }
-  expect mending.tightened > 0
-    and mending.loose_ends > 0
-    and mending.cut_off > 0
-    and mending.fell > 0
+  var referee = Referee {}
+  for seed in 0..30 { referee.play_reworked_stay(seed) }
+  seen = referee.tally
+  expect seen.tightened > 0 and seen.loose_ends > 0 and seen.cut_off > 0 and seen.fell > 0
 }
 
 test "whatever has come between, an undo takes back just her last job, or does nothing" {
   set_time_limit(300s)
-  var mending = Mending {}
-  for seed in 0..60 { reworked_stay(seed, edit mending, has_undos: true) }
-  expect mending.undone > 100
+  var referee = Referee {}
+  for seed in 0..60 { referee.play_reworked_stay(seed, has_undos: true) }
+  expect referee.tally.undone > 100
 }
