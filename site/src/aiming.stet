@@ -129,6 +129,6 @@ fn is_over(event: PointerEvent, spot: Point) -> Bool {
 
 fn ring_under(event: PointerEvent) -> KnotId? {
   silk = play.current.web
-  nearest = try silk.casting_points().min_by(knot => distance(silk.position(knot), spot_of(event)))
+  nearest = try silk.reachable_rings().min_by(knot => distance(silk.position(knot), spot_of(event)))
   if is_over(event, silk.position(nearest)) { nearest } else { none }
 }

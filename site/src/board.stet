@@ -77,7 +77,7 @@ view Silk(silk: Web) {
 }
 
 view Rings(silk: Web) {
-  for knot in silk.casting_points() {
+  for knot in silk.reachable_rings() {
     <g
       class="ring"
       class.hovered={aiming.hovered == knot}

@@ -8,7 +8,7 @@ fn counts(silk: Web) -> List<Size> {
 
 fn one_strand(span: F64) -> Web {
   var silk = Web(zero)
-  _ = silk.spin(0, [], :twig(point(span, 0.0)))
+  _ = silk.spin(0, [], :new_anchor(point(span, 0.0)))
   silk
 }
 

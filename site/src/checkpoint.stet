@@ -12,7 +12,7 @@ pub data Checkpoint { web: Web, spool: Spool, spider: Spider, span: Span }
 // It keeps the rules that a game does, so it's safe to go back to.
 pub spec fn Checkpoint.is_sound(self) -> Bool {
   @span.is_in(@web)
-    and @web.is_ring(@spider.goal)
+    and @web.is_reachable_ring(@spider.goal)
     and @spider.keeps_to(@web)
     and @spider.has_arrived()
     and identical(@spider.position, @web.position(@spider.goal))
@@ -27,8 +27,8 @@ pub spec fn Checkpoint.leads_to(self, silk: Web, now: Spool) -> Bool {
     and keeps_anchors(silk, @web)
     and silk.strands.size + now.removed <= @web.strands.size + @spool.removed
     and now.capacity == @spool.capacity
-    and now.regained == @spool.regained
+    and now.gained_overnight == @spool.gained_overnight
     and now.spent >= @spool.spent
     and now.removed > @spool.removed
-    and now.recovered >= @spool.recovered
+    and now.gained_by_jobs >= @spool.gained_by_jobs
 }

@@ -34,7 +34,7 @@ fn best_move(stay: Game, edit rng: random.Rng) -> Move {
     .filter(spot => stay.web.strand_near(spot, 15.0) is none)
   var moves = List<Move>()
   for _ in 0..40 {
-    from = rng.choice(stay.web.casting_points()) else panic("she always has her perch")
+    from = rng.choice(stay.web.reachable_rings()) else panic("she always has her perch")
     aim = Aim.toward(
       stay.web.position(from),
       point(150.0 + 850.0 * rng.float(), 560.0 * rng.float()),

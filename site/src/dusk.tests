@@ -50,8 +50,8 @@ test "a catch falls with its piece of web, and one that's cut off from the perch
 test "a piece that's torn out falls, with its ring and its catch, though it lay on the floor" {
   var silk = bridge(24, bounds: floor_at(60.0)), events = List<Event>()
   for _ in 0..6 * 360 { _ = silk.sway([], zero) }
-  _ = silk.spin(11, [], :silk(12))
-  expect silk.casting_points() == [0, 12, 24]
+  _ = silk.spin(11, [], :old_knot(12))
+  expect silk.reachable_rings() == [0, 12, 24]
     and every knot in 8..=16 { silk.position(knot).y == 60.0 }
 
   var evening = arriving([(:moth, silk.position(12))])
@@ -59,7 +59,7 @@ test "a piece that's torn out falls, with its ring and its catch, though it lay 
   damage = silk.sway([tug(8, -4e6), tug(16, -4e6)], zero)
   evening.suffer(silk, damage, edit events)
   expect (evening.snapped, evening.fallen) == (4, 7) and evening.fates() == [:dropped]
-  expect silk.casting_points() == [0]
+  expect silk.reachable_rings() == [0]
   expect silk.strands.map(strand => strand.from)
     == [0, 1, 2, 3, 4, 5, 6, 17, 18, 19, 20, 21, 22, 23]
 }

@@ -11,7 +11,7 @@ pub data Scrap { from: Point, to: Point }
 pub data Haul { chore: Chore, strands: Size, lengths: Size, lost: Size, odd_strands: Size }
 
 pub type Event =
-  | stuck(spot: Point, is_on_twig: Bool)
+  | stuck(spot: Point, is_new_anchor: Bool)
   | missed(lengths: Lengths, line: List<Point>)
   | torn(snapped: List<Scrap>, fallen: List<Scrap>)
   | reworked(haul: Haul, spot: Point, fallen: List<Scrap>)

@@ -50,8 +50,8 @@ pub type Game {
     <= @spool.spent * strands_per_length
   // She has one spool, and it has gained no more than the nights and her jobs have earned.
   claim @spool.capacity == @clearing.silk
-  claim @spool.regained <= 10 * (@evening - 1) + 2 * @earlier_supper
-  claim @spool.left + @spool.spent <= @clearing.silk + @spool.regained + @spool.removed / 4
+  claim @spool.gained_overnight <= 10 * (@evening - 1) + 2 * @earlier_supper
+  claim @spool.left + @spool.spent <= @clearing.silk + @spool.gained_overnight + @spool.removed / 4
   // Nothing that happens to a thread gives its silk back, or costs any more.
   claim every method except [cast, sleep, tick, finish_job, undo] { @spool == old @spool }
   claim every method except [tick, finish_job, undo] { @spool.removed == old @spool.removed }
@@ -168,11 +168,11 @@ pub fn Game.new_silk(self) -> Size {
 }
 
 pub fn Game.walk_to(edit self, knot: KnotId) -> Bool {
-  claim result == (is_free(old self) and old @web.is_ring(knot))
+  claim result == (is_free(old self) and old @web.is_reachable_ring(knot))
   claim if result { @spider.goal == knot } else { identical(@spider, old @spider) }
   claim identical(self, Game { ..old self, spider: @spider })
 
-  if not @is_ready() or not @web.casting_points().has(knot) { return false }
+  if not @is_ready() or not @web.reachable_rings().has(knot) { return false }
   @spider.head_for(@web, knot)
   true
 }
@@ -249,7 +249,7 @@ fn refusal(job: Job, silk: Web) -> Event? {
 pub fn Game.has_job_to_undo(self) -> Bool {
   claim result
     == (@before_last_job is some(before)
-      and @spool.recovered - before.spool.recovered <= @spool.left)
+      and @spool.gained_by_jobs - before.spool.gained_by_jobs <= @spool.left)
 
   @before_last_job is some(before) and before.spool.covers(@spool)
 }
@@ -266,7 +266,7 @@ pub fn Game.undo(edit self) -> List<Event> {
       picked: before.span,
       before_last_job: none,
     })
-      and @spool.left == old @spool.left - (old @spool.recovered - before.spool.recovered)
+      and @spool.left == old @spool.left - (old @spool.gained_by_jobs - before.spool.gained_by_jobs)
       and @spool.removed == before.spool.removed
   }
 
@@ -341,7 +341,7 @@ pub fn Game.tick(edit self) -> List<Event> {
   // A job is done as soon as she gets there, and the spool only changes as one ends.
   claim @job is none or not @spider.has_arrived()
   claim @spool == old @spool or (old @job is not none and @job is none)
-  claim @spool.spent == old @spool.spent and @spool.regained == old @spool.regained
+  claim @spool.spent == old @spool.spent and @spool.gained_overnight == old @spool.gained_overnight
 
   // Only a job that removes silk becomes the last, and only dusk or a thread ends the chance.
   claim if @phase == :afternoon and @spool.removed != old @spool.removed {
@@ -477,11 +477,11 @@ fn Game.float_thread(edit self, edit events: List<Event>) {
 }
 
 fn Game.make_fast(edit self, hold: Hold, edit events: List<Event>) {
-  proved require if hold is :twig(spot) {
+  proved require if hold is :new_anchor(spot) {
     is_on_wood(@clearing.limbs(), spot) and not @web.bounds.excludes(spot)
   }
 
-  proved require if hold is :silk(knot) { @web.has_silk_at(knot) }
+  proved require if hold is :old_knot(knot) { @web.has_silk_at(knot) }
 
   // The thread is spun into the web from her ring, to where it has stuck.
   claim before Web.spin(_, from, _, to) { from == old @spider.goal and identical(to, hold) }
@@ -496,8 +496,8 @@ fn Game.make_fast(edit self, hold: Hold, edit events: List<Event>) {
 
   floating = @thread else return
   end = match hold {
-    :twig(spot) => spot
-    :silk(knot) => @web.position(knot)
+    :new_anchor(spot) => spot
+    :old_knot(knot) => @web.position(knot)
   }
 
   bends = floating.bends(@origin(), end)
@@ -509,7 +509,7 @@ fn Game.make_fast(edit self, hold: Hold, edit events: List<Event>) {
   @before_last_job = none
   @picked = still_there(@picked, @web)
   @spider.head_for(@web, post)
-  events.push(:stuck(end, hold is :twig(_)))
+  events.push(:stuck(end, hold is :new_anchor(_)))
   if not damage.snapped.is_empty() { events.push(tear(@web, damage)) }
 }
 
@@ -547,7 +547,7 @@ fn Game.finish_job(edit self, edit events: List<Event>) {
   claim @spool.removed == old @spool.removed + removed
   claim @web.strands.size + removed <= old @web.strands.size
   claim @spool.left == old @spool.left + (old @spool).gain_from(removed)
-  claim @spool.spent == old @spool.spent and @spool.regained == old @spool.regained
+  claim @spool.spent == old @spool.spent and @spool.gained_overnight == old @spool.gained_overnight
 
   // If she does the job, it's the one to undo.
   claim if removed > 0 and old @job is some(job) {

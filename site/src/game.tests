@@ -22,7 +22,7 @@ test "a cast that sticks costs all of its silk, and adds a thread and a place to
   expect game.cast(across)
   expect run(edit game, 4) is [:stuck(_, true)]
   expect game.spool.left == 96 and game.web.strands.size == 27
-  expect game.web.casting_points() == [0, 27]
+  expect game.web.reachable_rings() == [0, 27]
 
   expect not game.walk_to(14)
   expect game.walk_to(27)
@@ -58,7 +58,8 @@ fn game_with_junction() -> Game {
 
 test "a thread sets out from her ring, though the ring has moved while she walked there" {
   var game = game_with_junction()
-  expect game.walk_to(game.web.casting_points()[1]) and game.cast(Aim { degrees: 90.0, lengths: 1 })
+  expect game.walk_to(game.web.reachable_rings()[1])
+    and game.cast(Aim { degrees: 90.0, lengths: 1 })
   ring_at_first = game.origin()
   while game.thread?.age == 0.0 {
     expect game.thread?.tip == game.origin()
@@ -81,7 +82,7 @@ test "a thread that lands on the perch's ring is a second way home" {
     _ = run(edit game, 4)
   }
 
-  at_home = game.web.casting_points()
+  at_home = game.web.reachable_rings()
     .filter(ring => geometry.distance(game.web.position(ring), game.web.position(perch)) < 16.0)
   expect at_home == [perch] and game.web.strands.count(strand => strand.touches(perch)) == 2
 }
@@ -96,7 +97,7 @@ test "whatever the wind, a thread that lands on wood behind a junction is tied t
 
   expect game.walk_to(game.web.anchors[1]) and game.cast(Aim { degrees: -70.0, lengths: 6 })
   _ = run(edit game, 4)
-  expect game.web.casting_points().size == 3 and span.all_in(game.web).size == 4
+  expect game.web.reachable_rings().size == 3 and span.all_in(game.web).size == 4
 }
 
 test "with no silk left anywhere and no job to undo, dusk falls once the last thread is down" {
@@ -178,14 +179,14 @@ test "a thread that snaps as it sticks is reported, and its silk stays spent" {
   expect game.cast(Aim { degrees: 160.0, lengths: 1 })
 
   // This spot on the perch's bough is 47 away, which is too far for two strands.
-  game.make_fast(:twig(geometry.point(277.0, 254.0)), edit events)
+  game.make_fast(:new_anchor(geometry.point(277.0, 254.0)), edit events)
   expect events is [:stuck(_, true), :torn([_, _], [])]
   expect game.web.strands.is_empty() and game.spool.left == 109 and game.is_ready()
 }
 
 test "her weight pulls a junction down" {
   var visited = game_with_junction(), left_alone = game_with_junction()
-  junction = visited.web.casting_points()[1]
+  junction = visited.web.reachable_rings()[1]
   expect visited.walk_to(junction)
   _ = run(edit visited, 6)
   _ = run(edit left_alone, 6)
@@ -200,7 +201,11 @@ test "Birch Ride's headwind blows back a thread that's dropped, and an end that 
 
   // The last strand snaps at once, which leaves one hanging from the perch.
   _ = run(edit game, 1)
-  _ = game.web.spin(perch, [geometry.point(260.0, 170.0)], :twig(geometry.point(230.0, 335.0)))
+  _ = game.web.spin(
+    perch,
+    [geometry.point(260.0, 170.0)],
+    :new_anchor(geometry.point(230.0, 335.0)),
+  )
   _ = run(edit game, 5)
   expect game.web.position(1).x < game.origin().x - 5.0
 }
@@ -254,7 +259,7 @@ test "a second request, after the first catch of the evening, changes nothing" {
   compare_requests(118, 24, true, [152, 225])
 }
 
-// Turns reworking on, and picks the span that's `place` along in the order that they were spun.
+// Turns reworking on, and picks the span that's `place` along in `span.all_in`.
 fn pick_span(edit game: Game, place: Size) {
   if not game.is_reworking { game.toggle_reworking() }
   game.pick(span.all_in(game.web)[place])
@@ -300,7 +305,7 @@ fn game_with_loop() -> Game {
   // The last strand of this snaps at once, which leaves 13 hanging from the perch.
   var game = game_with_room()
   bends = List.filled_by(13, i => point(320.0, 255.0 + 20.0 * F64(i)))
-  _ = game.web.spin(perch, bends, :twig(point(720.0, 495.0)))
+  _ = game.web.spin(perch, bends, :new_anchor(point(720.0, 495.0)))
 
   // A thread that's taken up again leaves its junction behind.
   tie(edit game.web, perch, 8, 8)
@@ -401,7 +406,7 @@ test "if a tear leaves her ring hanging by the span, she takes it up from its ot
 
   expect run(edit game, 2).last() is some(:reworked(_, _, []))
   expect game.spool.removed == 14 and game.spider.position == game.web.position(39)
-  expect game.web.casting_points() == [perch, 39]
+  expect game.web.reachable_rings() == [perch, 39]
 }
 
 // The second span is slack now, but won't be by the time that she has walked to it.
@@ -410,7 +415,7 @@ fn game_with_dropping_junction() -> Game {
   var game = game_with_room()
   lay(edit game.web, perch, point(720.0, 235.0))
   bends = List.filled_by(3, i => point(720.0, 245.0 + 10.0 * F64(i)))
-  _ = game.web.spin(20, bends, :twig(point(720.0, 400.0)))
+  _ = game.web.spin(20, bends, :new_anchor(point(720.0, 400.0)))
   tie(edit game.web, 20, 23, 3)
   game
 }

@@ -10,7 +10,7 @@ pub data Job { chore: Chore, span: Span }
 // Its span is whole, and `post` is a ring from which she could get home without it.
 pub spec fn Job.is_safe_from(self, post: KnotId, silk: Web) -> Bool {
   @span.is_in(silk)
-    and silk.is_ring(post)
+    and silk.is_reachable_ring(post)
     and is_connected(@span.rest_of(silk.strands), [perch], post)
 }
 

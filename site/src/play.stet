@@ -40,9 +40,9 @@ pub fn cast(aim: Aim) { _ = @current.cast(aim) }
 
 pub fn walk_to(knot: KnotId) { _ = @current.walk_to(knot) }
 
-// Walks to the ring that's `places` further on, in the order that they were spun.
+// Walks to the ring that's `places` further on in `reachable_rings`, and round again at the end.
 pub fn walk_on(places: Int) {
-  rings = @current.web.casting_points()
+  rings = @current.web.reachable_rings()
   here = rings.find(@current.spider.goal) else return
   walk_to(rings[(here + places).floor_mod(rings.size)])
 }

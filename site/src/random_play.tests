@@ -66,7 +66,7 @@ fn is_in_sight(spot: Point) -> Bool { 9.5 <= spot.x <= 1090.5 and 9.5 <= spot.y 
 fn inspect(stay: Game) {
   silk = stay.web
   (is_held, is_hers) = (flood(silk, silk.anchors), flood(silk, [0]))
-  expect is_hers[stay.spider.goal] and silk.casting_points().all(ring => is_hers[ring])
+  expect is_hers[stay.spider.goal] and silk.reachable_rings().all(ring => is_hers[ring])
   for strand in silk.strands {
     expect is_held[strand.to]
     expect distance(silk.position(strand.from), silk.position(strand.to)) <= 22.4001
@@ -124,7 +124,7 @@ fn inspect_new_anchor(silk: Web, origin: KnotId, lengths: Lengths) {
 }
 
 fn Referee.make_throw(edit self, edit stay: Game, throw: Throw) {
-  (rings, left) = (stay.web.casting_points(), stay.spool.left)
+  (rings, left) = (stay.web.reachable_rings(), stay.spool.left)
   was_hers = flood(stay.web, [0])
   ring = rings[Int(throw.ring) % rings.size]
   has_silk = left > 0 or stay.web.strands.any(strand => was_hers[strand.to])
@@ -210,7 +210,7 @@ fn Referee.inspect_job(edit self, before: Web, stay: Game, chore: Chore, its: [S
   expect taken >= 1 and ends.all(end => is_ring(silk, end))
   expect silk.strands.size == before.strands.size - taken and others.all(it => silk.strands.has(it))
   expect stay.picked?.strands.size == its.size - taken
-  expect silk.casting_points() == before.casting_points()
+  expect silk.reachable_rings() == before.reachable_rings()
   @tally.tightened += 1
   taken
 }
@@ -258,7 +258,7 @@ fn Referee.undo(edit self, edit stay: Game) {
     expect events is [:undone(_)] and stay.spool.left == left - job.lengths
     expect stay.web.strands.size == job.silk.strands.size - job.torn
     expect stay.web.strands.all(strand => job.silk.strands.has(strand))
-    expect job.torn > 0 or stay.web.casting_points() == job.silk.casting_points()
+    expect job.torn > 0 or stay.web.reachable_rings() == job.silk.reachable_rings()
     expect stay.spider.position == stay.web.position(job.post) and stay.picked?.strands == job.its
     @strands_removed -= job.strands
     @tally.undone += 1

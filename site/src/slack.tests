@@ -23,7 +23,7 @@ test "a span spares two strands, or one, so long as the rest stretch by no more 
   )
   var silk = Web(zero)
   bends = List.filled_by(count - 1, i => point(gap * F64(i + 1) / F64(count), 0.0))
-  _ = silk.spin(perch, bends, :twig(point(gap, 0.0)))
+  _ = silk.spin(perch, bends, :new_anchor(point(gap, 0.0)))
   expect spare(all_in(silk)[0], silk) == expected
   expect silk.tighten(all_in(silk)[0]).strands.size == count - expected
   expect silk.strands.size == count - expected and silk.is_reachable(count)
@@ -66,7 +66,7 @@ test "however a span lies, tightening it moves and stretches nothing else" (
     (before, was) = (copy silk, copy picked)
     picked = silk.tighten(was)
     expect picked.is_in(silk) and picked.rest_of(silk.strands) == was.rest_of(before.strands)
-    expect silk.casting_points() == [perch, 13, 26]
+    expect silk.reachable_rings() == [perch, 13, 26]
     for id, knot in before.knots {
       expect silk.knots[id] == knot or (knot.role == :bend and was.knots().has(id))
     }

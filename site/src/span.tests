@@ -68,7 +68,7 @@ test "the nearest span is found within reach, and cut-off silk is passed over" {
 }
 
 test "taking up a span drops what has no anchor and leaves the rest, just as it warned" {
-  // A bridge has junctions at 5 and 8, which a second thread joins, and goes on to a twig.
+  // A bridge has junctions at 5 and 8, which a second thread joins, and goes on to an anchor.
   var silk = bridge(20)
   tie(edit silk, perch, 5, 5)
   tie(edit silk, 5, 8, 4)
@@ -103,7 +103,7 @@ test "a span's near ring is the one that's fewest strands from the perch, or els
   // The junction at 15 is 15 strands from the perch, and is younger than the anchor at 20.
   (way_round, ring) = each((14, 20), (15, 20), (16, 15))
   var silk = Web(zero)
-  _ = silk.spin(perch, List.filled(19, zero), :twig(zero))
+  _ = silk.spin(perch, List.filled(19, zero), :new_anchor(zero))
   tie(edit silk, perch, 20, way_round)
   tie(edit silk, 20, 15, 9)
   expect outline(silk) == [(0, 15, 15), (15, 20, 5), (0, 20, way_round), (20, 15, 9)]

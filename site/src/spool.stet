@@ -12,15 +12,15 @@ pub type Spool {
   pub readonly capacity: Size,
   pub readonly left: Size,
   pub readonly spent: Size = 0,
-  pub readonly regained: Size = 0,
-  // The strands that she has removed from the web, and the lengths that they've put on the spool.
+  pub readonly gained_overnight: Size = 0,
+  pub readonly gained_by_jobs: Size = 0,
+  // The strands that her jobs have removed from the web. The other fields count lengths.
   pub readonly removed: Size = 0,
-  pub readonly recovered: Size = 0,
 }
   claim @left <= @capacity
   // Every length that was ever on the spool is either still there or was spent.
-  claim @left + @spent == @capacity + @regained + @recovered
-  claim 4 * @recovered <= @removed
+  claim @left + @spent == @capacity + @gained_overnight + @gained_by_jobs
+  claim 4 * @gained_by_jobs <= @removed
   claim every method { @capacity == old @capacity }
 
 pub fn Spool.new(capacity: Size) -> Spool {
@@ -53,7 +53,7 @@ pub fn Spool.wind_on(edit self, lengths: Size) {
 
   fitting = @room_for(lengths)
   @left += fitting
-  @regained += fitting
+  @gained_overnight += fitting
 }
 
 // The strands that count toward the next length.
@@ -73,11 +73,11 @@ pub fn Spool.gain_from(self, strands: Size) -> Size {
 
 pub fn Spool.reel_in(edit self, strands: Size) {
   claim @left == old @left + (old self).gain_from(strands) and @removed == old @removed + strands
-  claim @spent == old @spent and @regained == old @regained
+  claim @spent == old @spent and @gained_overnight == old @gained_overnight
 
   gain = @gain_from(strands)
   @left += gain
-  @recovered += gain
+  @gained_by_jobs += gain
   @removed += strands
 }
 
@@ -88,7 +88,7 @@ pub fn Spool.covers(self, later: Spool) -> Bool { later.spent <= @spent + @left 
 pub fn Spool.go_back_to(edit self, earlier: Spool) {
   proved require earlier.covers(self) and earlier.spent <= @spent and earlier.capacity == @capacity
   claim @spent == old @spent and @left == earlier.left - (@spent - earlier.spent)
-  claim @removed == earlier.removed and @regained == earlier.regained
+  claim @removed == earlier.removed and @gained_overnight == earlier.gained_overnight
 
   self = Spool { ..earlier, left: earlier.left - (@spent - earlier.spent), spent: @spent }
 }

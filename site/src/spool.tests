@@ -13,7 +13,7 @@ test "new silk fills the spool, but doesn't overfill it" {
   spool.wind_on(2)
   expect spool.left == 6
   spool.wind_on(50)
-  expect (spool.left, spool.regained) == (10, 6)
+  expect (spool.left, spool.gained_overnight) == (10, 6)
 }
 
 test "every four strands make a length, odd ones are kept, and a length that doesn't fit is lost" {

@@ -103,13 +103,13 @@ spec fn Thread.could_share(self, origin: Point, silk: Web, knot: KnotId) -> Bool
 // What the tip has stuck to, if anything.
 pub fn Thread.feel_for_hold(edit self, origin: Point, limbs: [Limb], silk: Web) -> Hold? {
   claim @lengths == old @lengths
-  claim if result is some(:twig(spot)) { identical(spot, @tip) and is_on_wood(limbs, spot) }
-  claim if result is some(:twig(spot)) { not silk.bounds.excludes(spot) }
-  claim if result is some(:silk(knot)) { silk.has_silk_at(knot) }
+  claim if result is some(:new_anchor(spot)) { identical(spot, @tip) and is_on_wood(limbs, spot) }
+  claim if result is some(:new_anchor(spot)) { not silk.bounds.excludes(spot) }
+  claim if result is some(:old_knot(knot)) { silk.has_silk_at(knot) }
 
   // Threads that look joined on wood are joined: a new ring never overlaps one that the thread
   // could have been tied to.
-  claim if result is some(:twig(_)) {
+  claim if result is some(:new_anchor(_)) {
     not any ring in 0..silk.knots.size { @could_share(origin, silk, ring) }
   }
 
@@ -117,7 +117,7 @@ pub fn Thread.feel_for_hold(edit self, origin: Point, limbs: [Limb], silk: Web) 
   claim if is_on_wood(limbs, @tip) and distance(origin, @tip) >= 30.0 {
     every ring in 0..silk.knots.size {
       if @could_share(origin, silk, ring) {
-        result is some(:silk(tied))
+        result is some(:old_knot(tied))
           and @could_share(origin, silk, tied)
           and distance(@tip, silk.position(tied)) <= distance(@tip, silk.position(ring))
       }
@@ -127,8 +127,8 @@ pub fn Thread.feel_for_hold(edit self, origin: Point, limbs: [Limb], silk: Web) 
   @is_in_the_open = @is_in_the_open or silk.strand_near(@tip, open_air) is none
   if distance(origin, @tip) < clearance { return none }
   if is_on_wood(limbs, @tip) {
-    if @ring_at_tip(origin, silk) is some(ring) { return :silk(ring) }
-    if not silk.bounds.excludes(@tip) { return :twig(@tip) }
+    if @ring_at_tip(origin, silk) is some(ring) { return :old_knot(ring) }
+    if not silk.bounds.excludes(@tip) { return :new_anchor(@tip) }
   }
 
   // On silk, the ring goes on a knot. That's in bounds even if the tip has dipped just past them.
@@ -138,10 +138,10 @@ pub fn Thread.feel_for_hold(edit self, origin: Point, limbs: [Limb], silk: Web) 
 
   // The thread might not stretch to the strand's further end.
   knot = silk.nearer_end(touched, origin)
-  if @can_span(origin, silk.position(knot)) { :silk(knot) } else { none }
+  if @can_span(origin, silk.position(knot)) { :old_knot(knot) } else { none }
 }
 
-// A ring that's cut off counts too, since it shows again once it's won back.
+// It needn't be reachable, since a ring that's cut off shows again once it's won back.
 fn Thread.ring_at_tip(self, origin: Point, silk: Web) -> KnotId? {
   var nearest: KnotId? = none, least_gap = 2.0 * ring_radius
   for id, knot in silk.knots {

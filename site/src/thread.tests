@@ -20,7 +20,7 @@ expect Aim.toward(zero, zero).lengths == 1
 expect Aim.toward(zero, point(0.0, -5000.0)) == Aim { degrees: 90.0, lengths: 24 }
 
 test "a thread sticks to a twig that it can reach, and misses one that it can't" {
-  expect land(Aim { degrees: 0.0, lengths: 8 }, [post], Web(zero)) is some(:twig(_))
+  expect land(Aim { degrees: 0.0, lengths: 8 }, [post], Web(zero)) is some(:new_anchor(_))
   expect land(Aim { degrees: 0.0, lengths: 7 }, [post], Web(zero)) is none
 }
 
@@ -48,10 +48,10 @@ test "however hard it's thrown, a thread sticks to the first strand in its way" 
   var silk = Web(zero)
   along = List.filled_by(6, i => point(20.0 * F64(i), -40.0))
   down = List.filled_by(3, i => point(100.0, 20.0 * F64(i - 1)))
-  _ = silk.spin(0, [point(0.0, -20.0)] + along + down, :twig(point(100.0, 40.0)))
+  _ = silk.spin(0, [point(0.0, -20.0)] + along + down, :new_anchor(point(100.0, 40.0)))
 
   lengths: Lengths = each(3..=24)
-  expect land(Aim { degrees: 0.0, lengths }, [post], silk) == some(:silk(9))
+  expect land(Aim { degrees: 0.0, lengths }, [post], silk) == some(:old_knot(9))
 }
 
 test "the wind carries a thread, and in still air it sinks" {
@@ -71,13 +71,13 @@ test "a thread is never longer than the silk that was paid for it" (lengths: Len
 }
 
 test "a cast doesn't snag on a thread that it sets out beside" {
-  expect land(Aim { degrees: -4.0, lengths: 8 }, [post], bridge(20)) is some(:twig(_))
+  expect land(Aim { degrees: -4.0, lengths: 8 }, [post], bridge(20)) is some(:new_anchor(_))
 }
 
 test "a cast that sets out beside one thread still sticks to another that's across its way" {
   var silk = bridge(20)
   lay(edit silk, 5, point(100.0, 100.0))
-  expect land(Aim { degrees: -4.0, lengths: 8 }, [post], silk) == some(:silk(5))
+  expect land(Aim { degrees: -4.0, lengths: 8 }, [post], silk) == some(:old_knot(5))
 }
 
 fn are_on_opposite_sides(a: Point, b: Point, line: (Point, Point)) -> Bool {
@@ -128,13 +128,13 @@ test "in a steady wind, the forecast ends just where the thread will stick" {
   aim = Aim { degrees: 10.0, lengths: 12 }
   expected = forecast(zero, aim, zero, [post], Web(zero))
   expect expected.will_stick and expected.marks.size == 8
-  expect land(aim, [post], Web(zero)) == some(:twig(expected.marks[7]))
+  expect land(aim, [post], Web(zero)) == some(:new_anchor(expected.marks[7]))
 }
 
 test "the forecast sees a thread stick as it swings, once it's all paid out" {
   bough = Limb(2.0, [(0.0, 70.0), (200.0, 70.0)], tip_radius: 2.0)
   aim = Aim { degrees: 0.0, lengths: 3 }
-  expect land(aim, [bough], Web(zero)) is some(:twig(_))
+  expect land(aim, [bough], Web(zero)) is some(:new_anchor(_))
   expect forecast(zero, aim, zero, [bough], Web(zero)).will_stick
 }
 
@@ -147,24 +147,24 @@ test "in any steady wind, the forecast is green for just the casts that stick" (
   silk = one_thread(point(-200.0, 90.0), point(200.0, 90.0))
   (expected, hold) = (forecast(zero, aim, wind, [post], silk), land(aim, [post], silk, wind: wind))
   expect expected.will_stick == (hold is not none)
-  if hold is some(:twig(spot)) { expect expected.marks.last() == spot }
+  if hold is some(:new_anchor(spot)) { expect expected.marks.last() == spot }
 }
 
 test "a thread is tied to the end of a strand that's nearer to her, so that it reaches" {
   var thread = Thread { lengths: 6, tip: point(118.0, 2.0), velocity: zero, is_in_the_open: true }
-  expect thread.feel_for_hold(point(0.0, 100.0), [], bridge(20)) == some(:silk(5))
-  expect thread.feel_for_hold(point(300.0, 100.0), [], bridge(20)) == some(:silk(6))
+  expect thread.feel_for_hold(point(0.0, 100.0), [], bridge(20)) == some(:old_knot(5))
+  expect thread.feel_for_hold(point(300.0, 100.0), [], bridge(20)) == some(:old_knot(6))
 }
 
 // Whether a thread could be spun out to its hold in one piece. It's none if the thread misses.
 fn stays_whole(aim: Aim, limbs: [Limb], silk: Web) -> Bool? {
   end = match try land(aim, limbs, silk) {
-    :twig(spot) => spot
-    :silk(knot) => silk.position(knot)
+    :new_anchor(spot) => spot
+    :old_knot(knot) => silk.position(knot)
   }
 
   var trial = Web(zero)
-  trial.spin(0, Thread(zero, aim).bends(zero, end), :twig(end)).snapped.is_empty()
+  trial.spin(0, Thread(zero, aim).bends(zero, end), :new_anchor(end)).snapped.is_empty()
 }
 
 test "a thread that only just brushes a strand isn't tied to a knot that it can't reach" {
@@ -192,7 +192,7 @@ test "a thread shares a ring on wood only if theirs would overlap, and it can st
   ] {
     silk = one_thread(point(x, 42.0), point(x, 142.0))
     hold = land(Aim { degrees: -90.0, lengths }, [bough], silk)
-    expect if is_shared { hold == some(:silk(0)) } else { hold is some(:twig(_)) }
+    expect if is_shared { hold == some(:old_knot(0)) } else { hold is some(:new_anchor(_)) }
   }
 }
 
@@ -206,7 +206,8 @@ test "on wood, a thread takes the ring that's nearest its tip, be it an anchor o
   ] {
     var thread = Thread { lengths, tip: point(x, -1.0), velocity: zero }
     hold = thread.feel_for_hold(point(x, -89.0), [bough], silk)
-    expect hold == if ring is some(knot) { Hold.silk(knot) } else { Hold.twig(thread.tip) }
+    expect hold
+      == if ring is some(knot) { Hold.old_knot(knot) } else { Hold.new_anchor(thread.tip) }
   }
 }
 
@@ -214,9 +215,9 @@ test "a tip floats through wood that's past an edge, and sticks if it drifts bac
   low_roof = geometry.Bounds { top_left: point(-500.0, -20.0), bottom_right: point(500.0, 500.0) }
   (aim, silk) = (Aim { degrees: 20.0, lengths: 8 }, Web(zero, bounds: low_roof))
   trunk = Limb(20.0, [(310.0, -400.0), (310.0, 400.0)], tip_radius: 20.0)
-  expect land(aim, [trunk], Web(zero)) is some(:twig(spot)) and spot.y < -50.0
+  expect land(aim, [trunk], Web(zero)) is some(:new_anchor(spot)) and spot.y < -50.0
   expect land(aim, [trunk], silk, wind: point(0.0, -40.0)) is none
-  expect land(aim, [trunk], silk, wind: point(0.0, 20.0)) is some(:twig(back))
+  expect land(aim, [trunk], silk, wind: point(0.0, 20.0)) is some(:new_anchor(back))
     and -20.0 <= back.y < -19.0
 }
 
@@ -227,7 +228,7 @@ test "a tip doesn't stick to the floor, but however hard it's thrown it sticks t
     var silk = Web(point(-100.0, floor), bounds: floor_at(floor))
     expect land(aim, [], silk) is none
     lay(edit silk, 0, point(100.0, floor))
-    expect land(aim, [], silk) is some(:silk(_))
+    expect land(aim, [], silk) is some(:old_knot(_))
   }
 }
 
@@ -238,6 +239,6 @@ test "a tip that meets wood just past an edge still shares a ring that's beside 
     var silk = Web(point(x, 36.0), bounds: floor_at(36.0))
     lay(edit silk, 0, point(x + 100.0, 36.0))
     hold = land(Aim { degrees: -90.0, lengths: 2 }, [bough], silk)
-    expect hold == if is_shared { some(:silk(0)) } else { none }
+    expect hold == if is_shared { some(:old_knot(0)) } else { none }
   }
 }

@@ -1,4 +1,7 @@
 // The web, and the rules that it keeps however it's changed.
+//
+// A *ring* is an anchor or a junction, whether or not it's cut off. A knot is *reachable* if silk
+// connects it to the perch, and only those rings are drawn, walked to and cast from.
 import ./geometry { Bounds, Point, distance, nearest_on }
 import ./slack
 import ./span { Span, is_a_chain, rest_has_the_others, tightening_cuts_nothing_off }
@@ -63,8 +66,9 @@ pub spec fn keeps_anchors(before: Web, after: Web) -> Bool {
 
 pub data Damage { snapped: List<Strand> = [], fallen: List<Strand> = [] }
 
-// What a thread's far end has stuck to.
-pub type Hold = twig(Point) | silk(KnotId)
+// What a thread's far end is tied to. A new anchor is on any wood that has no ring to share. An old
+// knot is on the silk that the tip touched, or is the ring that it shares, which may be an anchor.
+pub type Hold = new_anchor(Point) | old_knot(KnotId)
 
 pub fn Web.new(perch_position: Point, bounds: Bounds = geometry.everywhere) -> Web {
   require not bounds.excludes(perch_position)
@@ -98,14 +102,14 @@ pub fn Web.has_silk_at(self, knot: KnotId) -> Bool {
 
 pub fn Web.has_cut_off_silk(self) -> Bool { @strands.any(strand => not @is_reachable(strand.from)) }
 
-// The rings are the perch, and each end of a thread that's connected to it.
-pub spec fn Web.is_ring(self, knot: KnotId) -> Bool {
+pub spec fn Web.is_reachable_ring(self, knot: KnotId) -> Bool {
   knot < @knots.size and @knots[knot].role != :bend and is_connected(@strands, [perch], knot)
 }
 
-// The rings, in the order that they were spun.
-pub fn Web.casting_points(self) -> List<KnotId> {
-  claim every knot in result { @is_ring(knot) }
+// These are in the order of their knots, which is thread by thread, from each one's start to its
+// end. That isn't their age: a junction comes before the older ring at the end of its thread.
+pub fn Web.reachable_rings(self) -> List<KnotId> {
+  claim every knot in result { @is_reachable_ring(knot) }
   claim every id, knot in @knots {
     if knot.role != :bend and @is_reachable(id) { result.has(id) }
   }
@@ -164,14 +168,14 @@ pub fn Web.nearer_end(self, strand: Strand, spot: Point) -> KnotId {
 // bend that would be past an edge lies along it.
 pub fn Web.spin(edit self, origin: KnotId, bends: [Point], hold: Hold) -> Damage {
   proved require @is_reachable(origin)
-  proved require if hold is :silk(knot) { @has_silk_at(knot) }
-  proved require if hold is :twig(spot) { not @bounds.excludes(spot) }
+  proved require if hold is :old_knot(knot) { @has_silk_at(knot) }
+  proved require if hold is :new_anchor(spot) { not @bounds.excludes(spot) }
   claim @strands.size + result.snapped.size + result.fallen.size
     == old @strands.size + bends.size + 1
 
   // The new strands join the old ones, and then snap, fall or stay by the same rule as in `sway`.
   spec first = old @knots.size
-  spec far_end = if hold is :silk(knot) { knot } else { first + bends.size }
+  spec far_end = if hold is :old_knot(knot) { knot } else { first + bends.size }
   claim is_fair(
     old @strands + chain(origin, first, bends.size, far_end),
     @knots,
@@ -182,7 +186,7 @@ pub fn Web.spin(edit self, origin: KnotId, bends: [Point], hold: Hold) -> Damage
 
   // No old knot moves, and the only one to change is a bend that becomes a junction.
   claim every id, was in old @knots {
-    is_new_junction = hold == :silk(id) and was.role == :bend
+    is_new_junction = hold == :old_knot(id) and was.role == :bend
     identical(@knots[id], if is_new_junction { Knot { ..was, role: :junction } } else { was })
   }
 
@@ -190,10 +194,10 @@ pub fn Web.spin(edit self, origin: KnotId, bends: [Point], hold: Hold) -> Damage
     identical(@knots[first + i], Knot { position: @bounds.nearest(bend), role: :bend })
   }
 
-  claim @knots.size == first + bends.size + if hold is :twig(_) { 1 } else { 0 }
+  claim @knots.size == first + bends.size + if hold is :new_anchor(_) { 1 } else { 0 }
 
-  // The only new anchor is where the thread has stuck to a twig.
-  claim if hold is :twig(spot) {
+  // The only new anchor is where the thread has stuck to wood.
+  claim if hold is :new_anchor(spot) {
     @anchors == old @anchors + [@knots.size - 1]
       and identical(@knots[@knots.size - 1].position, spot)
   } else {
@@ -239,12 +243,12 @@ spec fn chain(origin: KnotId, first: KnotId, bend_count: Size, end: KnotId) -> [
 
 fn tie_off(edit knots: List<Knot>, edit anchors: List<KnotId>, hold: Hold) -> KnotId {
   match hold {
-    :twig(position) => {
+    :new_anchor(position) => {
       anchors.push(knots.size)
       knots.push(Knot { position, role: :anchor })
       knots.size - 1
     }
-    :silk(knot) => {
+    :old_knot(knot) => {
       if knots[knot].role == :bend { knots[knot].role = :junction }
       knot
     }
@@ -254,7 +258,7 @@ fn tie_off(edit knots: List<Knot>, edit anchors: List<KnotId>, hold: Hold) -> Kn
 // The span's ring that's fewest strands from the perch, or the older if they tie.
 pub fn Web.near_ring(self, span: Span) -> KnotId {
   proved require span.is_in(self)
-  claim span.knots().has(result) and @is_ring(result)
+  claim span.knots().has(result) and @is_reachable_ring(result)
 
   // Her way home from there doesn't depend on the span.
   claim is_connected(span.rest_of(@strands), [perch], result)
@@ -316,7 +320,7 @@ pub fn Web.tighten(edit self, span: Span) -> Span {
 
   // No ring is cut off.
   claim every knot: KnotId {
-    if (old self).is_ring(knot) { @is_reachable(knot) }
+    if (old self).is_reachable_ring(knot) { @is_reachable(knot) }
   }
 
   tight = span.shorter_by(slack.spare(span, self))

@@ -24,13 +24,13 @@ test "a slack thread hangs as a chain does, and its anchors stay put" {
 test "a new junction is a place to cast from, and pulls the old thread out of shape" {
   var web = bridge(24)
   _ = hang(edit web, [], 6)
-  expect web.casting_points() == [0, 24]
+  expect web.reachable_rings() == [0, 24]
 
   before = web.position(6)
   bends = List.filled_by(17, i => point(400.0, 0.0).mix(before, F64(i + 1) / 18.0))
-  _ = web.spin(24, bends, :silk(6))
+  _ = web.spin(24, bends, :old_knot(6))
   _ = hang(edit web, [], 6)
-  expect web.casting_points() == [0, 6, 24]
+  expect web.reachable_rings() == [0, 6, 24]
   expect distance(web.position(6), before) > 3.0
 }
 
@@ -58,12 +58,12 @@ test "a piece that's torn out falls, and the far stub hangs out of reach" {
   expect damage.fallen == [Strand { from: 9, to: 10 }, Strand { from: 10, to: 11 }]
   expect web.strands.size == 16
   expect web.is_reachable(8) and not web.is_reachable(12)
-  expect web.casting_points() == [perch]
+  expect web.reachable_rings() == [perch]
 }
 
 test "a thread that's spun too tight snaps at once, and what's between the snaps falls" {
   var web = bridge(20)
-  damage = web.spin(5, [point(100.0, 30.0), point(120.0, 30.0), point(120.0, 20.0)], :silk(8))
+  damage = web.spin(5, [point(100.0, 30.0), point(120.0, 30.0), point(120.0, 20.0)], :old_knot(8))
   expect damage.snapped == [Strand { from: 5, to: 21 }, Strand { from: 23, to: 8 }]
   expect damage.fallen == [Strand { from: 21, to: 22 }, Strand { from: 22, to: 23 }]
   expect web.strands == bridge(20).strands
@@ -72,11 +72,11 @@ test "a thread that's spun too tight snaps at once, and what's between the snaps
 test "a thread that lands on a cut-off piece wins back its rings" {
   var web = bridge(20)
   _ = web.sway([tug(10, 3e6)], geometry.zero)
-  expect web.has_cut_off_silk() and web.casting_points() == [perch]
+  expect web.has_cut_off_silk() and web.reachable_rings() == [perch]
 
   bends = List.filled_by(11, i => point(20.0 * F64(i + 1), 0.0))
-  expect web.spin(perch, bends, :silk(12)) == Damage {}
-  expect not web.has_cut_off_silk() and web.casting_points() == [perch, 12, 20]
+  expect web.spin(perch, bends, :old_knot(12)) == Damage {}
+  expect not web.has_cut_off_silk() and web.reachable_rings() == [perch, 12, 20]
 }
 
 test "a strand is found only within reach" {
@@ -89,7 +89,11 @@ test "a strand is found only within reach" {
 test "a strand snaps at the same stretch, whichever way it lies" (turn: u8) {
   for (span, strands_left) in [(0.0, 1), (22.39, 1), (22.41, 0), (5000.0, 0)] {
     var web = Web(point(300.0, 200.0))
-    _ = web.spin(perch, [], :twig(point(300.0, 200.0) + geometry.heading(F64(turn) * 1.41) * span))
+    _ = web.spin(
+      perch,
+      [],
+      :new_anchor(point(300.0, 200.0) + geometry.heading(F64(turn) * 1.41) * span),
+    )
     expect web.strands.size == strands_left
   }
 }
@@ -114,7 +118,7 @@ test "each edge stops a loose end that's blown against it, and lets it go when t
   var web = Web(geometry.zero, bounds: box)
 
   // The last strand snaps at once, which leaves three hanging from the perch.
-  _ = web.spin(perch, List.filled(3, geometry.zero), :twig(point(30.0, 0.0)))
+  _ = web.spin(perch, List.filled(3, geometry.zero), :new_anchor(point(30.0, 0.0)))
   for side in [1.0, -1.0] {
     // It has to blow harder along the floor than down on it, or the floor's grip would win.
     for _ in 0..3 * 360 { _ = web.sway([], point(600.0 * x, 300.0 * y) * side) }
@@ -125,7 +129,7 @@ test "each edge stops a loose end that's blown against it, and lets it go when t
 
 test "a thread that billows past an edge as it sticks is laid along it" {
   var web = Web(geometry.zero, bounds: floor_at(5.0))
-  expect web.spin(perch, [point(15.0, 12.0)], :twig(point(30.0, 0.0))) == Damage {}
+  expect web.spin(perch, [point(15.0, 12.0)], :new_anchor(point(30.0, 0.0))) == Damage {}
   expect web.position(1) == point(15.0, 5.0)
 }
 

@@ -3,20 +3,20 @@ import ./springs { Load }
 import ./strands { KnotId }
 import ./web { Web, perch }
 
-// A level thread from the perch to a twig that's 400 away. Knot n is n strands along it.
+// A level thread from the perch to an anchor that's 400 away. Knot n is n strands along it.
 pub fn bridge(strand_count: Size, bounds: Bounds = everywhere) -> Web {
   var web = Web(point(0.0, 0.0), bounds: bounds)
   bends = List.filled_by(strand_count - 1, i => point(400.0 * F64(i + 1) / F64(strand_count), 0.0))
-  _ = web.spin(perch, bends, :twig(point(400.0, 0.0)))
+  _ = web.spin(perch, bends, :new_anchor(point(400.0, 0.0)))
   web
 }
 
-// Adds a straight thread from a knot to a twig at `end`.
+// Adds a straight thread from a knot to a new anchor at `end`.
 pub fn lay(edit web: Web, origin: KnotId, end: Point) {
   start = web.position(origin)
   count = (distance(start, end) / 20.0).ceil().to_int_clamped(1, 100)
   bends = List.filled_by(count - 1, i => start.mix(end, F64(i + 1) / F64(count)))
-  _ = web.spin(origin, bends, :twig(end))
+  _ = web.spin(origin, bends, :new_anchor(end))
 }
 
 // A web of one straight thread, with its perch at `start`.
@@ -41,5 +41,5 @@ pub fn tie(edit web: Web, origin: KnotId, end: KnotId, count: Size, bow: Point =
     from.mix(to, share) + bow * (4.0 * share * (1.0 - share))
   })
 
-  expect web.spin(origin, bends, :silk(end)).snapped.is_empty()
+  expect web.spin(origin, bends, :old_knot(end)).snapped.is_empty()
 }

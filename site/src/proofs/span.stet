@@ -100,12 +100,12 @@ pub proof fn tightening_cuts_nothing_off(span: Span, silk: Web, kept: Int, after
   require span.is_in(silk) and is_shortened(span, silk.strands, kept, after)
   claim every strand in after { is_connected(after, silk.anchors, strand.from) }
   claim every knot: KnotId {
-    if silk.is_ring(knot) { is_connected(after, [perch], knot) }
+    if silk.is_reachable_ring(knot) { is_connected(after, [perch], knot) }
   }
 
   is_a_chain(span, silk)
   prove every knot: KnotId {
-    if silk.is_ring(knot) { is_connected(after, [perch], knot) }
+    if silk.is_reachable_ring(knot) { is_connected(after, [perch], knot) }
   } by {
     heir_is_connected(span, silk, kept, after, [perch], knot)
   }
