@@ -57,7 +57,7 @@ pub type Game {
   // Only sleep brings a new day.
   claim every method except [sleep] { @evening == old @evening and Int(@phase) >= Int(old @phase) }
   // Only asking, or a tick, ends the afternoon.
-  claim every method except [wait_for_dusk, tick] {
+  claim every method except [wait_for_dusk, tick, begin_dusk] {
     old @phase != :afternoon or @phase == :afternoon
   }
   // A request for dusk is only made by asking, and lasts just until the afternoon ends.
@@ -92,9 +92,15 @@ pub type Game {
   claim if @before_last_job is some(before) {
     @phase == :afternoon and before.is_sound() and before.leads_to(@web, @spool)
   }
-  claim every method except [undo, wait_for_dusk, tick, float_thread, make_fast, finish_job] {
-    identical(@before_last_job, old @before_last_job)
-  }
+  claim every method except [
+    undo,
+    wait_for_dusk,
+    tick,
+    begin_dusk,
+    float_thread,
+    make_fast,
+    finish_job,
+  ] { identical(@before_last_job, old @before_last_job) }
   // Anchors: the perch is at the tip of its bough, the others are on wood too, and all stay put.
   claim identical(@web.position(perch), @clearing.perch())
   claim every anchor in @web.anchors {
@@ -194,8 +200,7 @@ pub fn Game.tick(edit self) -> List<Event> {
   if edit @thread is some(floating) { floating.wait_at(origin) }
   if @spider.has_arrived() { @float_thread(edit events) }
   if @spider.has_arrived() { @finish_job(edit events) }
-  has_no_move = @is_out_of_silk() and not @has_job_to_undo()
-  if @is_ready() and (@is_dusk_due or has_no_move) { events += @wait_for_dusk() }
+  if @is_ready() and (@is_dusk_due or @has_no_move()) { events += @begin_dusk() }
   if @phase == :dusk { @hunt(edit events) }
   events
 }

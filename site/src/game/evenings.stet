@@ -8,6 +8,9 @@ pub const silk_per_bite = 2
 // Whether she has nothing to cast, and nothing to take up.
 pub fn Game.is_out_of_silk(self) -> Bool { @spool.left == 0 and not @web.has_silk_at(perch) }
 
+fn Game.has_no_move(self) -> Bool { @is_out_of_silk() and not @has_job_to_undo() }
+
+// The player's request. If she's busy it's kept, and `tick` begins dusk once she's free.
 pub fn Game.wait_for_dusk(edit self) -> List<Event> {
   claim if is_free(old self) {
     @phase == :dusk
@@ -18,10 +21,17 @@ pub fn Game.wait_for_dusk(edit self) -> List<Event> {
   // Asking never costs her a thread, a job, or any of the web.
   claim identical(@thread, old @thread) and @job == old @job and identical(@web, old @web)
 
-  if @phase != :afternoon { return [] }
-  @is_dusk_due = not @is_ready()
-  if @is_dusk_due { return [] }
+  if @is_ready() { return @begin_dusk() }
+  if @phase == :afternoon { @is_dusk_due = true }
+  []
+}
+
+// Dusk begins here, whether or not it was asked for.
+fn Game.begin_dusk(edit self) -> List<Event> {
+  proved require is_free(self)
+
   @phase = :dusk
+  @is_dusk_due = false
   @is_reworking = false
   @picked = none
   @before_last_job = none

@@ -7,6 +7,9 @@ pub fn Game.has_job_to_undo(self) -> Bool {
     == (@before_last_job is some(before)
       and @spool.gained_by_jobs - before.spool.gained_by_jobs <= @spool.left)
 
+  // The claim says that the job's lengths are still on the spool, and this says that the old spool
+  // could have paid for every cast since. They agree because the job is all that the spool has
+  // gained since then (`Checkpoint.leads_to`), and each length is either left or spent.
   @before_last_job is some(before) and before.spool.covers(@spool)
 }
 
