@@ -2,7 +2,7 @@
 import router
 import ./air { Air }
 import ./clearing { Clearing }
-import ./commentary { Line }
+import ./commentary
 import ./event { Event }
 import ./game { Game, tick_seconds }
 import ./geometry { Point }
@@ -20,13 +20,7 @@ pub var current = new_game(:hazel)
 pub var sky = Air()
 var line = commentary.opening
 
-pub live message: Text = if not @current.is_dusk_due {
-  @line.words(@current.is_reworking)
-} else if @current.job is none {
-  commentary.dusk_is_due
-} else {
-  commentary.dusk_after_job
-}
+pub live message = @line.words(@current)
 
 fn new_game(place: Clearing) -> Game { Game(place, Random.below(1_000_000)) }
 
@@ -61,7 +55,7 @@ pub fn wait_for_dusk() { announce(@current.wait_for_dusk()) }
 
 pub fn sleep_until_morning() {
   @current.sleep()
-  @line = if @current.web.has_cut_off_silk() { commentary.cut_off } else { commentary.morning }
+  @line = commentary.morning(@current)
 }
 
 task guard_stay {
@@ -95,11 +89,5 @@ fn announce(happenings: [Event]) {
     sound.play(happening)
   }
 
-  news = commentary.news_of(happenings) else return
-  is_spent = @current.is_ready() and @current.spool.left == 0
-  @line = if is_spent {
-    Line { news: commentary.with_empty_spool(news, happenings, @current.is_out_of_silk()) }
-  } else {
-    Line { news, advice: commentary.advice_after(happenings) }
-  }
+  if commentary.line_after(happenings, @current) is some(latest) { @line = latest }
 }

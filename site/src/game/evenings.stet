@@ -5,10 +5,10 @@ part of game
 pub const silk_per_night = 10
 pub const silk_per_bite = 2
 
-// Whether she has nothing to cast, and nothing to take up.
-pub fn Game.is_out_of_silk(self) -> Bool { @spool.left == 0 and not @web.has_silk_at(perch) }
-
-fn Game.has_no_move(self) -> Bool { @is_out_of_silk() and not @has_job_to_undo() }
+// Whether she has nothing to cast, nothing to take up and nothing to undo.
+fn Game.has_no_move(self) -> Bool {
+  @spool.left == 0 and not @web.has_silk_at(perch) and not @has_job_to_undo()
+}
 
 // The player's request. If she's busy it's kept, and `tick` begins dusk once she's free.
 pub fn Game.wait_for_dusk(edit self) -> List<Event> {
