@@ -50,7 +50,7 @@ test "a drag to another ring doesn't light it, and casts at it" {
   point_to(tab, 600.0, 450.0)
   tab.pointer_down()
   point_to(tab, far.x, far.y)
-  expect tab.count(css(".hovered")) == 0
+  expect tab.count(css(".lit")) == 0
   tab.pointer_up()
   wait(4s)
   expect position_of(tab, ".spider") == point(320.0, 235.0) and silk_left(tab) == 82

@@ -6,12 +6,12 @@ import ./aiming
 import ./board { Board }
 import ./chooser { Chooser }
 import ./controls { Controls }
+import ./double_clicks
 import ./dusk { Dusk }
 import ./game { Game }
 import ./gauges { Gauges }
 import ./help { Help }
 import ./play
-import ./presses
 import ./report { Report }
 import ./scenery { Scenery }
 import ./sound
@@ -41,7 +41,7 @@ view Page() {
 
   <main
     class="dark"
-    on.pointerup={presses.note_release(event)}
+    on.pointerup={double_clicks.note_release(event)}
     on.keydown={
       if event.key == "Escape" { aiming.call_off() }
       order = @listener.press(event, controls.commands) else return

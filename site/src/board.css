@@ -37,7 +37,7 @@ text {
 
 .halo { stroke: var(--silk); stroke-width: calc(var(--line) * 0.8); opacity: 0; transition: opacity 0.2s, scale 0.15s; }
 .ready .halo { opacity: 0.6; }
-.ready .hovered .halo { opacity: 1; scale: 1.7; stroke: var(--gold); fill: #ffd98a33; }
+.ready .lit .halo { opacity: 1; scale: 1.7; stroke: var(--gold); fill: #ffd98a33; }
 
 .forecast { stroke: var(--gold); stroke-width: var(--line); }
 .forecast.sticks { --gold: #b2f5c8; }

@@ -19,7 +19,7 @@ pub view Board() {
   <svg
     class="board"
     class.ready={@game.is_ready()}
-    class.picking={aiming.hovered is not none}
+    class.picking={aiming.lit_ring is not none}
     class.reworking={@game.is_reworking}
     viewBox="0 0 {width} {height}"
     role="img"
@@ -39,7 +39,7 @@ pub view Board() {
     if @game.picked is some(span) { <picked.Marks silk={@game.web} span={span}/> }
     <Rings silk={@game.web}/>
     for i, swarm in @swarms key i { <SwarmLabel swarm={swarm}/> }
-    if @can_cast and aiming.hovered is none { <Forecast/> }
+    if @can_cast and aiming.lit_ring is none { <Forecast/> }
     for bug in @game.dusk.insects { <Visitor bug={bug} spot={place_of(bug, @game.web)}/> }
     if @game.spider.is_retreating {
       <path class="dragline" d={paths.line([@game.spider.position, @game.origin()])}/>
@@ -80,7 +80,7 @@ view Rings(silk: Web) {
   for knot in silk.reachable_rings() {
     <g
       class="ring"
-      class.hovered={aiming.hovered == knot}
+      class.lit={aiming.lit_ring == knot}
       transform={paths.moved_to(silk.position(knot))}
     >
       <circle class="halo" r={thread.ring_radius}/>

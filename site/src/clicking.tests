@@ -11,7 +11,7 @@ with test_tabs
 
 fn lit_ring(tab: BrowserTab) -> Int? {
   for place in 0..tab.count(css(".ring")) {
-    if tab.count(css(".ready :nth-child({place + 1} of .ring).hovered")) == 1 { return place }
+    if tab.count(css(".ready :nth-child({place + 1} of .ring).lit")) == 1 { return place }
   }
 
   none
@@ -118,7 +118,7 @@ test "a finger aims where it lands, whatever was lit, and leaves no ring lit" {
     tab.finger_down(css(".board"), x, 235.0)
     expect (lit_ring(tab) is not none) == is_lit
     tab.finger_up()
-    expect silk_left(tab) == expected and tab.count(css(".hovered")) == 0
+    expect silk_left(tab) == expected and tab.count(css(".lit")) == 0
   }
 }
 

@@ -2,10 +2,10 @@
 import icons { Icon }
 import widgets/shortcuts { Command }
 import ./aiming
+import ./double_clicks { SingleClickButton }
 import ./job { Chore }
 import ./picked
 import ./play
-import ./presses
 import ./spool { longest_cast }
 
 pub type Order =
@@ -62,7 +62,9 @@ pub view Controls() {
   <fieldset aria-label="Controls" disabled={play.current.phase != :afternoon}>
     if @is_reworking { <Reworking/> } else { <Sliders/> }
     <div class="buttons">
-      <CastButton/>
+      <SingleClickButton class="primary" disabled={@is_reworking} on.press={obey(:cast)}>
+        "Cast"
+      </SingleClickButton>
       <button on.click={obey(:walk(1))}><Icon name={icons.footprints}/>"Next ring"</button>
       <button aria-pressed={@is_reworking} on.click={obey(:rework)}>
         <Icon name={icons.scissors}/>"Rework"
@@ -70,20 +72,6 @@ pub view Controls() {
       <button on.click={obey(:wait_for_dusk)}><Icon name={icons.moon}/>"Wait for dusk"</button>
     </div>
   </fieldset>
-}
-
-view CastButton() {
-  var is_second_press = false
-
-  // A click that comes from a key has no count.
-  <button
-    class="primary"
-    disabled={play.current.is_reworking}
-    on.pointerdown={@is_second_press = presses.is_second_on_button(event)}
-    on.click={if event.click_count == 0 or not @is_second_press { obey(:cast) }}
-  >
-    "Cast"
-  </button>
 }
 
 view Reworking() {
