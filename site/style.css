@@ -12,9 +12,22 @@
 
 :root, body { background: #0d141e; }
 
-/* The picture is as large as it can be while the bars above and below it stay on the screen. */
+/* The page has three layouts. Style sheets can't share a media condition, so each sheet that needs
+   one of these two repeats it word for word, and layout.tests checks that they match.
+
+   An upright phone      (max-width: 54rem) and (orientation: portrait)
+   A phone on its side   (max-height: 36rem) and (orientation: landscape)
+
+   Any other window has the figures above the picture, and the line and the controls below it. They
+   need 54rem to take one row each. */
+
+/* The picture is as large as it can be while the bars above and below it stay on the screen.
+   --bars is their height with the gaps, rounded up. Here that's one row each of figures and
+   controls, and two of the line. */
 main {
-  width: min(100% - 1rem, max(54rem, (100dvh - 11.5rem) * 1100 / 660));
+  --bars: 11.5rem;
+  --picture-width: calc((100dvh - var(--bars)) * 1100 / 660);
+  width: min(100% - 1rem, max(54rem, var(--picture-width)));
   min-height: 100dvh;
   margin-inline: auto;
   padding-block: 0.5rem;
@@ -26,7 +39,6 @@ main {
 }
 
 .theater {
-  --picture-width: calc((100dvh - var(--bars, 11.5rem)) * 1100 / 660);
   width: min(100%, var(--picture-width));
   justify-self: center;
   display: grid;
@@ -35,16 +47,19 @@ main {
   gap: 0.5rem;
 }
 
-/* The bars take more rows in a narrower window. */
-@media (max-width: 54rem) and (orientation: landscape) { .theater { --bars: 15.5rem; } }
-@media (max-width: 48rem) and (orientation: landscape) { .theater { --bars: 18.5rem; } }
+/* In a narrower window the figures go under the title, and the line has three rows. */
+@media (max-width: 54rem) and (orientation: landscape) { main { --bars: 15.5rem; } }
+
+/* In one that's narrower still, the buttons go under the sliders too. */
+@media (max-width: 48rem) and (orientation: landscape) { main { --bars: 18.5rem; } }
 
 /* The evening's count goes under the picture, or beside it in a wide window. There the picture
    only shrinks if the window's margins aren't enough. */
 @media (min-width: 56rem) {
   .theater:has(.report) {
-    width: min(100vw - 2rem, var(--picture-width) + 17rem);
-    grid-template-columns: minmax(0, 1fr) 16.5rem;
+    --count-width: 16.5rem;
+    width: min(100vw - 2rem, var(--picture-width) + 0.5rem + var(--count-width));
+    grid-template-columns: minmax(0, 1fr) var(--count-width);
   }
 }
 
@@ -72,13 +87,21 @@ dialog.roomy h2 { font: italic 1.5rem var(--font-heading); letter-spacing: 0; }
   .message { min-height: 3lh; align-content: center; }
 }
 
+/* An upright phone gives the controls all of the height that's left. */
 @media (max-width: 54rem) and (orientation: portrait) { main { grid-template-rows: auto auto auto 1fr; } }
 
 /* A phone on its side has the picture and the line on the left, and the rest beside them. The line
    has all of the room under the picture, so nothing moves when it gets longer. */
 @media (max-height: 36rem) and (orientation: landscape) {
   main {
-    --picture-width: min((100dvh - 1rem - var(--line-room, 2.75rem)) * 1100 / 660, max(51vw, 100vw - 19.5rem));
+    /* The picture leaves room under it for two rows of the line, and 1rem of padding. */
+    --line-room: 2.75rem;
+    --widest-by-height: calc((100dvh - 1rem - var(--line-room)) * 1100 / 660);
+    /* It leaves 18rem beside it for the figures and the controls, and 1.5rem of margins and gap. */
+    --widest-by-width: calc(100vw - 18rem - 1.5rem);
+    /* But they give way if need be, so that it has over half of the window however that's rounded. */
+    --over-half: 51vw;
+    --picture-width: min(var(--widest-by-height), max(var(--over-half), var(--widest-by-width)));
     width: calc(100% - 1rem);
     grid-template:
       "picture header" auto

@@ -13,27 +13,31 @@ input { width: 100%; }
 .buttons button { flex: auto; }
 button[aria-pressed="true"] { background: var(--lit); color: #0d141e; }
 
-/* On an upright phone, the buttons fill what's left of the screen. */
-@media (max-width: 54rem) and (orientation: portrait) {
-  fieldset { display: grid; grid-template: minmax(5.5rem, 1fr) minmax(6rem, 1.3fr) / minmax(0, 1fr); gap: 0.5rem; max-height: 24rem; }
-  .sliders, .jobs { align-self: stretch; }
+/* On a phone, whichever way up, the controls are a grid that fills the room that they're given.
+   Each phone's condition has to match the one in style.css. */
+@media (max-width: 54rem) and (orientation: portrait), (max-height: 36rem) and (orientation: landscape) {
+  fieldset { display: grid; grid-template-columns: minmax(0, 1fr); }
+  .sliders, .jobs, .buttons { align-self: stretch; }
   .jobs { display: grid; grid-template: 2.25rem 1fr / repeat(4, 1fr); }
   .jobs button { white-space: normal; }
-  .jobs :global(.summary) { grid-column: 1 / -1; text-align: center; font-size: 0.9rem; }
-  .buttons { display: grid; grid-template-columns: 1fr 1fr; align-self: stretch; }
-  button { height: 100%; min-height: 2.75rem; font-size: 1rem; }
+  .jobs :global(.summary) { grid-column: 1 / -1; text-align: center; }
+  .buttons { display: grid; grid-template-columns: 1fr 1fr; }
+  button { height: 100%; }
   input { height: 2.75rem; }
 }
 
-/* On a phone on its side, they fill what's left beside the picture. */
+/* An upright phone has room under the picture for finger-sized buttons, which are 2.75rem. */
+@media (max-width: 54rem) and (orientation: portrait) {
+  fieldset { grid-template-rows: minmax(5.5rem, 1fr) minmax(6rem, 1.3fr); gap: 0.5rem; max-height: 24rem; }
+  .jobs :global(.summary) { font-size: 0.9rem; }
+  button { min-height: 2.75rem; font-size: 1rem; }
+}
+
+/* A phone on its side has less room, beside the picture, so they're closer together. */
 @media (max-height: 36rem) and (orientation: landscape) {
-  fieldset { grid-area: controls; display: grid; grid-template: minmax(5.5rem, 1fr) minmax(5rem, 1fr) / minmax(0, 1fr); gap: 0.4rem; max-height: 18rem; }
-  .sliders, .jobs, .buttons { align-self: stretch; }
+  fieldset { grid-area: controls; grid-template-rows: minmax(5.5rem, 1fr) minmax(5rem, 1fr); gap: 0.4rem; max-height: 18rem; }
   .sliders { gap: 0.75rem; }
-  .jobs { display: grid; grid-template: 2.25rem 1fr / repeat(4, 1fr); gap: 0.4rem; }
-  .jobs button { padding-inline: 0.2rem; white-space: normal; }
-  .jobs :global(.summary) { grid-column: 1 / -1; text-align: center; }
-  .buttons { display: grid; grid-template-columns: 1fr 1fr; gap: 0.4rem; }
-  button { height: 100%; padding-inline: 0.45rem; }
-  input { height: 2.75rem; }
+  .jobs, .buttons { gap: 0.4rem; }
+  .jobs button { padding-inline: 0.2rem; }
+  button { padding-inline: 0.45rem; }
 }

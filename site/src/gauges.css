@@ -29,7 +29,8 @@ dd {
 .vane { display: flex; color: var(--gold); }
 .supper { color: var(--gold); }
 
-/* On a phone on its side, they share a narrow column with the controls. */
+/* On a phone on its side, they share a narrow column with the controls. The condition has to match
+   the one in style.css. */
 @media (max-height: 36rem) and (orientation: landscape) {
   dl { gap: 0.4rem; }
   dt { letter-spacing: 0.04em; }

@@ -135,3 +135,29 @@ test "on a phone on its side the count covers none of the picture, and the next 
   tab.click("Next day")
   expect_all_in_view(tab, 667, 375)
 }
+
+const page_sheet: Str = embed "../style.css"
+const controls_sheet: Str = embed "controls.css"
+const gauges_sheet: Str = embed "gauges.css"
+const report_sheet: Str = embed "report.css"
+
+// The media conditions in a style sheet that ask which way up the window is.
+fn conditions_in(sheet: Str) -> List<Text> {
+  var found = List<Text>()
+  for line in sheet.lines() {
+    query = line.strip_prefix("@media ") else continue
+    for condition in query.cut('{').0.split(',') {
+      if condition.contains("orientation") { found.push(condition.trim()) }
+    }
+  }
+
+  found
+}
+
+test "the style sheets agree on what an upright phone is, and one on its side" {
+  upright: Text = "(max-width: 54rem) and (orientation: portrait)"
+  on_its_side: Text = "(max-height: 36rem) and (orientation: landscape)"
+  expect conditions_in(page_sheet).has(upright) and conditions_in(page_sheet).has(on_its_side)
+  expect Set.of(conditions_in(controls_sheet)) == Set.of([upright, on_its_side])
+  expect conditions_in(gauges_sheet) == [on_its_side] and conditions_in(report_sheet) == [upright]
+}

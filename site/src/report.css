@@ -21,4 +21,5 @@ dt, dd { color: inherit; font: inherit; }
 .earned { color: var(--gold); }
 .earned :global(svg) { fill: currentColor; }
 
+/* An upright phone has finger-sized buttons. The condition has to match the one in style.css. */
 @media (max-width: 54rem) and (orientation: portrait) { button { min-height: 2.75rem; } }
