@@ -1,154 +1,178 @@
 # Silk Across the Clearing
 
-A spider has one spool of silk and a breezy gap between two trees. Cast threads across it, build out from the junctions, and see what the web makes of the moths and beetles at dusk. There are three clearings, and a web has to last three evenings in each.
+This is a game for the browser. A spider has one spool of silk and a breezy gap between two trees. You cast her threads across it, build out from where they stick, and see what the web makes of the moths and beetles at dusk. The goal is to catch as much supper as you can in three evenings, in each of three clearings.
 
-It's a page of HTML and SVG, written in Stet. Stet's pages are experimental, and this one has only been tried in Chromium. A light high-contrast theme isn't promised: the sky is white there, and the silk can hardly be seen.
+## Starting it
 
-    stet run --watch    # serves the page, and needs Node 22.15 or later
-    stet prove          # proves the claims
-    stet test           # runs the tests, some of them in Chromium
-    stet release        # writes the site to site/dist
+The game is a page of HTML and SVG, written in Stet. You need Stet, and Node 22.15 or later. Run this in the project's folder, and open the address that it prints.
 
-## How to play
+    stet run --watch
 
-- **Cast** by pointing and clicking, or by dragging and letting go. The further you point, the more silk goes out. The dotted line turns green when the cast would stick in the present wind. A held key's repeat doesn't cast, ask for dusk, do or undo a job, or turn reworking on or off.
-- **Walk** by picking a ring, and cast from there.
-- **Rework** the web by turning on "Rework" and picking a span, which is the silk from a ring to the next ring or to a loose end. "Take up" removes it, and "Tighten" takes out up to two strands. Every four strands put a length back on the spool. "Undo" takes back her last job.
-- **Cover the dotted circles,** where the insects will fly through. Dusk comes when you ask for it, or when the spool is empty, no silk is connected to her perch and there's no job to undo. Either way, it waits for any thread or job.
-- A moth is worth 1, a luna moth 3 and a beetle 5. A stay earns stars at 20, 50 and 80.
+Stet's pages are experimental, and this one has only been tried in Chromium. A light high-contrast theme isn't promised: the sky is white there, and the silk can hardly be seen.
 
-The sliders and buttons do the same, and so do the keys that "How to play" lists. The browser keeps your best score in each clearing, but not a stay that's under way. It asks before you leave one, though a phone that closes a tab in the background won't.
+## A first afternoon
 
-## Where the brief was silent
+The game opens in Hazel Gap, with the spider on her perch and 110 lengths of silk. The dotted circles show where the insects will fly through, so try to cover them. Use the controls, and let each thread stick before you go on.
 
-The owner has settled these.
+1. Set "Aim" to 2° and "Pay out" to 14, and press "Cast". The thread crosses to the far tree and leaves a ring there. The line under the picture says "Stuck fast.", and 96 lengths are left.
+2. Cast 15 lengths at -20°, and 15 more at -28°. The wind decides just where they stick, and 66 lengths are left.
+3. Press "Next ring", and she walks out along the silk. Cast 8 lengths from there at -150°, which leaves 58.
+4. Press "Wait for dusk". The insects come, she eats what she can get to, and the evening is counted up.
+5. Press "Next day". The web is as the evening left it, the spool has been topped up, and the swarms have moved.
 
-- A stay is three evenings. There's one spool, but it's topped up overnight: 10 lengths, and 2 for each point of supper. That's what makes damage worth mending.
-- "Connected to the perch" means by silk. The spider doesn't walk on bark, and can't eat a catch that's cut off. If she's cut off herself, she goes back to the perch.
-- She casts from the perch or from where a thread has stuck, even if that thread has since gone. A cast that's made while she's walking is paid for at once, and sets out when she gets there. It's lost if a tear sends her home from that ring.
-- Only a thread's tip is sticky, and not within three quarters of a length of her. Until it has reached open air, it slips past silk that's within 30° of its course.
-- A thread that lands on wood shares any ring that its own would overlap, whether an anchor's or a junction's, if it can stretch that far. Of several, it takes the one nearest its tip. A ring that's cut off counts too, and rings that only sway together later stay apart.
-- When a thread sticks with silk to spare, at least half of that is lost in the knot, and the rest sags.
-- A thread is a chain of strands, two to a length, and each snaps by itself.
-- A snap frees the fighting beetle that's nearest along the silk, unless there's an anchor between them.
-- A stay isn't saved. Asking before leaving is enough.
-- The web goes on moving while the evening's count is shown, and a tear then is added to it.
+You can also point and click to cast, or click a ring to walk there. The "How to play" button lists the keys.
 
-## Clicks
+## The rules
 
-- A click does what the picture shows at that moment, also after keys have changed the aim. It walks to the lit ring for free, or else makes the dotted line's cast. If neither shows, as when a tear has cut off the lit ring, it does nothing.
-- The picture doesn't follow a pointer that's at rest. So a lit ring stays lit as it sways away, and after it has been clicked. Moving the pointer or changing the aim puts it out, and so do C, R and Escape.
-- C casts the aim that the sliders show, even while a ring is lit and no dotted line shows.
-- A mouse that slips by less than 4 pixels while its button is down has clicked, and not dragged. A finger or a pen aims where it lands.
-- The second half of a double click or tap doesn't cast, on the picture or on "Cast". That's a press within half a second of the last, and within 24 pixels of it or on "Cast" again. The other buttons take both halves.
+These words are used throughout.
 
-This always holds.
+- A *stay* is three days in one clearing. Each has an afternoon for spinning, a dusk and a night.
+- A *thread* is one cast. Once it sticks it's a chain of *strands*, two to a length, and a *knot* is the end of a strand.
+- An *anchor* is the perch, or a spot where a thread has stuck to wood. A *junction* is where a thread has stuck to silk. Both are *rings*, and a junction is still one when it dangles.
+- Silk or a ring is *connected* if silk leads to it from the perch, and otherwise it's *cut off*. She doesn't walk on bark. Only connected rings are drawn.
+- A *span* is the silk from a ring to the next ring, or to a loose end. A *job* is taking up a span or tightening it.
+- She's *free* when it's afternoon and she has no thread out and no job.
 
-- A click never spends silk except on the cast that the picture showed, and a double click never casts twice.
+### What always holds
 
-## Small windows
-
-- In the afternoon, the whole picture, the silk that's left, the line and the controls show together without scrolling. The picture keeps its shape, and nothing covers it.
-- On a phone on its side, the line is under the picture, and the figures and the controls are beside it. The picture has at least half of the window's width, unless the window is about three times as wide as it's high. The evening's count goes above the controls, and may need scrolling.
-
-## The edges, and waiting for dusk
-
-- A tip only sticks where its whole ring would be in the picture. Elsewhere it floats on, and may drift back in. A ring on silk goes on a knot, so a tip that has dipped just under the floor still sticks to the silk on it.
-- The web stops 10 units inside each edge of the picture, which is 1100 by 660. Silk rests on the floor there, though a pull or a strong gust drags it along. No edge is an anchor, or sticky. Threads in the air, falling scraps and insects may leave the picture.
-- A ring at an edge shows whole. The larger halo that it has under the pointer may be trimmed there, and so may the spider's figure.
-- While a thread is in the air or waiting for her, casts, walks and jobs are ignored, but a request for dusk is kept. The line under the picture says so, in place of any other news, until the thread has stuck, missed or been lost.
-
-## Reworking
-
-- Reworking is only on in the afternoon. Nothing is cast while it's on, and a click picks the nearest span that's connected to her perch. The picked span shows the lengths that taking it up would put on the spool, and the silk that would then fall or be cut off.
-- "Take up" removes the whole span, and what's left without an anchor falls. "Tighten" takes out two strands, or one, so long as the rest reach between the span's two rings with at most 2% of stretch. If it can't, the line says why.
-- Odd strands count toward the next length for the whole stay. Lengths that don't fit on the spool are lost, and silk that misses, snaps or falls gives nothing.
-- She does a job at the span's ring that's fewest strands from her perch, or the older in a tie. It's dropped if a tear first sends her home or breaks the span. Until then casts, walks and other jobs are ignored, and a request for dusk is kept. Jobs are ignored while a thread is out.
-- While reworking is on, the line keeps its news but gives no advice on casting. The advice is back when reworking is turned off.
-
-These always hold.
-
+- Silk is spent in whole lengths, even on a cast that misses.
+- She only casts from a point that's connected to her perch.
+- No strand is past the limit of 12% of stretch. Each strand that passes it snaps by itself.
+- Nothing hangs without an anchor. A piece that's left without one falls.
+- The web stays inside the picture.
 - Reworking never makes silk. A stay returns at most one length for every four strands that she has removed.
-- Apart from what falls, a job removes only the picked span's silk. It never cuts her off from her perch.
-- After any job, no strand is past the limit, nothing hangs without an anchor, and the web is inside the picture.
-
-The owner has settled these too.
-
-- If a tear makes the span's other ring the nearer, she goes there instead. Otherwise the job could cut her off.
-- A ring's age counts from when a thread first stuck there, so a new junction on an old thread is a young ring.
-- A junction is still a ring when it dangles, so a span that ends at one has no loose end.
-- Whether a span has a strand to spare is asked twice: at once, so that she doesn't walk for nothing, and again when she gets there.
-- A pick ends when reworking is turned off, when a click is near no span, and when the span is taken up, broken, cut off or divided by a new junction. Picking another span, or turning reworking off, doesn't stop a job.
-- While reworking is on, its buttons take the sliders' place. "Next ring" and its keys still walk.
-- The evening's count goes beside the picture in a wide window, where the picture moves over and may shrink a little, and under it in a narrow one that isn't a phone on its side.
-- When the spool is empty no forecast shows, and news of a job or a tear comes before the line's sentence about the spool. What a job brought is still said if dusk falls as it ends.
-
-## Undoing a job
-
-- "Undo", or Z, takes back the last job that she finished, at once and for free. Only that job can be undone, and only once. One that was refused or dropped doesn't count.
-- The web hangs as it did just before the job, with any silk that has fallen or snapped since. She's on the ring where she did the job, and its span is picked. The wind carries on.
-- The lengths that the job put on the spool come off again, and its strands no longer count toward the next length.
-- Picking, walking, and turning reworking off and on don't lose the chance. Dusk ends it, and so does a new stay.
-- With an empty spool and no silk at her perch, the afternoon goes on so long as there's a job to undo. The line then says "The spool is empty. Undo her last job, or wait for dusk." Dusk that's asked for doesn't wait for an undo, even if it's asked for during the job.
-- It only works while reworking is on, and is ignored while she has a thread or a job. With nothing to undo, the button is disabled.
-
-These always hold.
-
+- Apart from what falls, a job removes only its own span's silk. Neither a job nor an undo cuts her off from her perch.
 - A job that's undone straight away leaves the same strands, rings, lengths and odd strands as before it, however often that's repeated.
-- After an undo she's connected to her perch, no strand is past the limit, and nothing hangs without an anchor.
 - An undo never gives back what a cast cost, and never removes a thread that she has cast.
 - Dusk never comes unasked while she has a job to undo.
+- A click never spends silk except on the cast that the picture showed, and a double click never casts twice.
 
-The owner has settled these too.
+### Walking and casting
 
-- A thread that sticks after the job ends the chance, since putting the web back would wipe that thread out.
-- A cast that misses or is lost stays paid for, and leaves her the chance so long as the spool still holds the lengths that the job gave. If it doesn't, undoing would make silk, so the chance is gone.
+- She can walk, cast or start a job only when she's free. At other times those orders are ignored.
+- She can walk to any connected ring, even if the thread that made it has gone, and it costs nothing. "Next ring" goes round them thread by thread, so a junction comes before the far end of the thread that it's on.
+- A cast that's made while she's walking is paid for at once, and sets out when she gets there.
+- If a tear cuts off her or her ring, she goes back to the perch. A thread that she was casting from another ring is lost.
+- Only a thread's tip is sticky, and not within three quarters of a length of her. Until it has reached open air, it slips past silk that's within 30° of its course.
+- When a thread sticks with silk to spare, at least half of that is lost in the knot, and the rest sags.
+- A thread that lands on wood shares any ring that its own would overlap, if it can stretch that far. Of several, it takes the one nearest its tip. A ring that's cut off counts too, and rings that only sway together later stay apart.
 
-## The rules, and what's proved
+### The edges
 
-Below, she's *free* when it's afternoon and she has no thread or job. A *knot* is the end of a strand, and an *anchor* is the perch or a spot where a thread has stuck to wood. The names in parentheses are the files that have the claims.
+- The picture is 1100 units by 660, and the web stops 10 units inside each edge. Silk rests on the floor there, though a pull or a strong gust drags it along. No edge is an anchor, or sticky.
+- A tip only sticks where its whole ring would be in the picture. Elsewhere it floats on, and may drift back in. A ring on silk goes on a knot, so a tip that has dipped just under the floor still sticks to the silk on it.
+- Threads in the air, falling scraps and insects may leave the picture. An edge may also trim the spider's figure, or a lit ring's larger halo.
 
-| Rule | What's proved | What's only tested |
-|-|-|-|
-| Silk is spent in whole lengths, even on a miss (spool, game) | She can cast just when she's free, reworking is off and she has enough silk. A cast takes exactly its lengths, at once. Only a cast, a night's sleep, a job or an undo changes the spool. | How much of a stuck thread's spare silk is kept. |
-| Silk comes back once a night (spool, game) | After the first and second evenings she gains 10 lengths, and 2 for each point of that evening's supper, up to a full spool. That's the figure that is promised beforehand. | |
-| Dusk waits its turn (game) | When dusk is asked for, it falls at once if she's free, and otherwise as soon as she is. Asking costs her nothing, asking twice is the same as once, and no request carries over to another day or stay. Dusk comes unasked just when she's free, the spool is empty, no silk is at her perch and there's no job to undo. | That a thread flies on just as it would have. |
-| She casts only from a point connected to her perch (strands, spider, game) | Silk always joins the point that she casts from to her perch. A thread sets out from her, floats only while she stands there, and is tied to the first hold that it finds. It only misses after 2.8 seconds. | Its direction, its drift and finding a hold. That she goes home after hunting. |
-| She walks to rings (web, spider, game) | The rings are the anchors and junctions that are connected to her perch. A junction is made just where a thread sticks to silk that has no ring. When she's free she can set out for any ring, and nowhere else, and she keeps to the silk. A tear sends her home just if it cuts off her or her ring. | Her pace, and that she gets there. |
-| A strand snaps when its tension passes the limit (web) | No strand is ever stretched past 12%, to within 0.005%. As the web moves or gains a thread, just the strands that pass that limit snap. A new thread is one chain of strands from her ring to its hold. | How the web moves. |
-| A piece without an anchor falls (strands, springs, web, dusk, game) | Every strand is connected to an anchor. After a snap, just the silk that's left without one falls, and no catch is left in the air. Anchors are on wood, and never move or come loose. | Whether a spot is on wood. |
-| A thread that lands on wood shares a ring that its own would overlap (thread, game) | A thread never makes a ring on wood that overlaps an anchor's or a junction's, if that one has silk and the thread could reach it by stretching a tenth. It's tied to the one of those that's nearest its tip. | Whether a spot is on wood. That the thread stays whole. |
-| The web stays in sight (geometry, springs, web, thread, spider, game) | Every knot stays at least 9.5 units inside the picture, so all of the web and its rings show. She never leaves the picture. The floor isn't an anchor. | How silk lies on the floor, and that a tip can stick to it there. That the edges affect nothing else. |
-| Picking costs nothing (span, game) | Reworking is only on in the afternoon, and is off in a new stay. Turning it on or off, and picking, change nothing else. What's picked is connected to her perch. The warning lists just the silk that would fall or be cut off. | Which span is nearest or next, and that a pick outlasts a tightening or a tear elsewhere. |
-| Reworking never makes silk (spool, game) | The silk in the web, in the air and removed by her is never more than she paid for. Every fourth strand that her jobs remove puts a length on the spool, if it fits. That count starts at 0 and is kept overnight, and it leaves out silk that falls and jobs that are undone. | |
-| A job removes only its span, and never cuts her off (span, slack, web, job, game) | Taking up removes the span, and whatever that leaves without an anchor. Tightening takes out two strands, or else one, just if the span has no loose end and the rest would reach with 2% of stretch. It moves no other silk, and cuts off no ring. After either job she's still connected to her perch. | How a tightened span lies. |
-| She walks to a job (web, game) | She takes a job just when she's free and a span is picked, which for tightening must have a strand to spare. She heads for one of its rings, and the job ends as she gets there. Meanwhile casts, walks and other jobs are ignored. A tear that sends her home or breaks the span drops the job, with nothing gained. | That she goes to the nearer ring, or the older in a tie. That other tears leave her the job. |
-| An undo takes back just her last job (checkpoint, spool, game) | It works just when she's free, reworking is on, there's a job to undo and the spool still holds that job's lengths. She and the web go back to how they were, the span is picked, and the job's lengths and strands come off the spool. Nothing else changes, and the other rules still hold. So a job that's undone straight away leaves the same web and spool. An undo never adds to the spool, refunds a cast or leaves fewer strands. | |
-| She has one chance to undo (game) | Only a job that removes silk can be undone, and only once. Picking, walking, turning reworking on or off and tears keep the chance. Dusk or a thread that sticks ends it, and a new stay has none. | That she keeps it after a miss. |
-| Only a connected catch is supper, and it counts once (dusk, game) | She only eats a tired insect that's stuck where she stands. Each is worth 1, 3 or 5, and counts once. Until she sleeps, a catch that isn't eaten stays as long as its silk does, unless it's a fighting beetle and a strand snaps. Her hunt doesn't end while there's a catch that she could reach. | Which insects are caught, when they tire and which beetle breaks free. That she gets round to each, and the evening ends. |
+### Reworking
 
-Several rules share these gaps.
+- "Rework" turns reworking on or off, in the afternoon only. While it's on, nothing is cast and its buttons take the sliders' place. "Next ring" and its keys still walk.
+- A click then picks the nearest connected span. The picked span shows the lengths that taking it up would put on the spool, and the silk that would fall or be cut off.
+- A pick ends when reworking is turned off, when a click is near no span, and when the span is taken up, broken, cut off or divided by a new junction.
+- "Take up" removes the whole span.
+- "Tighten" takes out two strands, or one, so long as the rest reach between the span's two rings with at most 2% of stretch. That's asked at once, so that she doesn't walk for nothing, and again when she gets there. If she can't, the line says why.
+- She does a job at the span's ring that's fewest strands from her perch, and changes rings if a tear makes the other the nearer. In a tie she goes to the older, counting from when a thread first stuck there.
+- She drops the job if a tear first sends her home or breaks the span. Picking another span, or turning reworking off, doesn't stop it.
+- Every four strands that she removes put a length on the spool, and odd strands count toward the next for the whole stay. Lengths that don't fit on the spool are lost. Silk that misses, snaps or falls gives nothing.
 
-- **The steps are proved one at a time.** Many times a second, the game moves the web, the spider, her thread and the insects. How those steps are put together is only partly proved. So it's only tested that nothing else loses her a thread or a job, sends her home, or brings night while there's a catch to eat.
-- **What counts as a span is only tested.** That includes its being whole, whether it has a loose end, and that none is missed. The proofs take the code's word for these.
-- **The page is only tested.** No proof says what it draws or says, or what a press asks the game to do. That covers clicks and double clicks, the layout, the forecast, the figures, the line under the picture, the stars and the records.
+### Undoing
+
+- "Undo", or Z, takes back the last job that she finished, at once and for free. Only that job can be undone, and only once. One that was refused or dropped doesn't count.
+- It works while she's free and reworking is on. With nothing to undo, the button is disabled.
+- The web hangs as it did just before the job, with any silk that has fallen or snapped since. She's on the ring where she did the job, and its span is picked. The wind carries on.
+- The lengths that the job put on the spool come off again, and its strands no longer count toward the next length.
+- Picking, walking, and turning reworking off and on don't lose the chance. Dusk, a new stay and any thread that sticks end it.
+- A cast that misses or is lost leaves her the chance, so long as the spool still holds the lengths that the job gave.
+
+### Dusk, supper and the night
+
+- Dusk comes when you ask for it. It also comes unasked when she has nothing left: an empty spool, no silk at her perch and no job to undo.
+- Either way, it waits for any thread or job, and a request is kept until then. Dusk that's asked for doesn't wait for an undo, even if it's asked for during the job.
+- She only eats catches that are connected. A moth is worth 1, a luna moth 3 and a beetle 5.
+- A snap frees the fighting beetle that's nearest along the silk, unless there's an anchor between them.
+- The web goes on moving while the evening's count is shown, and a tear then is added to it.
+- Overnight the spool gains 10 lengths, and 2 for each point of that evening's supper, until it's full.
+- A stay earns stars at 20, 50 and 80 points.
+- The browser keeps your best score in each clearing, but not a stay that's under way. It asks before you leave one, though a phone that closes a tab in the background won't.
+
+### The pointer and the keys
+
+- Cast by pointing and clicking, or by dragging and letting go. The further you point, the more silk goes out. The sliders, the buttons and the keys can do all that the pointer does.
+- A dotted line shows the cast, and turns green when it would stick in the present wind. It doesn't show when the spool is empty.
+- Pointing at a ring lights it, in place of the dotted line. It stays lit while the pointer is at rest, even as it sways away or after it has been clicked. Moving the pointer off it or changing the aim puts it out, and so do C, R and Escape.
+- A click does what the picture shows at that moment, also after keys have changed the aim. It walks to the lit ring, or else makes the dotted line's cast. If neither shows, as when a tear has cut off the lit ring, it does nothing.
+- C casts the aim that the sliders show, even while a ring is lit.
+- A drag to another ring casts at it. To call a drag off, press Escape, or let go on the spider or outside the picture.
+- A mouse that slips by less than 4 pixels while its button is down has clicked, and not dragged. A finger or a pen aims where it lands.
+- The second half of a double click or tap is a press within half a second of the last, and within 24 pixels of it or on "Cast" again. It doesn't cast, but the other buttons take both halves.
+- A held key's repeat doesn't cast, ask for dusk, do or undo a job, or turn reworking on or off.
+
+### The line under the picture
+
+The line gives the latest news, and how a job ended is still said if dusk falls as it ends. It shows the first of these that applies.
+
+1. While a request for dusk is waiting, the line says only that.
+2. If the news left her free with an empty spool, the line adds "The spool is empty. Take up some silk, or wait for dusk." With no silk at her perch, that's "The spool is empty. Undo her last job, or wait for dusk." News that her thread has stuck or missed is left out.
+3. While reworking is on, the line has just the news.
+4. Otherwise it has the news, and any advice on casting.
+
+### The layout
+
+- In the afternoon, the whole picture, the silk that's left, the line and the controls show together without scrolling. The picture keeps its shape, and nothing covers it.
+- On a phone on its side, the line is under the picture, and the figures and the controls are beside it. The picture has at least half of the window's width, unless the window is about three times as wide as it's high.
+- The evening's count goes beside the picture in a wide window, where the picture moves over and may shrink a little. It goes under the picture in a narrow one. On a phone on its side it goes above the controls, and may need scrolling.
+
+## What is proved, and what is only tested
+
+What's proved holds in every game, within the limits below. The names in parentheses are the modules that have the claims, which give the exact terms.
+
+### Proved
+
+- **The spool** (spool, game). She can cast just when the rules allow it and she has the silk, and a cast takes exactly its lengths. Nights and jobs add just what the rules say. The silk in the web, in the air and removed by her is never more than she paid for.
+- **Walking** (strands, spider, game). She always casts from a connected point, and keeps to the silk. When she's free she can set out for any connected ring, and nowhere else. A tear sends her home just if it cuts off her or her ring.
+- **Threads** (thread, web, game). A thread sets out from her, floats only while she stands there, and only misses after 2.8 seconds. It's tied to the first hold that it finds. On wood it shares the nearest overlapping ring that has silk, if it can reach that by stretching a tenth.
+- **The web** (springs, strands, web, game). Just the strands that pass the limit snap, to within 0.005%, and just the silk that's left without an anchor falls. Anchors are on wood, and never move or come loose. Every knot stays at least 9.5 units inside the picture, and she never leaves it.
+- **Picking** (span, game). Picking and turning reworking on or off change nothing else. What's picked is connected, and the warning lists just the silk that would fall or be cut off.
+- **Jobs** (span, slack, web, game). She starts a job just when the rules allow it, and ends it as she gets to one of the span's rings. It removes just what the rules say, and leaves her connected. A tear that sends her home or breaks the span drops the job, with nothing gained.
+- **Undoing** (checkpoint, spool, game). An undo works just when she's free, reworking is on, there's a job to undo and the spool still holds its lengths. It puts back her, the web and what the job changed on the spool, and never adds silk, refunds a cast or leaves fewer strands. Picking, walking and tears keep the chance, and an undo, dusk or a thread that sticks ends it.
+- **Dusk** (game). It falls just when she's free, and has either asked for it or has nothing left. Asking costs her nothing, and no request carries over to another day or stay.
+- **Supper** (dusk, game). She only eats a tired insect that's stuck where she stands, and each counts once, for its worth. Until she sleeps, an uneaten catch stays just as long as its silk does, unless it's a fighting beetle and a strand snaps. Her hunt doesn't end while there's a catch that she could reach.
+
+### Only tested
+
+- **The page.** No proof says what it draws or says, or what a press asks the game to do. That covers the last three subjects of the rules, the figures, the stars and the records.
+- **Walking.** The tests check her pace, that she gets there, and that she goes home after hunting.
+- **Threads.** They check a thread's direction and drift, how it finds a hold, whether a spot is on wood, how much spare silk is kept, and that a thread stays whole when it shares a ring.
+- **The web.** They check how it moves, how silk lies on the floor and is stuck to there, and that the edges affect nothing else.
+- **Spans.** They check that a span is whole, whether it has a loose end, and that none is missed, for which the proofs take the code's word. They also check which is nearest or next, and that a pick outlasts a tightening or a tear elsewhere.
+- **Jobs and undoing.** They check which ring she goes to, that other tears leave her the job, how a tightened span lies, and that she can still undo after a miss.
+- **Dusk and supper.** They check that a thread flies on as before once dusk is asked for, which insects are caught, when they tire, which beetle breaks free, that she gets round to each, and that the evening ends.
+
+### The limits of the proofs
+
+- **The steps are proved one at a time.** Many times a second, the game moves the web, the spider, her thread and the insects, and how those steps are put together is only partly proved. So it's only tested that nothing else loses her a thread or a job, sends her home, or brings night while there's a catch to eat.
 - **That positions stay numbers is only tested.** One that wasn't a number wouldn't count as past the limit, or as outside the picture.
 - **No proof rules out a panic or an endless loop.** Some also assume that the helpers that their claims call, such as looking up a knot, return.
+- **A few things are checked on every call,** with a panic if they fail. Those are that tightening stretches no strand past the limit, that a clearing's perch is in the picture, that a route can take its next step, that a span's nearest knot is a ring, and any index or sum that the compiler can't show to be safe.
 
-**Checked on every call,** with a panic if it fails: that tightening stretches no strand past the limit, that a clearing's perch is in the picture, that a route can take its next step, that a span's nearest knot is a ring, and any index or sum that the compiler can't show to be safe.
+### How it's tested
 
-**The tests** compare a slack thread with a catenary, and its breaking load with one worked out by hand. They play random throws, jobs and undos through all three evenings, on torn webs too, under a referee that works out the rules for itself (random_play.tests). On the page, they check each click against the picture after random moves, keys and waits (clicking.tests), and measure the layout in windows from 568 by 320 up (layout.tests). A robot plays each clearing as a rough check of its difficulty.
+The tests compare a slack thread with a catenary, and its breaking load with one worked out by hand. They play random throws, jobs and undos through all three evenings, on torn webs too, under a referee that works out the rules for itself (random_play.tests). A robot plays each clearing as a rough check of its difficulty.
 
-**Neither proved nor tested:** the scenery was only looked at, nobody has listened to the sound, and no pen has been tried.
+On the page, they check each click against the picture after random moves, keys and waits (clicking.tests), and measure the layout in windows from 568 by 320 up (layout.tests). They also play the first afternoon above (app.tests).
 
-## The code
+Some things are neither proved nor tested. The scenery was only looked at, nobody has listened to the sound, and no pen has been tried.
 
-It's all in site/src.
+## Working on the code
 
-| Part | Files |
-|-|-|
-| Rules, with no vars or views | `game` ties together `spool`, `web` (on `strands` and `springs`), `span`, `slack`, `job`, `checkpoint`, `thread`, `spider`, `dusk`, `insect` and `clearing` |
-| State | `play` has the game and its clock, and `aiming` the pointer. `presses`, `records` and `sound` are beside them |
-| Views | `app` lays out `scenery`, `board`, `picked`, `gauges`, `controls`, `report`, `chooser` and `help` |
+    stet prove      # proves the claims
+    stet test       # runs the tests, some of them in Chromium
+    stet release    # writes the site to site/dist
 
-The page uses Stet's look, icons, dialog, shortcuts and tooltips. It leaves out toasts, since news comes every few seconds and suits one line under the picture; extra/data_table, since the evening's count is a few labeled figures with nothing to sort; and extra/zoomable, since dragging and the arrow keys already aim.
+The code is all in site/src, and the longer proofs are in its proofs/ folder.
+
+- **The rules** have no vars or views. `game` ties together `spool`, `web` (on `strands` and `springs`), `span`, `slack`, `job`, `checkpoint`, `thread`, `spider`, `dusk`, `insect` and `clearing`. Its parts in game/ are `casting`, `jobs`, `undoing`, `tears` and `evenings`.
+- **The state** is in `play`, which has the game and its clock, and `aiming`, which has the pointer. `double_clicks`, `records` and `sound` are beside them, and `commentary` decides what the line says.
+- **The views** start at `app`, which lays out `scenery`, `board`, `picked`, `gauges`, `controls`, `report`, `chooser` and `help`.
+- **The tests** share the helpers in page_helpers.tests, web_helpers.tests and game.tests.
+
+The page uses Stet's look, icons, dialog, shortcuts and tooltips. It leaves out toasts, since news comes every few seconds and suits one line under the picture. It leaves out extra/data_table, since the evening's count is a few labeled figures with nothing to sort, and extra/zoomable, since dragging and the arrow keys already aim.

@@ -1,6 +1,39 @@
-import test_tabs { css, open_tab }
+import test_tabs { css, open_tab, wait }
+import ./page_helpers {
+  cast, far_ring, numbers_in, open_game, position_of, ring_at, silk_left, sit_out_dusk,
+  strands_shown, text_of, walk_to_next_ring,
+}
 
 with test_tabs
+
+// The wind depends on how long the player takes over each step.
+test "README's first afternoon goes as it says" {
+  set_time_limit(120s)
+  pause = 1s * each(0, 2, 5, 11)
+  tab = open_game()
+  expect silk_left(tab) == 110
+  wait(pause)
+  cast(tab, 2, 14)
+  expect text_of(tab, ".message").starts_with("Stuck fast.") and silk_left(tab) == 96
+  expect far_ring(tab).x > 750.0
+
+  for (degrees, left) in [(-20, 81), (-28, 66)] {
+    wait(pause)
+    cast(tab, degrees, 15)
+    expect text_of(tab, ".message").starts_with("Stuck") and silk_left(tab) == left
+  }
+
+  walk_to_next_ring(tab)
+  expect position_of(tab, ".spider") == ring_at(tab, 1)
+  wait(pause)
+  cast(tab, -150, 8)
+  expect text_of(tab, ".message").starts_with("Stuck") and silk_left(tab) == 58
+
+  sit_out_dusk(tab)
+  (supper, strands) = (numbers_in(tab, ".supper")[0], strands_shown(tab))
+  tab.click("Next day")
+  expect supper > 0 and silk_left(tab) == 68 + 2 * supper and strands_shown(tab) == strands
+}
 
 test "every limb that silk can stick to is drawn" {
   expect open_tab("/").count(css(".limbs path")) == 11
