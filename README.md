@@ -97,7 +97,7 @@ These words are used throughout.
 ### The pointer and the keys
 
 - Cast by pointing and clicking, or by dragging and letting go. The further you point, the more silk goes out. The sliders, the buttons and the keys can do all that the pointer does.
-- A dotted line shows the cast, and turns green when it would stick in the present wind. It doesn't show when the spool is empty.
+- A dotted line shows the cast, and turns green when it would stick in the present wind. It only shows while she could cast, so not with an empty spool.
 - Pointing at a ring lights it, in place of the dotted line. It stays lit while the pointer is at rest, even as it sways away or after it has been clicked. Moving the pointer off it or changing the aim puts it out, and so do C, R and Escape.
 - A click does what the picture shows at that moment, also after keys have changed the aim. It walks to the lit ring, or else makes the dotted line's cast. If neither shows, as when a tear has cut off the lit ring, it does nothing.
 - C casts the aim that the sliders show, even while a ring is lit.
@@ -133,13 +133,13 @@ What's proved holds in every game, within the limits below. The names in parenth
 - **The web** (springs, strands, web, game). Just the strands that pass the limit snap, to within 0.005%, and just the silk that's left without an anchor falls. Anchors are on wood, and never move or come loose. Every knot stays at least 9.5 units inside the picture, and she never leaves it.
 - **Picking** (span, game). Picking and turning reworking on or off change nothing else. What's picked is connected, and the warning lists just the silk that would fall or be cut off.
 - **Jobs** (span, slack, web, game). She starts a job just when the rules allow it, and ends it as she gets to one of the span's rings. It removes just what the rules say, and leaves her connected. A tear that sends her home or breaks the span drops the job, with nothing gained.
-- **Undoing** (checkpoint, spool, game). An undo works just when she's free, reworking is on, there's a job to undo and the spool still holds its lengths. It puts back her, the web and what the job changed on the spool, and never adds silk, refunds a cast or leaves fewer strands. Picking, walking and tears keep the chance, and an undo, dusk or a thread that sticks ends it.
+- **Undoing** (checkpoint, spool, game). An undo works just when she's free, reworking is on, there's a job to undo and the spool still holds its lengths. It puts back her, the web and what the job changed on the spool, and never adds to the spool, refunds a cast or leaves fewer strands. Picking, walking and tears keep the chance, and an undo, dusk or a thread that sticks ends it.
 - **Dusk** (game). It falls just when she's free, and has either asked for it or has nothing left. Asking costs her nothing, and no request carries over to another day or stay.
 - **Supper** (dusk, game). She only eats a tired insect that's stuck where she stands, and each counts once, for its worth. Until she sleeps, an uneaten catch stays just as long as its silk does, unless it's a fighting beetle and a strand snaps. Her hunt doesn't end while there's a catch that she could reach.
 
 ### Only tested
 
-- **The page.** No proof says what it draws or says, or what a press asks the game to do. That covers the last three subjects of the rules, the figures, the stars and the records.
+- **The page.** No proof says what it draws or says, or what a press asks the game to do. That covers the pointer and the keys, the line, the layout, the figures, the stars and the records.
 - **Walking.** The tests check her pace, that she gets there, and that she goes home after hunting.
 - **Threads.** They check a thread's direction and drift, how it finds a hold, whether a spot is on wood, how much spare silk is kept, and that a thread stays whole when it shares a ring.
 - **The web.** They check how it moves, how silk lies on the floor and is stuck to there, and that the edges affect nothing else.
